@@ -1,0 +1,35 @@
+// A take, as the reader makes it, the conversions change it and the writer prints it.
+
+import ./axes { Axis }
+
+// A float holds about 15 digits, so beyond a billion it has too few decimals left to keep a joint
+// in place. This also catches the 3.4e38 that some trackers write for a marker that they lost.
+pub const max_magnitude = 1e9
+
+// A length in the take's unit, an angle in degrees or a time in seconds.
+pub type Number = F64 where it.abs() <= max_magnitude
+
+pub type Motion = position | rotation
+
+// One column of the rows, with a value for each frame.
+pub data Channel { motion: Motion, axis: Axis, values: List<Number> = [] }
+
+// Returns the channel's name in BVH, such as "Xposition".
+pub fn Channel.name(self) -> Text { "{@axis.name.upper_ascii()}{@motion.name}" }
+
+// A joint or an End Site.
+pub data Node {
+  name: List<u8>?,  // An End Site has none. It's bytes, since BVH has no fixed encoding.
+  depth: Size,  // A root's is 0.
+  offset: [Number; 3],
+  channels: List<Channel> = [],
+}
+
+// Returns what to call the node in a message.
+pub fn Node.label(self) -> Text {
+  if @name is some(name) { name.utf8_lossy() } else { "End Site" }
+}
+
+// The nodes are in the file's order, so a node's parent is the last one before it that's less deep.
+// Being flat, the tree needs no recursion, and a deep one can't exhaust the caller's stack.
+pub data Animation { nodes: List<Node>, frame_count: Size, frame_time: Number }

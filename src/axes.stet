@@ -1,0 +1,3 @@
+// The three axes of a right-handed space.
+
+pub type Axis = x | y | z

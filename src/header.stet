@@ -1,0 +1,130 @@
+// Reads all that comes before the rows: the tree of joints, the frame count and the frame time.
+
+import ./animation { Channel, Motion, Node, Number }
+import ./axes { Axis }
+import ./problems { Place, Problem, quoted }
+import ./scanner { Scanner }
+
+// The nodes' channels have no values yet.
+pub data Header {
+  nodes: List<Node>,
+  frame_count: Int,
+  frame_count_place: Place,
+  frame_time: Number,
+}
+
+pub fn read_header(edit input: Scanner) -> Header {
+  read_keywords(edit input, ["HIERARCHY"])
+  nodes = read_tree(edit input)
+
+  read_keywords(edit input, ["Frames", ":"])
+  frame_count = input.peek().parse_digits(10) else fail unexpected(edit input, "a count of frames")
+  frame_count_place = input.place()
+  input.advance()
+
+  read_keywords(edit input, ["Frame", "Time", ":"])
+  if input.peek().to_float() is some(seconds) and seconds < 0.0 {
+    fail unexpected(edit input, "a time that isn't negative")
+  }
+
+  Header { nodes, frame_count, frame_count_place, frame_time: read_number(edit input) }
+}
+
+// Reads one or more roots, and the word MOTION that follows them.
+fn read_tree(edit input: Scanner) -> List<Node> {
+  read_keywords(edit input, ["ROOT"])
+  var nodes: List<Node> = [read_joint(edit input, 0)]
+  var depth: Size = 1
+
+  loop {
+    if depth == 0 {
+      if input.eat("MOTION") { return nodes }
+      if not input.eat("ROOT") { fail unexpected(edit input, "ROOT or MOTION") }
+      nodes.push(read_joint(edit input, 0))
+      depth = 1
+    } else if input.eat("JOINT") {
+      nodes.push(read_joint(edit input, depth))
+      depth += 1
+    } else if input.eat("End") {
+      read_keywords(edit input, ["Site", "\{"])
+      nodes.push(Node { name: none, depth, offset: read_offset(edit input) })
+      read_keywords(edit input, ["}"])
+    } else if input.eat("}") {
+      depth -= 1
+    } else {
+      fail unexpected(edit input, "JOINT, End Site or }")
+    }
+  }
+}
+
+// Reads a joint as far as its first child, so its brace is left open.
+fn read_joint(edit input: Scanner, depth: Size) -> Node {
+  name = input.read_name()
+  if name.is_empty() { fail unexpected(edit input, "a joint's name") }
+
+  read_keywords(edit input, ["\{"])
+  offset = read_offset(edit input)
+  Node { name, depth, offset, channels: read_channels(edit input) }
+}
+
+fn read_offset(edit input: Scanner) -> [Number; 3] {
+  read_keywords(edit input, ["OFFSET"])
+  [read_number(edit input), read_number(edit input), read_number(edit input)]
+}
+
+fn read_channels(edit input: Scanner) -> List<Channel> {
+  var channels = List<Channel>()
+  if not input.eat("CHANNELS") { return channels }
+
+  count = input.peek().parse_digits_max(10, 6)
+    else fail unexpected(edit input, "a count of channels from 0 to 6")
+  input.advance()
+
+  for _ in 0..count {
+    channel = channel_named(input.peek())
+      else fail unexpected(edit input, "a channel such as Xposition or Zrotation")
+
+    // Some programs apply both of a repeated channel's values and some only the last, so there's no
+    // telling where the joint is.
+    if channels.has(channel) { fail unexpected(edit input, "a channel that isn't a repeat") }
+    channels.push(channel)
+    input.advance()
+  }
+
+  channels
+}
+
+fn channel_named(word: [u8]) -> Channel? {
+  for motion in Motion.all {
+    for axis in Axis.all {
+      channel = Channel { motion, axis }
+      if word.equals_no_case_ascii(channel.name()) { return channel }
+    }
+  }
+
+  none
+}
+
+fn read_number(edit input: Scanner) -> Number {
+  value = input.peek().to_float() else fail unexpected(edit input, "a number")
+  number = Number.of(value) else fail unexpected(edit input, "a number no larger than a billion")
+  input.advance()
+  number
+}
+
+fn read_keywords(edit input: Scanner, keywords: [Str]) {
+  for keyword in keywords {
+    if not input.eat(keyword) { fail unexpected(edit input, "\"{keyword}\"") }
+  }
+}
+
+// Describes the next token, which isn't what the header needs there.
+fn unexpected(edit input: Scanner, wanted: Str) -> Problem {
+  token = input.peek()
+  found = if token.is_empty() { "the end of the text" } else { quoted(token) }
+  Problem {
+    cause: :bad_header,
+    place: input.place(),
+    message: "expected {wanted}, but found {found}",
+  }
+}

@@ -1,0 +1,27 @@
+// Why a take was refused, and where.
+
+pub type Cause =
+  // Something is wrong before the first row. Nothing after it was read.
+  | bad_header
+
+// A place in the text. Both count from 1, and a column counts bytes.
+pub data Place { line: Int, column: Int }
+
+pub data Problem {
+  cause: Cause,
+  // Where it is in the text. This is none if the text isn't at fault.
+  place: Place? = none,
+  // The frame that it's in, counting from 1. This is none if it isn't in one frame.
+  frame: Int? = none,
+  // A sentence for a person, which doesn't repeat the place or the frame.
+  message: Text,
+}
+
+// Quotes a word of the input for a message. A damaged file's words can be of any length, and can
+// hold a terminal's control codes.
+pub fn quoted(word: [u8]) -> Text {
+  shown = word.first_items(40)
+  chars = shown.utf8_lossy().char_list().map(c => if c.is_unsafe_to_print() { '?' } else { c })
+  ending = if shown.size < word.size { "..." } else { "" }
+  "\"{Text.from_chars(chars)}{ending}\""
+}
