@@ -20,7 +20,7 @@ pub fn Channel.name(self) -> Text { "{@axis.name.upper_ascii()}{@motion.name}" }
 // A joint or an End Site.
 pub data Node {
   name: List<u8>?,  // An End Site has none. It's bytes, since BVH has no fixed encoding.
-  depth: Size,  // A root's is 0.
+  depth: Size,      // A root's is 0.
   offset: [Number; 3],
   channels: List<Channel> = [],
 }

@@ -3,6 +3,16 @@
 pub type Cause =
   // Something is wrong before the first row. Nothing after it was read.
   | bad_header
+  // The number of rows isn't what "Frames:" says.
+  | wrong_frame_count
+  // A row has fewer values than the tree has channels.
+  | missing_values
+  // A row has more values than the tree has channels.
+  | extra_values
+  // A row has a word that isn't a decimal number, such as "nan".
+  | not_a_number
+  // A number is more than a billion from zero.
+  | too_large
 
 // A place in the text. Both count from 1, and a column counts bytes.
 pub data Place { line: Int, column: Int }
@@ -16,6 +26,9 @@ pub data Problem {
   // A sentence for a person, which doesn't repeat the place or the frame.
   message: Text,
 }
+
+// There's at least one problem, and those in the text are in its order.
+pub data Refusal { problems: List<Problem> }
 
 // Quotes a word of the input for a message. A damaged file's words can be of any length, and can
 // hold a terminal's control codes.

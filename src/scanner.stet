@@ -3,6 +3,7 @@
 import ./problems { Place }
 
 const spaces = ascii_set(" \t\u{c}")
+const line_ends = ascii_set("\r\n")
 const word_ends = ascii_set(" \t\u{c}\r\n\{}:")
 const name_ends = ascii_set("\r\n\{")
 
@@ -55,4 +56,32 @@ pub fn Scanner.read_name(edit self) -> List<u8> {
   start = @at
   @at += @text[start..].find_in_or_end(name_ends)
   copy @text[start..@at].trim_end()
+}
+
+// A line that isn't blank, without its indent or its ending.
+pub data Line { start: Place, text: [u8] }
+
+// Returns all the lines that are left, apart from blank ones.
+pub fn Scanner.read_lines(edit self) -> List<Line> {
+  var lines = List<Line>()
+  loop {
+    @skip_blanks()
+    rest = @text[@at..]
+    if rest.is_empty() { return lines }
+
+    size = rest.find_in_or_end(line_ends)
+    lines.push(Line { start: @place(), text: rest[..size] })
+    @at += size
+  }
+}
+
+// Returns where the line's word at `index` begins, or where the line ends if it has no such word.
+pub fn Line.place_of_word(self, index: Int) -> Place {
+  var at = 0
+  for _ in 0..index {
+    at += @text[at..].find_in_or_end(spaces)
+    at = @text.skip(at, spaces)
+  }
+
+  Place { line: @start.line, column: @start.column + at }
 }

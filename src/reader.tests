@@ -1,0 +1,79 @@
+// Its rows are on lines 19 and 20, and have five values each.
+const leg: Str = embed "../samples/leg.bvh"
+
+fn with_rows(frame_count: Int, rows: Str) -> Text {
+  "{leg.cut_text("Frames:").0}Frames: {frame_count}\nFrame Time: 0.04\n{rows}"
+}
+
+fn problems_in(text: [u8]) -> List<Problem> {
+  _ = read_bvh(text) catch refusal { return refusal.problems }
+  []
+}
+
+fn report(frame_count: Int, rows: Str) -> Text {
+  lines = problems_in(with_rows(frame_count, rows)).map(problem => {
+    place = problem.place else panic("a problem in the text has a place")
+    frame = problem.frame.map(n => " frame {n}") else ""
+    "{place.line}:{place.column}{frame} {problem.cause.name}: {problem.message}"
+  })
+
+  lines.join("; ")
+}
+
+test "each column goes to its channel" {
+  animation = read_bvh(leg)
+  expect animation.frame_count == 2 and animation.frame_time == 0.04
+  expect animation.nodes.flat_map(node => node.channels.map(channel => "{channel.values}"))
+    == ["[0, 2.5]", "[0, 10]", "[0, 20]", "[0, 30]", "[0, -45]"]
+}
+
+test report {
+  0, ""                                     => ""
+  2, "\n \t1 2\t3  4 5e0 \r\n\r\n1 2 3 4 5" => ""
+  1, "1e9 -1e9 0 0 0"                       => ""
+  1, "1 2 3 4\n"                            => "19:8 frame 1 missing_values: expected 5 values, but found 4"
+  1, "1 2 3 4 5 6 7"                        => "19:11 frame 1 extra_values: expected 5 values, but found 7"
+  1, "\n  1 2  nan 4 5"                     => `20:8 frame 1 not_a_number: value 3, "nan", isn't a number`
+  1, "1 2 3 4 5,5"                          => `19:9 frame 1 not_a_number: value 5, "5,5", isn't a number`
+  1, "-3.4e38 2 3 4 5"                      => `19:1 frame 1 too_large: value 1, "-3.4e38", is larger than a billion`
+  0, "1 2 3 4 5"                            => "17:9 wrong_frame_count: expected 0 rows, but found 1"
+  2, "1 2 3 4 5"                            => "17:9 wrong_frame_count: expected 2 rows, but found 1"
+}
+
+test "a frame count is never trusted with memory" {
+  expect problems_in(with_rows(Int.max_value(), "")).map(it => it.cause) == [:wrong_frame_count]
+}
+
+test "a short row isn't made up for by a long one" {
+  expect problems_in(with_rows(2, "1 2 3 4\n5 1 2 3 4 5")).map(it => it.frame) == [1, 2]
+}
+
+test "a file that was cut off has both its count and its last row reported" {
+  problems = problems_in(with_rows(3, "1 2 3 4 5\n1 2"))
+  expect problems.map(it => it.cause) == [:wrong_frame_count, :missing_values]
+}
+
+test "bytes that aren't text are a malformed frame like any other" {
+  text = concat([with_rows(1, "1 2 3 4 "), [u8(0xff), 0]])
+  expect problems_in(text).map(it => it.cause) == [:not_a_number]
+}
+
+table Damage | row: Str          | cause: Cause? {
+  sound      | "1 2 3 4 5"       | none
+  short      | "1 2 3 4"         | :missing_values
+  long       | "1 2 3 4 5 6"     | :extra_values
+  garbled    | "1 2 -1.#IND 4 5" | :not_a_number
+  huge       | "1 2 3 4 1e10"    | :too_large
+}
+
+test "every malformed frame is located, and no other" (rows: List<(Damage, Bool)>) {
+  var text = "", line = 19, expected = List<(Cause, Int?, Int?)>()
+  for index, (damage, has_gap) in rows {
+    text.add("{damage.row}\n{if has_gap { " \n" } else { "" }}")
+    if damage.cause is some(cause) { expected.push((cause, index + 1, line)) }
+    line += if has_gap { 2 } else { 1 }
+  }
+
+  problems = problems_in(with_rows(rows.size, text))
+  expect problems.map(it => (it.cause, it.frame, it.place?.line)) == expected
+}
