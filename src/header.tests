@@ -1,3 +1,5 @@
+import ./samples { leg }
+
 fn header_of(text: [u8]) -> Header {
   var input = Scanner.new(text)
   read_header(edit input)
@@ -17,8 +19,6 @@ fn complaint(text: Str) -> Text {
 
   "accepted"
 }
-
-const leg: Str = embed "../samples/leg.bvh"
 
 test "the tree, the frame count and the frame time are read" {
   expect outline(leg) == [

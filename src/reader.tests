@@ -1,6 +1,6 @@
-// Its rows are on lines 19 and 20, and have five values each.
-const leg: Str = embed "../samples/leg.bvh"
+import ./samples { leg }
 
+// The rows begin on line 19, and need five values each.
 fn with_rows(frame_count: Int, rows: Str) -> Text {
   "{leg.cut_text("Frames:").0}Frames: {frame_count}\nFrame Time: 0.04\n{rows}"
 }
