@@ -1,7 +1,33 @@
 // Converts BVH motion capture takes from one set of conventions to another.
 
-import ./src/problems { Problem }
+import ./src/problems { Problem, Refusal }
 import ./src/reader { read_bvh }
+import ./src/spaces { Space, change_space }
+import ./src/writer { write_bvh }
+
+pub data Options {
+  // The unit and the up axis that the text is in.
+  source: Space,
+  // The unit and the up axis to deliver.
+  target: Space,
+}
+
+pub data Converted {
+  // The new BVH text.
+  bvh: List<u8>,
+  frame_count: Size,
+}
+
+// Returns the take in the conventions that `options` asks for. It fails with all that `check` would
+// report, or else with the reason that the take can't be converted.
+export fn convert(bvh: [u8], options: Options) -> Converted fails Refusal {
+  original = read_bvh(bvh)
+  converted = change_space(original, options.source, options.target) catch problem {
+    fail Refusal { problems: [problem] }
+  }
+
+  Converted { bvh: write_bvh(converted), frame_count: converted.frame_count }
+}
 
 // Returns what's wrong with a take's text, which is nothing if it's sound. A fault in the header
 // is reported alone. Otherwise each malformed frame is reported once, at its first fault.

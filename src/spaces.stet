@@ -1,0 +1,62 @@
+// Moves a take to other units and another up axis.
+
+import arrays
+import ./animation { Animation, Channel, Node, Number }
+import ./axes { Axis, Tilt }
+import ./problems { Problem }
+
+// `places` is how many decimals are written, which is enough for about a nanometre.
+pub table Unit | micrometres: Int | places: Int {
+  millimetres  | 1_000            | 6
+  centimetres  | 10_000           | 7
+  decimetres   | 100_000          | 8
+  metres       | 1_000_000        | 9
+  inches       | 25_400           | 8
+  feet         | 304_800          | 9
+}
+
+// What a take's lengths and axes mean, which BVH itself doesn't record.
+pub data Space { unit: Unit, up: Axis }
+
+// The whole scene is turned, and each joint's own axes with it. So an angle about one axis becomes
+// the same angle about that axis's new direction, and needs no trigonometry.
+pub fn change_space(animation: Animation, source: Space, target: Space) -> Animation {
+  change = Change {
+    tilt: Tilt { old_up: source.up, new_up: target.up },
+    scale: F64(source.unit.micrometres) / F64(target.unit.micrometres),
+    unit: target.unit,
+  }
+
+  Animation { ..animation, nodes: animation.nodes.map(node => change.node(node)) }
+}
+
+type Change { tilt: Tilt, scale: F64, unit: Unit }
+
+fn Change.node(self, node: Node) -> Node {
+  offset = @tilt.apply(arrays.map(node.offset, value => F64(value)))
+  Node {
+    name: node.name,
+    depth: node.depth,
+    offset: arrays.map(offset, value => @length(value, node, none)),
+    channels: node.channels.map(channel => @channel(channel, node)),
+  }
+}
+
+fn Change.channel(self, channel: Channel, node: Node) -> Channel {
+  direction = @tilt.direction_of(channel.axis)
+  values = List.filled_by(channel.values.size, index => {
+    value = direction.signed(channel.values[index])
+    if channel.motion is :position { @length(value, node, index + 1) } else { Number(value) }
+  })
+
+  Channel { motion: channel.motion, axis: direction.axis, values }
+}
+
+// `node` and `frame` are only for the message.
+fn Change.length(self, value: F64, node: Node, frame: Int?) -> Number {
+  Number.of((value * @scale).round_to(@unit.places)) else fail Problem {
+    cause: :too_large,
+    frame,
+    message: "a length of {node.label()} would be over a billion {@unit.name}",
+  }
+}

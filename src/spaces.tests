@@ -1,0 +1,41 @@
+import ./reader { read_bvh }
+import ./samples { Plan, leg }
+
+const y_up = Space { unit: :centimetres, up: :y }
+
+test "Y-up becomes Z-up by a quarter turn about X" {
+  nodes = change_space(read_bvh(leg), y_up, Space { ..y_up, up: :z }).nodes
+  expect nodes.map(node => "{node.offset}") == ["[0, 0, 90]", "[1.5, -0.5, -40]", "[0, 0, -45]"]
+  expect nodes[0].channels.map(channel => "{channel.name()} {channel.values[1]}")
+    == ["Xposition 2.5", "Yrotation -10", "Xrotation 20", "Zrotation 30"]
+}
+
+fn hip_height(unit: Unit) -> F64 {
+  change_space(read_bvh(leg), y_up, Space { ..y_up, unit }).nodes[0].offset[1]
+}
+
+expect Unit.all.map(hip_height) == [900.0, 90.0, 9.0, 0.9, 35.43307087, 2.952755906]
+
+test "a unit changes positions, but not angles" {
+  hips = change_space(read_bvh(leg), y_up, Space { ..y_up, unit: :metres }).nodes[0]
+  expect hips.channels.map(channel => F64(channel.values[1])) == [0.025, 10.0, 20.0, 30.0]
+}
+
+test "changing the up axis and changing it back loses nothing" (
+  plan: Plan,
+  first: Axis,
+  second: Axis,
+) {
+  (source, target) = (Space { ..y_up, up: first }, Space { ..y_up, up: second })
+  expect change_space(change_space(plan.animation(), source, target), target, source)
+    == plan.animation()
+}
+
+test "a length that outgrows its new unit is refused" {
+  far = read_bvh(leg.replace("2.5 10", "2e8 10"))
+  expect change_space(far, y_up, Space { ..y_up, unit: :millimetres }) fails Problem {
+    cause: :too_large,
+    frame: some(2),
+    ..,
+  }
+}
