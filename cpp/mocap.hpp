@@ -1,0 +1,149 @@
+// The converter's interface for C++17. It wraps the generated mocap.h in values that own their
+// memory. Calls share nothing, so any number of threads may make them at once.
+#pragma once
+
+#include <cstdint>
+#include <new>
+#include <optional>
+#include <stdexcept>
+#include <string>
+#include <string_view>
+#include <utility>
+#include <vector>
+
+#include "mocap.h"
+
+namespace mocap {
+
+enum class Unit : mocap_Unit {
+  millimetres = mocap_Unit_millimetres,
+  centimetres = mocap_Unit_centimetres,
+  decimetres = mocap_Unit_decimetres,
+  metres = mocap_Unit_metres,
+  inches = mocap_Unit_inches,
+  feet = mocap_Unit_feet,
+};
+
+enum class Axis : mocap_Axis { x = mocap_Axis_x, y = mocap_Axis_y, z = mocap_Axis_z };
+
+// What a take's lengths and axes mean, which BVH itself doesn't record.
+struct Space {
+  Space(Unit unit, Axis up) : unit(unit), up(up) {}
+  Unit unit;
+  Axis up;
+};
+
+struct Options {
+  Options(Space source, Space target) : source(source), target(target) {}
+  Space source;
+  Space target;
+};
+
+// mocap.h explains each cause.
+enum class Cause : mocap_Cause {
+  bad_header = mocap_Cause_bad_header,
+  wrong_frame_count = mocap_Cause_wrong_frame_count,
+  missing_values = mocap_Cause_missing_values,
+  extra_values = mocap_Cause_extra_values,
+  not_a_number = mocap_Cause_not_a_number,
+  too_large = mocap_Cause_too_large,
+};
+
+// Lines, columns and frames all count from 1. A column counts bytes.
+struct Place {
+  std::int64_t line, column;
+};
+
+struct Problem {
+  Cause cause;
+  std::optional<Place> place;
+  std::optional<std::int64_t> frame;
+  std::string message;
+
+  // Returns the message, after the place and the frame if it has them.
+  std::string text() const {
+    std::string text;
+    if (place) {
+      text += "line " + std::to_string(place->line);
+      text += ", column " + std::to_string(place->column) + ": ";
+    }
+    if (frame) text += "frame " + std::to_string(*frame) + ": ";
+    return text + message;
+  }
+};
+
+// Thrown for a take that can't be converted. what() describes the first of its problems.
+struct Refused : std::runtime_error {
+  explicit Refused(std::vector<Problem> all)
+      : std::runtime_error(all.at(0).text()), problems(std::move(all)) {}
+  std::vector<Problem> problems;
+};
+
+struct Converted {
+  std::string bvh;
+  std::int64_t frame_count;
+};
+
+namespace detail {
+
+// Owns all the memory of one call, including its result. It has to be hidden, as mocap_Heap is.
+struct [[gnu::visibility("hidden")]] Heap {
+  Heap() = default;
+  Heap(const Heap &) = delete;
+  Heap &operator=(const Heap &) = delete;
+  ~Heap() { mocap_free_heap(&raw); }
+  mocap_Heap raw{};
+};
+
+inline void throw_if_stopped(mocap_TryStatus status) {
+  if (status == mocap_OUT_OF_MEMORY) throw std::bad_alloc();
+  if (status != mocap_RETURNED) throw std::logic_error(mocap_stopped());
+}
+
+inline mocap_Bytes to_c(std::string_view text) {
+  return {reinterpret_cast<const std::uint8_t *>(text.data()), text.size()};
+}
+
+inline mocap_Space to_c(Space space) { return {mocap_Unit(space.unit), mocap_Axis(space.up)}; }
+
+inline std::vector<Problem> from_c(const mocap_ProblemList &list) {
+  std::vector<Problem> problems;
+  for (std::size_t i = 0; i < list.size; i++) {
+    const mocap_Problem &raw = list.data[i];
+    Problem problem{Cause(raw.cause), {}, {}, {raw.message.data, raw.message.size}};
+    if (raw.place.is_some) problem.place = Place{raw.place.value.line, raw.place.value.column};
+    if (raw.frame.is_some) problem.frame = raw.frame.value;
+    problems.push_back(std::move(problem));
+  }
+  return problems;
+}
+
+}  // namespace detail
+
+// Returns the take in the conventions that `options` asks for, or throws Refused. It may also throw
+// std::bad_alloc, or std::logic_error for an enum that's out of range.
+inline Converted convert(std::string_view bvh, const Options &options) {
+  mocap_Options raw{};
+  raw.source = detail::to_c(options.source);
+  raw.target = detail::to_c(options.target);
+
+  detail::Heap heap;
+  mocap_ConvertedOrRefusal result;
+  detail::throw_if_stopped(mocap_try_convert(&heap.raw, detail::to_c(bvh), &raw, &result));
+  if (result.kind == mocap_ConvertedOrRefusal_failed) {
+    throw Refused(detail::from_c(result.failed.problems));
+  }
+
+  std::string text(reinterpret_cast<const char *>(result.ok.bvh.data), result.ok.bvh.size);
+  return {std::move(text), result.ok.frame_count};
+}
+
+// Returns what's wrong with a take's text, which is nothing if it's sound.
+inline std::vector<Problem> check(std::string_view bvh) {
+  detail::Heap heap;
+  mocap_ProblemList problems;
+  detail::throw_if_stopped(mocap_try_check(&heap.raw, detail::to_c(bvh), &problems));
+  return detail::from_c(problems);
+}
+
+}  // namespace mocap

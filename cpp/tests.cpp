@@ -1,0 +1,99 @@
+// Tests the library as the stage's exporter would call it. It runs in the project's folder.
+#include <cstdio>
+#include <cstdlib>
+#include <fstream>
+#include <future>
+#include <sstream>
+
+#include "mocap.hpp"
+
+using mocap::Axis;
+using mocap::Cause;
+using mocap::Unit;
+
+#define EXPECT(condition)                                                 \
+  do {                                                                    \
+    if (!(condition)) {                                                   \
+      std::printf("%s:%d: failed: %s\n", __FILE__, __LINE__, #condition); \
+      std::exit(1);                                                       \
+    }                                                                     \
+  } while (false)
+
+static std::string sample(const std::string &name) {
+  std::ifstream file("samples/" + name, std::ios::binary);
+  EXPECT(file);
+  std::ostringstream text;
+  text << file.rdbuf();
+  return text.str();
+}
+
+static std::string replaced(std::string text, const std::string &before, const std::string &after) {
+  return text.replace(text.find(before), before.size(), after);
+}
+
+// Returns the exception that a conversion throws, if it throws one of that type.
+template <class Error>
+static std::optional<Error> thrown(std::string_view bvh, const mocap::Options &options) {
+  try {
+    mocap::convert(bvh, options);
+  } catch (const Error &error) {
+    return error;
+  }
+  return std::nullopt;
+}
+
+static const mocap::Space stage{Unit::centimetres, Axis::y};
+static const mocap::Options client{stage, {Unit::metres, Axis::z}};
+
+static void a_take_is_converted() {
+  mocap::Converted take = mocap::convert(sample("leg.bvh"), client);
+  EXPECT(take.frame_count == 2);
+  EXPECT(take.bvh.find("OFFSET 0 0 0.9\n") != std::string::npos);
+  EXPECT(mocap::check(take.bvh).empty());
+}
+
+static void malformed_frames_are_located() {
+  std::string damaged = replaced(replaced(sample("leg.bvh"), "0 0 0 0 0", "0 0"), "20", "\xff");
+  auto refused = thrown<mocap::Refused>(damaged, client);
+  EXPECT(refused && refused->problems.size() == 2 && mocap::check(damaged).size() == 2);
+  EXPECT(std::string(refused->what()) == "line 19, column 4: frame 1: expected 5 values, but found 2");
+
+  const mocap::Problem &second = refused->problems[1];
+  EXPECT(second.cause == Cause::not_a_number && second.frame == 2);
+  EXPECT(second.place && second.place->line == 20 && second.place->column == 8);
+}
+
+static void no_text_is_a_bad_header() {
+  auto refused = thrown<mocap::Refused>(std::string_view(), client);
+  EXPECT(refused && refused->problems[0].cause == Cause::bad_header && !refused->problems[0].frame);
+}
+
+static void a_bad_enum_throws_and_the_next_call_works() {
+  mocap::Options bad = client;
+  bad.target.unit = Unit(99);
+  EXPECT(thrown<std::logic_error>(sample("leg.bvh"), bad));
+  EXPECT(mocap::convert(sample("leg.bvh"), client).frame_count == 2);
+}
+
+static void threads_convert_at_once() {
+  std::string leg = sample("leg.bvh"), expected = mocap::convert(leg, client).bvh;
+  std::vector<std::future<bool>> threads;
+  for (int i = 0; i < 4; i++) {
+    threads.push_back(std::async(std::launch::async, [&] {
+      for (int n = 0; n < 500; n++) {
+        if (mocap::convert(leg, client).bvh != expected) return false;
+      }
+      return true;
+    }));
+  }
+  for (auto &thread : threads) EXPECT(thread.get());
+}
+
+int main() {
+  a_take_is_converted();
+  malformed_frames_are_located();
+  no_text_is_a_bad_header();
+  a_bad_enum_throws_and_the_next_call_works();
+  threads_convert_at_once();
+  std::puts("The C++ tests passed.");
+}
