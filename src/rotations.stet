@@ -1,0 +1,65 @@
+// Rotations as matrices, and the way back from a matrix to angles. BVH's matrices act on column
+// vectors, and a joint's is the product of its channels' in the order that they're listed.
+
+import ./angles { Angles, Lock, Solutions, per_degree }
+import ./axes { Axis }
+
+// The order of a joint's rotation channels, so `zxy` is "Zrotation Xrotation Yrotation".
+pub table RotationOrder | first: Axis | middle: Axis | last: Axis {
+  xyz                   | :x          | :y           | :z
+  xzy                   | :x          | :z           | :y
+  yxz                   | :y          | :x           | :z
+  yzx                   | :y          | :z           | :x
+  zxy                   | :z          | :x           | :y
+  zyx                   | :z          | :y           | :x
+}
+
+// A middle angle within this many degrees of a right angle counts as gimbal lock. Any closer, the
+// other two angles would follow the rounding in a file with four decimals, and swing at random.
+const lock_margin = 0.0002
+
+pub data Matrix { rows: [[F64; 3]; 3] }
+
+pub fn Matrix.identity() -> Matrix {
+  Matrix { rows: [[1.0, 0.0, 0.0], [0.0, 1.0, 0.0], [0.0, 0.0, 1.0]] }
+}
+
+// Multiplies this matrix, on the right, by a rotation about one axis.
+pub fn Matrix.turn(edit self, axis: Axis, degrees: F64) {
+  // Taking off the whole turns first is exact, which converting a large angle to radians isn't.
+  radians = (degrees - 360.0 * (degrees / 360.0).round()).to_radians()
+  (sin, cos) = (radians.sin(), radians.cos())
+  (u, v) = ((Int(axis) + 1) % 3, (Int(axis) + 2) % 3)
+  for edit row in @rows {
+    (row[u], row[v]) = (row[u] * cos + row[v] * sin, row[v] * cos - row[u] * sin)
+  }
+}
+
+// Returns the angles that give this rotation in `order`.
+pub fn Matrix.solutions(self, order: RotationOrder) -> Solutions {
+  (i, j, k) = (Int(order.first), Int(order.middle), Int(order.last))
+  is_cyclic = j == (i + 1) % 3
+  sign = if is_cyclic { 1.0 } else { -1.0 }
+
+  sin_middle = sign * @rows[i][k]
+  cos_middle = (@rows[i][i] * @rows[i][i] + @rows[i][j] * @rows[i][j]).sqrt()
+  if cos_middle <= lock_margin.to_radians() {
+    is_up = sin_middle > 0.0
+    total = angle_of(sign * @rows[k][j], @rows[j][j])
+    return :locked(Lock { is_up, is_opposed: is_up != is_cyclic, total })
+  }
+
+  :regular(Angles {
+    first: angle_of(-sign * @rows[j][k], @rows[k][k]),
+    middle: angle_of(sin_middle, cos_middle),
+    last: angle_of(-sign * @rows[i][j], @rows[i][i]),
+  })
+}
+
+fn angle_of(sin: F64, cos: F64) -> Int { from_degrees(sin.atan2(cos).to_degrees()) }
+
+pub fn from_degrees(degrees: F64) -> Int {
+  (degrees * F64(per_degree)).round().to_int() else panic("an angle is at most a billion degrees")
+}
+
+pub fn to_degrees(angle: Int) -> F64 { F64(angle) / F64(per_degree) }

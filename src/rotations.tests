@@ -1,0 +1,50 @@
+import ./angles { nearest }
+import ./samples { Value }
+
+fn matrix_of(order: RotationOrder, degrees: [F64; 3]) -> Matrix {
+  var matrix = Matrix.identity()
+  for i, axis in [order.first, order.middle, order.last] { matrix.turn(axis, degrees[i]) }
+  matrix
+}
+
+fn degrees_of(angles: Angles) -> [F64; 3] {
+  [to_degrees(angles.first), to_degrees(angles.middle), to_degrees(angles.last)]
+}
+
+fn is_near(a: Matrix, b: Matrix, tolerance: F64) -> Bool {
+  [0, 1, 2].all(i => [0, 1, 2].all(j => (a.rows[i][j] - b.rows[i][j]).abs() <= tolerance))
+}
+
+test "a positive turn about Z takes X to Y" {
+  quarter = Matrix { rows: [[0.0, -1.0, 0.0], [1.0, 0.0, 0.0], [0.0, 0.0, 1.0]] }
+  expect is_near(matrix_of(:zxy, [each(90.0, -270.0, 900_000_090.0), 0.0, 0.0]), quarter, 1e-15)
+}
+
+test "an order's name lists its axes" {
+  order = each(RotationOrder.all)
+  expect order.name == "{order.first.name}{order.middle.name}{order.last.name}"
+}
+
+test "the chosen angles give the same rotation" (
+  source: RotationOrder,
+  target: RotationOrder,
+  values: [Value; 3],
+  previous: [i32; 3],
+) {
+  matrix = matrix_of(source, [values[0].number(), values[1].number(), values[2].number()])
+  before = Angles { first: previous[0], middle: previous[1], last: previous[2] }
+  chosen = nearest(matrix.solutions(target), before)
+  expect is_near(matrix_of(target, degrees_of(chosen)), matrix, 4e-6)
+}
+
+test "angles are found again at gimbal lock, and on either side of its margin" {
+  order = each(RotationOrder.all)
+  pole = each(90.0, -90.0)
+  miss = each(0.0, 0.00019, -0.00019, 0.00021, -0.00021, 30.0, -30.0)
+  original = [25.0, pole + miss, -140.0]
+  previous = Angles { first: 25_000_000, middle: from_degrees(pole), last: -140_000_000 }
+
+  found = degrees_of(nearest(matrix_of(order, original).solutions(order), previous))
+  middle = if miss.abs() < 0.0002 { pole } else { (pole + miss).round_to(6) }
+  expect found == [25.0, middle, -140.0]
+}
