@@ -1,7 +1,10 @@
 // Converts BVH motion capture takes from one set of conventions to another.
 
+import ./src/animation { Animation }
 import ./src/problems { Problem, Refusal }
 import ./src/reader { read_bvh }
+import ./src/reorder { change_order }
+import ./src/rotations { RotationOrder }
 import ./src/spaces { Space, change_space }
 import ./src/writer { write_bvh }
 
@@ -10,6 +13,8 @@ pub data Options {
   source: Space,
   // The unit and the up axis to deliver.
   target: Space,
+  // The order of each joint's rotation channels, in the target's axes.
+  rotation_order: RotationOrder,
 }
 
 pub data Converted {
@@ -22,10 +27,7 @@ pub data Converted {
 // report, or else with the reason that the take can't be converted.
 export fn convert(bvh: [u8], options: Options) -> Converted fails Refusal {
   original = read_bvh(bvh)
-  converted = change_space(original, options.source, options.target) catch problem {
-    fail Refusal { problems: [problem] }
-  }
-
+  converted = deliver(original, options) catch problem { fail Refusal { problems: [problem] } }
   Converted { bvh: write_bvh(converted), frame_count: converted.frame_count }
 }
 
@@ -34,4 +36,8 @@ export fn convert(bvh: [u8], options: Options) -> Converted fails Refusal {
 export fn check(bvh: [u8]) -> List<Problem> {
   _ = read_bvh(bvh) catch refusal { return refusal.problems }
   []
+}
+
+fn deliver(original: Animation, options: Options) -> Animation {
+  change_order(change_space(original, options.source, options.target), options.rotation_order)
 }

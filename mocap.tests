@@ -3,6 +3,7 @@ import ./src/samples { leg }
 const to_z_up_metres = Options {
   source: Space { unit: :centimetres, up: :y },
   target: Space { unit: :metres, up: :z },
+  rotation_order: :xyz,
 }
 
 test "a take is delivered as text" {

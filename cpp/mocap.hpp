@@ -33,10 +33,22 @@ struct Space {
   Axis up;
 };
 
+// The order of a joint's rotation channels, so zxy is "Zrotation Xrotation Yrotation".
+enum class RotationOrder : mocap_RotationOrder {
+  xyz = mocap_RotationOrder_xyz,
+  xzy = mocap_RotationOrder_xzy,
+  yxz = mocap_RotationOrder_yxz,
+  yzx = mocap_RotationOrder_yzx,
+  zxy = mocap_RotationOrder_zxy,
+  zyx = mocap_RotationOrder_zyx,
+};
+
 struct Options {
-  Options(Space source, Space target) : source(source), target(target) {}
+  Options(Space source, Space target, RotationOrder rotation_order)
+      : source(source), target(target), rotation_order(rotation_order) {}
   Space source;
   Space target;
+  RotationOrder rotation_order;  // This is in the target's axes.
 };
 
 // mocap.h explains each cause.
@@ -126,6 +138,7 @@ inline Converted convert(std::string_view bvh, const Options &options) {
   mocap_Options raw{};
   raw.source = detail::to_c(options.source);
   raw.target = detail::to_c(options.target);
+  raw.rotation_order = mocap_RotationOrder(options.rotation_order);
 
   detail::Heap heap;
   mocap_ConvertedOrRefusal result;

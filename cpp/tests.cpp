@@ -9,6 +9,7 @@
 
 using mocap::Axis;
 using mocap::Cause;
+using mocap::RotationOrder;
 using mocap::Unit;
 
 #define EXPECT(condition)                                                 \
@@ -43,12 +44,13 @@ static std::optional<Error> thrown(std::string_view bvh, const mocap::Options &o
 }
 
 static const mocap::Space stage{Unit::centimetres, Axis::y};
-static const mocap::Options client{stage, {Unit::metres, Axis::z}};
+static const mocap::Options client{stage, {Unit::metres, Axis::z}, RotationOrder::xyz};
 
 static void a_take_is_converted() {
   mocap::Converted take = mocap::convert(sample("leg.bvh"), client);
   EXPECT(take.frame_count == 2);
   EXPECT(take.bvh.find("OFFSET 0 0 0.9\n") != std::string::npos);
+  EXPECT(take.bvh.find("Xposition Xrotation Yrotation Zrotation\n") != std::string::npos);
   EXPECT(mocap::check(take.bvh).empty());
 }
 

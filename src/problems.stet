@@ -11,7 +11,7 @@ pub type Cause =
   | extra_values
   // A row has a word that isn't a decimal number, such as "nan".
   | not_a_number
-  // A number is more than a billion from zero, or would be in the new unit.
+  // A number is more than a billion from zero, or would be after the conversion.
   | too_large
 
 // A place in the text. Both count from 1, and a column counts bytes.

@@ -1,0 +1,62 @@
+import ./reader { read_bvh }
+import ./samples { Plan }
+import ./writer { write_bvh }
+
+// Returns a take of one joint. Its channels are written as "Zr Xp", and its rows as "1 2; 3 4".
+fn one_joint(channels: Str, rows: Str) -> Animation {
+  names = channels.replace("r", "rotation").replace("p", "position")
+  tree = "HIERARCHY ROOT a \{ OFFSET 0 0 0 CHANNELS {channels.words().count()} {names} }"
+  read_bvh("{tree} MOTION Frames: {rows.count(";") + 1} Frame Time: 1\n{rows.replace(";", "\n")}")
+}
+
+fn rows_in(order: RotationOrder, channels: Str, rows: Str) -> Text {
+  text = write_bvh(change_order(one_joint(channels, rows), order)).utf8_lossy()
+  text.lines().last_items(rows.count(";") + 1).join("; ")
+}
+
+test rows_in {
+  // A quarter turn about Z and then about the new X takes X to Y, Y to Z and Z to X.
+  :yzx, "Zr Xr Yr", "90 90 0"                             => "0 90 90"
+  // In XYZ that is gimbal lock, where X and Z only have to add up to 90. Both start at 90.
+  :xyz, "Zr Xr Yr", "90 90 0"                             => "45 90 45"
+
+  // A take that's smooth, and already in order, keeps its numbers.
+  :zxy, "Zr Xr Yr", "170 120.5 725; 171 121 726.000001"   => "170 120.5 725; 171 121 726.000001"
+
+  // A jump that was only in the numbers is taken out.
+  :zxy, "Zr Xr Yr", "0 0 170; 0 0 -170; 0 0 -10; 0 0 10"  => "0 0 170; 0 0 190; 0 0 350; 0 0 370"
+  :zxy, "Zr Xr Yr", "10 80 20; -170 80 -160"              => "10 80 20; 10 100 20"
+
+  // A performer turns right round, about what becomes the middle axis.
+  :zyx, "Yr", "0; 45; 90; 135; 180; -90; 0"               => "0 0 0; 0 45 0; 0 90 0; 0 135 0; 0 180 0; 0 270 0; 0 360 0"
+
+  // A joint that rests in gimbal lock holds still.
+  :zxy, "Zr Xr Yr", "10 90 20; 30 90 0; -100 89.9999 130" => "10 90 20; 10 90 20; 10 90 20"
+
+  // Positions come first, and a joint that doesn't rotate gets no rotation.
+  :xyz, "Yr Zp Xp", "5 3 1"                               => "1 3 0 5 0"
+  :xyz, "Yp", "400"                                       => "400"
+}
+
+test "the channels are named in the new order" {
+  channels = change_order(one_joint("Xr Zp Yr Xp", "1 2 3 4"), :zxy).nodes[0].channels
+  expect channels.map(channel => channel.name()).join(" ")
+    == "Xposition Zposition Zrotation Xrotation Yrotation"
+}
+
+test "an angle that winds past a billion degrees is refused" {
+  expect change_order(one_joint("Xr", "1e9; -70"), :xyz) fails Problem {
+    cause: :too_large,
+    frame: some(2),
+    ..,
+  }
+}
+
+test "no angle changes by more than half a turn" (plan: Plan, order: RotationOrder) {
+  for channel in change_order(plan.animation(), order).nodes.flat_map(node => node.channels) {
+    if channel.motion is :position { continue }
+    for frame in 1..3 {
+      expect (channel.values[frame] - channel.values[frame - 1]).abs() < 180.0000001
+    }
+  }
+}
