@@ -3,6 +3,7 @@
 import ./src/animation { Animation }
 import ./src/problems { Problem, Refusal }
 import ./src/reader { read_bvh }
+import ./src/removal { remove_end_sites, remove_joints }
 import ./src/reorder { change_order }
 import ./src/rotations { RotationOrder }
 import ./src/spaces { Space, change_space }
@@ -15,6 +16,10 @@ pub data Options {
   target: Space,
   // The order of each joint's rotation channels, in the target's axes.
   rotation_order: RotationOrder,
+  // The names of end joints to remove. To remove a whole finger, name each of its joints.
+  remove_joints: List<List<u8>> = [],
+  // Whether to leave out every End Site. Many programs need them, to draw the last bones.
+  remove_end_sites: Bool = false,
 }
 
 pub data Converted {
@@ -38,6 +43,9 @@ export fn check(bvh: [u8]) -> List<Problem> {
   []
 }
 
-fn deliver(original: Animation, options: Options) -> Animation {
-  change_order(change_space(original, options.source, options.target), options.rotation_order)
+fn deliver(take original: Animation, options: Options) -> Animation {
+  var kept = remove_joints(original, options.remove_joints)
+  if options.remove_end_sites { remove_end_sites(edit kept) }
+
+  change_order(change_space(kept, options.source, options.target), options.rotation_order)
 }

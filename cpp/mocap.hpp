@@ -49,6 +49,10 @@ struct Options {
   Space source;
   Space target;
   RotationOrder rotation_order;  // This is in the target's axes.
+  // The names of end joints to remove. To remove a whole finger, name each of its joints.
+  std::vector<std::string> remove_joints;
+  // Whether to leave out every End Site. Many programs need them, to draw the last bones.
+  bool remove_end_sites = false;
 };
 
 // mocap.h explains each cause.
@@ -59,6 +63,8 @@ enum class Cause : mocap_Cause {
   extra_values = mocap_Cause_extra_values,
   not_a_number = mocap_Cause_not_a_number,
   too_large = mocap_Cause_too_large,
+  unknown_joint = mocap_Cause_unknown_joint,
+  not_removable = mocap_Cause_not_removable,
 };
 
 // Lines, columns and frames all count from 1. A column counts bytes.
@@ -135,10 +141,18 @@ inline std::vector<Problem> from_c(const mocap_ProblemList &list) {
 // Returns the take in the conventions that `options` asks for, or throws Refused. It may also throw
 // std::bad_alloc, or std::logic_error for an enum that's out of range.
 inline Converted convert(std::string_view bvh, const Options &options) {
+  // A list whose capacity is 0 is only borrowed, so the library never writes to the names.
+  std::vector<mocap_U8List> names;
+  for (const std::string &name : options.remove_joints) {
+    names.push_back({const_cast<std::uint8_t *>(detail::to_c(name).data), name.size(), 0});
+  }
+
   mocap_Options raw{};
   raw.source = detail::to_c(options.source);
   raw.target = detail::to_c(options.target);
   raw.rotation_order = mocap_RotationOrder(options.rotation_order);
+  raw.remove_joints = {names.data(), names.size(), 0};
+  raw.remove_end_sites = options.remove_end_sites;
 
   detail::Heap heap;
   mocap_ConvertedOrRefusal result;

@@ -65,6 +65,21 @@ static void malformed_frames_are_located() {
   EXPECT(second.place && second.place->line == 20 && second.place->column == 8);
 }
 
+static void end_joints_are_removed() {
+  mocap::Options options = client;
+  options.remove_joints = {"Left Knee"};
+  std::string text = mocap::convert(sample("leg.bvh"), options).bvh;
+  EXPECT(text.find("Knee") == std::string::npos && text.find("End Site") != std::string::npos);
+
+  options.remove_end_sites = true;
+  EXPECT(mocap::convert(sample("leg.bvh"), options).bvh.find("End Site") == std::string::npos);
+
+  options.remove_joints.push_back("");
+  auto refused = thrown<mocap::Refused>(sample("leg.bvh"), options);
+  EXPECT(refused && refused->problems[0].cause == Cause::unknown_joint);
+  EXPECT(!refused->problems[0].place);
+}
+
 static void no_text_is_a_bad_header() {
   auto refused = thrown<mocap::Refused>(std::string_view(), client);
   EXPECT(refused && refused->problems[0].cause == Cause::bad_header && !refused->problems[0].frame);
@@ -94,6 +109,7 @@ static void threads_convert_at_once() {
 int main() {
   a_take_is_converted();
   malformed_frames_are_located();
+  end_joints_are_removed();
   no_text_is_a_bad_header();
   a_bad_enum_throws_and_the_next_call_works();
   threads_convert_at_once();

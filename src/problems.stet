@@ -13,6 +13,11 @@ pub type Cause =
   | not_a_number
   // A number is more than a billion from zero, or would be after the conversion.
   | too_large
+  // The take has no joint with a name that the caller asked to remove.
+  | unknown_joint
+  // A joint can't be removed, because it's a root, has a joint below it that would stay, or has the
+  // take's last channels.
+  | not_removable
 
 // A place in the text. Both count from 1, and a column counts bytes.
 pub data Place { line: Int, column: Int }
