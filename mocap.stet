@@ -1,6 +1,7 @@
 // Converts BVH motion capture takes from one set of conventions to another.
 
 import ./src/animation { Animation }
+import ./src/drift { measure_drift }
 import ./src/problems { Problem, Refusal }
 import ./src/reader { read_bvh }
 import ./src/removal { remove_end_sites, remove_joints }
@@ -26,14 +27,19 @@ pub data Converted {
   // The new BVH text.
   bvh: List<u8>,
   frame_count: Size,
+  // The furthest that any joint or End Site moved, which is at most `tolerance_mm`.
+  drift_mm: F64,
 }
 
 // Returns the take in the conventions that `options` asks for. It fails with all that `check` would
 // report, or else with the reason that the take can't be converted.
 export fn convert(bvh: [u8], options: Options) -> Converted fails Refusal {
   original = read_bvh(bvh)
-  converted = deliver(original, options) catch problem { fail Refusal { problems: [problem] } }
-  Converted { bvh: write_bvh(converted), frame_count: converted.frame_count }
+  Delivery { animation, drift_mm } = deliver(original, options) catch problem {
+    fail Refusal { problems: [problem] }
+  }
+
+  Converted { bvh: write_bvh(animation), frame_count: animation.frame_count, drift_mm }
 }
 
 // Returns what's wrong with a take's text, which is nothing if it's sound. A fault in the header
@@ -43,9 +49,14 @@ export fn check(bvh: [u8]) -> List<Problem> {
   []
 }
 
-fn deliver(take original: Animation, options: Options) -> Animation {
+data Delivery { animation: Animation, drift_mm: F64 }
+
+fn deliver(take original: Animation, options: Options) -> Delivery {
   var kept = remove_joints(original, options.remove_joints)
   if options.remove_end_sites { remove_end_sites(edit kept) }
 
-  change_order(change_space(kept, options.source, options.target), options.rotation_order)
+  moved = change_space(kept, options.source, options.target)
+  animation = change_order(moved, options.rotation_order)
+  drift_mm = measure_drift(kept, options.source, animation, options.target)
+  Delivery { animation, drift_mm }
 }

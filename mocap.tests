@@ -1,4 +1,5 @@
-import ./src/samples { leg }
+import ./src/axes { Axis }
+import ./src/samples { Plan, leg }
 
 const to_z_up_metres = Options {
   source: Space { unit: :centimetres, up: :y },
@@ -16,4 +17,26 @@ test "a take with a malformed frame is refused, with what `check` finds" {
   damaged = leg.replace("20 30", "20")
   expect check(damaged).map(problem => problem.frame) == [2]
   expect convert(damaged, to_z_up_metres) fails Refusal { problems: check(damaged) }
+}
+
+test "a bone so long that rounding would move its end is refused" {
+  long = leg.replace("0 -45 0", "0 -45000000 0")
+  expect convert(long, to_z_up_metres) fails Refusal {
+    problems: [Problem { cause: :beyond_tolerance, .. }],
+  }
+}
+
+test "every small skeleton is converted, with its frames and its joints" (
+  plan: Plan,
+  source_up: Axis,
+  target: Space,
+  rotation_order: RotationOrder,
+) {
+  original = plan.animation()
+  source = Space { unit: :millimetres, up: source_up }
+  converted = read_bvh(convert(write_bvh(original), Options { source, target, rotation_order }).bvh)
+
+  expect converted.frame_count == 3 and converted.frame_time == original.frame_time
+  expect converted.nodes.map(it => (it.name, it.depth))
+    == original.nodes.map(it => (it.name, it.depth))
 }

@@ -65,6 +65,7 @@ enum class Cause : mocap_Cause {
   too_large = mocap_Cause_too_large,
   unknown_joint = mocap_Cause_unknown_joint,
   not_removable = mocap_Cause_not_removable,
+  beyond_tolerance = mocap_Cause_beyond_tolerance,
 };
 
 // Lines, columns and frames all count from 1. A column counts bytes.
@@ -97,9 +98,13 @@ struct Refused : std::runtime_error {
   std::vector<Problem> problems;
 };
 
+// No joint or End Site is delivered further than this from where it was.
+inline const double tolerance_mm = mocap_tolerance_mm;
+
 struct Converted {
   std::string bvh;
   std::int64_t frame_count;
+  double drift_mm;  // The furthest that any joint or End Site moved.
 };
 
 namespace detail {
@@ -162,7 +167,7 @@ inline Converted convert(std::string_view bvh, const Options &options) {
   }
 
   std::string text(reinterpret_cast<const char *>(result.ok.bvh.data), result.ok.bvh.size);
-  return {std::move(text), result.ok.frame_count};
+  return {std::move(text), result.ok.frame_count, result.ok.drift_mm};
 }
 
 // Returns what's wrong with a take's text, which is nothing if it's sound.

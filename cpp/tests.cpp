@@ -49,6 +49,7 @@ static const mocap::Options client{stage, {Unit::metres, Axis::z}, RotationOrder
 static void a_take_is_converted() {
   mocap::Converted take = mocap::convert(sample("leg.bvh"), client);
   EXPECT(take.frame_count == 2);
+  EXPECT(0 < take.drift_mm && take.drift_mm < 0.0001 && mocap::tolerance_mm == 0.1);
   EXPECT(take.bvh.find("OFFSET 0 0 0.9\n") != std::string::npos);
   EXPECT(take.bvh.find("Xposition Xrotation Yrotation Zrotation\n") != std::string::npos);
   EXPECT(mocap::check(take.bvh).empty());
