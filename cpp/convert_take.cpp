@@ -1,0 +1,85 @@
+// A small caller, which converts the take on its standard input.
+#include <cstdio>
+#include <iostream>
+
+#include "mocap.hpp"
+
+using mocap::Axis;
+using mocap::RotationOrder;
+using mocap::Unit;
+
+static const char usage[] =
+    "usage: convert_take UNIT UP NEW_UNIT NEW_UP ORDER [--remove JOINT]... [--remove-end-sites]\n"
+    "  UNIT is mm, cm, dm, m, in or ft, UP is x, y or z, and ORDER is such as zxy.\n"
+    "  It reads BVH from standard input, and writes BVH to standard output.\n";
+
+struct BadArgument {
+  std::string message;
+};
+
+template <class T>
+static T choose(const std::string &word, const std::vector<std::pair<std::string, T>> &choices) {
+  for (const auto &[name, value] : choices) {
+    if (word == name) return value;
+  }
+  throw BadArgument{"didn't expect \"" + word + "\""};
+}
+
+static mocap::Space parse_space(const std::string &unit, const std::string &up) {
+  return {choose<Unit>(unit, {{"mm", Unit::millimetres}, {"cm", Unit::centimetres},
+                              {"dm", Unit::decimetres}, {"m", Unit::metres},
+                              {"in", Unit::inches}, {"ft", Unit::feet}}),
+          choose<Axis>(up, {{"x", Axis::x}, {"y", Axis::y}, {"z", Axis::z}})};
+}
+
+static RotationOrder parse_order(const std::string &order) {
+  return choose<RotationOrder>(order, {{"xyz", RotationOrder::xyz}, {"xzy", RotationOrder::xzy},
+                                       {"yxz", RotationOrder::yxz}, {"yzx", RotationOrder::yzx},
+                                       {"zxy", RotationOrder::zxy}, {"zyx", RotationOrder::zyx}});
+}
+
+static mocap::Options parse_options(const std::vector<std::string> &args) {
+  if (args.size() < 5) throw BadArgument{"too few arguments"};
+  mocap::Options options{parse_space(args[0], args[1]), parse_space(args[2], args[3]),
+                         parse_order(args[4])};
+
+  for (std::size_t i = 5; i < args.size(); i++) {
+    if (args[i] == "--remove-end-sites") {
+      options.remove_end_sites = true;
+    } else if (args[i] == "--remove") {
+      if (++i == args.size()) throw BadArgument{"--remove needs a joint's name"};
+      options.remove_joints.push_back(args[i]);
+    } else {
+      throw BadArgument{"didn't expect \"" + args[i] + "\""};
+    }
+  }
+  return options;
+}
+
+static std::string read_input() {
+  std::string text;
+  char buffer[1 << 16];
+  while (std::size_t size = std::fread(buffer, 1, sizeof buffer, stdin)) text.append(buffer, size);
+  if (std::ferror(stdin)) throw std::runtime_error("can't read the take");
+  return text;
+}
+
+int main(int argc, char **argv) {
+  try {
+    mocap::Options options = parse_options({argv + 1, argv + argc});
+    mocap::Converted take = mocap::convert(read_input(), options);
+    if (!(std::cout << take.bvh << std::flush)) throw std::runtime_error("can't write the take");
+    std::cerr << "frames: " << take.frame_count << ", largest drift: " << std::fixed
+              << take.drift_mm << " mm\n";
+    return 0;
+  } catch (const BadArgument &bad) {
+    std::cerr << bad.message << "\n" << usage;
+    return 2;
+  } catch (const mocap::Refused &refused) {
+    for (const mocap::Problem &problem : refused.problems) std::cerr << problem.text() + "\n";
+    return 1;
+  } catch (const std::exception &error) {
+    std::cerr << error.what() << "\n";
+    return 1;
+  }
+}
