@@ -1,24 +1,15 @@
 // Tests the library as the stage's exporter would call it. It runs in the project's folder.
-#include <cstdio>
-#include <cstdlib>
 #include <fstream>
 #include <future>
 #include <sstream>
 
+#include "expect.hpp"
 #include "mocap.hpp"
 
 using mocap::Axis;
 using mocap::Cause;
 using mocap::RotationOrder;
 using mocap::Unit;
-
-#define EXPECT(condition)                                                 \
-  do {                                                                    \
-    if (!(condition)) {                                                   \
-      std::printf("%s:%d: failed: %s\n", __FILE__, __LINE__, #condition); \
-      std::exit(1);                                                       \
-    }                                                                     \
-  } while (false)
 
 static std::string sample(const std::string &name) {
   std::ifstream file("samples/" + name, std::ios::binary);
@@ -59,7 +50,8 @@ static void malformed_frames_are_located() {
   std::string damaged = replaced(replaced(sample("leg.bvh"), "0 0 0 0 0", "0 0"), "20", "\xff");
   auto refused = thrown<mocap::Refused>(damaged, client);
   EXPECT(refused && refused->problems.size() == 2 && mocap::check(damaged).size() == 2);
-  EXPECT(std::string(refused->what()) == "line 19, column 4: frame 1: expected 5 values, but found 2");
+  EXPECT(std::string(refused->what()) ==
+         "line 19, column 4: frame 1: expected 5 values, but found 2");
 
   const mocap::Problem &second = refused->problems[1];
   EXPECT(second.cause == Cause::not_a_number && second.frame == 2);

@@ -25,7 +25,7 @@ pub fn measure_drift(before: Animation, source: Space, after: Animation, target:
         fail Problem {
           cause: :beyond_tolerance,
           frame: frame + 1,
-          message: "{node.label()} would move {drift.to_fixed(3)} mm, and {tolerance_mm} is allowed",
+          message: "{node.label()} would move {drift.to_fixed(3)} mm, which is over {tolerance_mm}",
         }
       }
 

@@ -19,7 +19,7 @@ test "a move beyond the tolerance is refused, with its frame and its joint" {
   expect drift_after("2.5", "2.511") fails Problem {
     cause: :beyond_tolerance,
     frame: some(2),
-    message: "Hips would move 0.110 mm, and 0.1 is allowed",
+    message: "Hips would move 0.110 mm, which is over 0.1",
     ..,
   }
 }

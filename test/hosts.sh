@@ -15,6 +15,9 @@ compile() {
 compile tests
 $out/tests
 
+compile motion_tests
+$out/motion_tests
+
 compile convert_take
 
 # Runs the caller on a file, and expects an exit code and the first line of its standard error.

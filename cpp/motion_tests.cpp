@@ -1,0 +1,223 @@
+// Converts whole performances, and plays both texts in an independent player to compare them.
+#include <algorithm>
+#include <chrono>
+#include <map>
+#include <random>
+
+#include "expect.hpp"
+#include "mocap.hpp"
+#include "reference.hpp"
+
+using mocap::Axis;
+using mocap::RotationOrder;
+using mocap::Unit;
+using reference::about;
+using reference::Quaternion;
+using reference::Take;
+
+static const std::map<Unit, double> millimetres_in = {
+    {Unit::millimetres, 1}, {Unit::centimetres, 10}, {Unit::decimetres, 100},
+    {Unit::metres, 1000},   {Unit::inches, 25.4},    {Unit::feet, 304.8}};
+
+static const std::map<RotationOrder, std::string> axes_of = {
+    {RotationOrder::xyz, "XYZ"}, {RotationOrder::xzy, "XZY"}, {RotationOrder::yxz, "YXZ"},
+    {RotationOrder::yzx, "YZX"}, {RotationOrder::zxy, "ZXY"}, {RotationOrder::zyx, "ZYX"}};
+
+// Returns the quarter turn that stands the scene on its new up axis.
+static Quaternion tilt(Axis from, Axis to) {
+  if (from == to) return {1, 0, 0, 0};
+  char pivot = char('X' + 3 - int(from) - int(to));
+  return about(pivot, (int(from) + 1) % 3 == int(to) ? 90 : -90);
+}
+
+// Returns a take of a root and five limbs of twelve joints, named from L0J0 to L4J11, in every
+// rotation order. Each angle winds steadily, wraps at 180 degrees, and at times is a right angle.
+static std::string performance(Unit unit, int frame_count) {
+  std::mt19937 random(1);
+  auto between = [&](double low, double high) { return low + (high - low) * random() / 0x1p32; };
+  double mm = 1 / millimetres_in.at(unit);
+
+  struct Curve {
+    bool is_angle;
+    double start, speed;
+  };
+  std::vector<Curve> curves;
+  std::string text = "HIERARCHY\n";
+  auto open = [&](const std::string &title, const std::string &moves, const std::string &turns) {
+    text += title + "\n{\nOFFSET";
+    for (int i = 0; i < 3; i++) text += " " + std::to_string(between(-120, 120) * mm);
+    if (title != "End Site") text += "\nCHANNELS " + std::to_string(moves.size() + turns.size());
+    for (char axis : moves) text += std::string(" ") + axis + "position";
+    for (char axis : turns) text += std::string(" ") + axis + "rotation";
+    for (std::size_t i = 0; i < moves.size() + turns.size(); i++) {
+      curves.push_back({i >= moves.size(), between(-180, 180), between(-9, 9)});
+    }
+    text += "\n";
+  };
+
+  open("ROOT Hips", "XYZ", "ZXY");
+  for (int limb = 0; limb < 5; limb++) {
+    for (int joint = 0; joint < 12; joint++) {
+      std::string turns = axes_of.at(RotationOrder((limb + joint) % 6));
+      if (joint == 3) turns.resize(limb % 3);
+      std::string name = "L" + std::to_string(limb) + "J" + std::to_string(joint);
+      open("JOINT " + name, joint == 5 ? "ZY" : "", turns);
+    }
+    open("End Site", "", "");
+    for (int i = 0; i < 13; i++) text += "}\n";
+  }
+
+  text += "}\nMOTION\nFrames: " + std::to_string(frame_count) + "\nFrame Time: 0.008333\n";
+  for (int frame = 0; frame < frame_count; frame++) {
+    for (const Curve &curve : curves) {
+      double phase = curve.start + curve.speed * frame, angle = std::remainder(phase, 360);
+      if (frame % 20 == 19) angle = 90 * std::round(angle / 90);
+      text += std::to_string(curve.is_angle ? angle : 3000 * mm * std::sin(phase / 500)) + " ";
+    }
+    text += "\n";
+  }
+  return text;
+}
+
+// Compares every node that remains. The one End Site that removal may add has no counterpart.
+static void expect_same_poses(const Take &before, const Take &after, const mocap::Options &options,
+                              double drift_mm) {
+  std::vector<std::pair<std::size_t, std::size_t>> pairs;
+  for (std::size_t i = 0; i < before.nodes.size(); i++) {
+    for (std::size_t j = 0; j < after.nodes.size(); j++) {
+      if (before.nodes[i].name == after.nodes[j].name) pairs.push_back({i, j});
+    }
+  }
+  EXPECT(pairs.size() + 1 >= after.nodes.size());
+
+  Quaternion turn = tilt(options.source.up, options.target.up);
+  double old_mm = millimetres_in.at(options.source.unit);
+  double new_mm = millimetres_in.at(options.target.unit);
+  for (std::size_t frame = 0; frame < before.rows.size(); frame++) {
+    for (bool adds_positions : {true, false}) {
+      auto was = before.poses(frame, adds_positions), now = after.poses(frame, adds_positions);
+      for (auto [i, j] : pairs) {
+        reference::Vector a = turn.rotate(was[i].position), b = now[j].position;
+        double moved = std::hypot(a[0] * old_mm - b[0] * new_mm, a[1] * old_mm - b[1] * new_mm,
+                                  a[2] * old_mm - b[2] * new_mm);
+        EXPECT(moved <= (adds_positions ? drift_mm + 1e-9 : 0.1));
+
+        // A twist about a bone moves nothing, so the rotations are compared too.
+        Quaternion error = (turn * was[i].rotation * turn.inverse()).inverse() * now[j].rotation;
+        EXPECT(std::hypot(error.x, error.y, error.z) < 1e-5);
+      }
+    }
+  }
+}
+
+// Searches the angles that give the same rotation for any that are nearer the previous frame's.
+static void expect_nearest(const double *previous, const double *now, const std::string &axes) {
+  auto distance = [&](double a, double b, double c) {
+    return std::hypot(std::remainder(a - previous[0], 360), std::remainder(b - previous[1], 360),
+                      std::remainder(c - previous[2], 360));
+  };
+  auto rotation = [&](double a, double b, double c) {
+    return about(axes[0], a) * about(axes[1], b) * about(axes[2], c);
+  };
+
+  double step = std::hypot(now[0] - previous[0], now[1] - previous[1], now[2] - previous[2]) - 1e-9;
+  EXPECT(step <= distance(now[0], now[1], now[2]));
+  EXPECT(step <= distance(now[0] + 180, 180 - now[1], now[2] + 180));
+  if (std::remainder(now[1] - 90, 180) != 0) return;
+
+  Quaternion undo = rotation(now[0], now[1], now[2]).inverse();
+  for (double shift : {-90.0, -1.0, -0.01, 0.01, 1.0, 90.0}) {
+    for (double last : {now[2] + shift, now[2] - shift}) {
+      Quaternion error = undo * rotation(now[0] + shift, now[1], last);
+      bool is_same = std::hypot(error.x, error.y, error.z) < 1e-9;
+      EXPECT(!is_same || step <= distance(now[0] + shift, now[1], last));
+    }
+  }
+}
+
+static void expect_no_spin(const Take &take, const std::string &axes) {
+  std::size_t column = 0;
+  for (const reference::Node &node : take.nodes) {
+    column += node.channels.size();
+    if (node.channels.empty() || node.channels.back()[1] != 'r') continue;
+
+    for (int i = 0; i < 3; i++) {
+      EXPECT(node.channels.at(node.channels.size() - 3 + i) == axes.substr(i, 1) + "rotation");
+    }
+    for (std::size_t frame = 1; frame < take.rows.size(); frame++) {
+      expect_nearest(&take.rows[frame - 1][column - 3], &take.rows[frame][column - 3], axes);
+    }
+  }
+  for (const auto &row : take.rows) EXPECT(row.size() == column);
+}
+
+static std::vector<std::string> joints_of(const Take &take,
+                                          const std::vector<std::string> &except) {
+  std::vector<std::string> names;
+  for (const reference::Node &node : take.nodes) {
+    bool is_removed = std::count(except.begin(), except.end(), node.name) > 0;
+    if (!is_removed && node.name.find('/') == std::string::npos) names.push_back(node.name);
+  }
+  return names;
+}
+
+static void expect_faithful(const std::string &text, const mocap::Converted &converted,
+                            const mocap::Options &options) {
+  Take before(text), after(converted.bvh);
+  EXPECT(after.rows.size() == before.rows.size() && after.declared_frames == before.rows.size());
+  EXPECT(joints_of(after, {}) == joints_of(before, options.remove_joints));
+  EXPECT(converted.drift_mm <= 0.1);
+  expect_same_poses(before, after, options, converted.drift_mm);
+  expect_no_spin(after, axes_of.at(options.rotation_order));
+}
+
+static void every_convention_keeps_the_performance() {
+  for (int source = 0; source < 6 * 3; source++) {
+    mocap::Space from{Unit(source / 3), Axis(source % 3)};
+    std::string text = performance(from.unit, 40);
+    for (int target = 0; target < 6 * 3; target++) {
+      RotationOrder order = RotationOrder((source / 3 + target / 3) % 6);
+      mocap::Options options{from, {Unit(target / 3), Axis(target % 3)}, order};
+      if (target % 2 == 1) options.remove_joints = {"L1J11", "L1J10"};
+      options.remove_end_sites = source % 4 == 3;
+      expect_faithful(text, mocap::convert(text, options), options);
+    }
+  }
+}
+
+static const mocap::Options client{{Unit::centimetres, Axis::y}, {Unit::metres, Axis::z},
+                                   RotationOrder::xyz};
+
+static void ten_minutes_at_120_frames_a_second() {
+  std::string text = performance(Unit::centimetres, 10 * 60 * 120);
+  auto start = std::chrono::steady_clock::now();
+  mocap::Converted converted = mocap::convert(text, client);
+  std::chrono::duration<double> time = std::chrono::steady_clock::now() - start;
+
+  std::printf("Converted %zu MB in %.2f s, with a drift of %f mm.\n", text.size() / 1000000,
+              time.count(), converted.drift_mm);
+  expect_faithful(text, converted, client);
+}
+
+static void a_very_deep_tree_needs_no_stack() {
+  std::string text = "HIERARCHY ROOT a { OFFSET 0 0 0 CHANNELS 1 Xrotation ";
+  for (int i = 0; i < 200000; i++) text += "JOINT b { OFFSET 0 0.001 0 ";
+  text += std::string(200001, '}') + " MOTION Frames: 1 Frame Time: 1\n45";
+  EXPECT(mocap::check(mocap::convert(text, client).bvh).empty());
+}
+
+static void a_million_malformed_frames_are_all_located() {
+  std::string text = "HIERARCHY ROOT a { OFFSET 0 0 0 CHANNELS 1 Xrotation }";
+  text += " MOTION Frames: 1000000 Frame Time: 1\n";
+  for (int i = 0; i < 1000000; i++) text += "?\n";
+  std::vector<mocap::Problem> problems = mocap::check(text);
+  EXPECT(problems.size() == 1000000 && problems.back().place->line == 1000001);
+}
+
+int main() {
+  every_convention_keeps_the_performance();
+  ten_minutes_at_120_frames_a_second();
+  a_very_deep_tree_needs_no_stack();
+  a_million_malformed_frames_are_all_located();
+  std::puts("The motion tests passed.");
+}
