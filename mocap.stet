@@ -1,6 +1,6 @@
 // Converts BVH motion capture takes from one set of conventions to another.
 
-import ./src/animation { Animation }
+import ./src/animation { Animation, has_frames, joints, joints_except }
 import ./src/drift { measure_drift }
 import ./src/problems { Problem, Refusal }
 import ./src/reader { read_bvh }
@@ -52,6 +52,21 @@ export fn check(bvh: [u8]) -> List<Problem> {
 data Delivery { animation: Animation, drift_mm: F64 }
 
 fn deliver(take original: Animation, options: Options) -> Delivery {
+  spec before = old original
+
+  // The frame count never changes, and no channel gains or loses a value.
+  claim if succeeds { result.animation.frame_count == before.frame_count }
+  claim if succeeds and has_frames(before.nodes, before.frame_count) {
+    has_frames(result.animation.nodes, before.frame_count)
+  }
+
+  // Exactly the named joints are gone, and the others keep their order, names and depths.
+  claim if succeeds {
+    joints(result.animation.nodes) == joints_except(before.nodes, options.remove_joints)
+  }
+
+  claim if succeeds { result.drift_mm <= 0.1 }
+
   var kept = remove_joints(original, options.remove_joints)
   if options.remove_end_sites { remove_end_sites(edit kept) }
 

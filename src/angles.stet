@@ -1,6 +1,8 @@
 // Chooses among the angles that give one rotation. They're whole millionths of a degree, which is
 // what's written, so the choice is exact and rounding can't build up from frame to frame.
 
+part proofs/angles
+
 pub const per_degree = 1_000_000
 const quarter_turn = 90 * per_degree
 const half_turn = 180 * per_degree
@@ -22,6 +24,12 @@ pub data Lock { is_up: Bool, is_opposed: Bool, total: Int }
 
 // Returns the solution that's nearest `previous`, by the sum of the squares of the three changes.
 pub fn nearest(solutions: Solutions, previous: Angles) -> Angles {
+  claim is_solution(result, solutions) and none_is_nearer(result, solutions, previous)
+
+  // No angle goes the long way round, and a joint that holds its pose holds its angles.
+  claim is_within_half_a_turn(result, previous)
+  claim if is_solution(previous, solutions) { result == previous }
+
   match solutions {
     :regular(angles) => nearest_regular(angles, previous)
     :locked(lock) => nearest_locked(lock, previous)
@@ -29,13 +37,33 @@ pub fn nearest(solutions: Solutions, previous: Angles) -> Angles {
 }
 
 fn nearest_regular(angles: Angles, previous: Angles) -> Angles {
+  claim none_is_nearer(result, :regular(angles), previous)
+
   direct = shortest_step(previous, angles)
-  other = shortest_step(previous, flipped(angles))
-  after(previous, if squared_size(other) < squared_size(direct) { other } else { direct })
+  over = shortest_step(previous, flipped(angles))
+  chosen = after(previous, if squared_size(over) < squared_size(direct) { over } else { direct })
+
+  prove distance(chosen, previous) <= step_size(direct)
+    and distance(chosen, previous) <= step_size(over)
+  prove every other: Angles {
+    if is_same(other, angles) { step_size(direct) <= distance(other, previous) }
+  } by {
+    short_step_is_shortest(previous, direct, other)
+  }
+
+  prove every other: Angles {
+    if is_twin(other, angles) { step_size(over) <= distance(other, previous) }
+  } by {
+    short_step_is_shortest(previous, over, other)
+  }
+
+  chosen
 }
 
 // The first and the last angles share the change in their total equally.
 fn nearest_locked(lock: Lock, previous: Angles) -> Angles {
+  claim none_is_nearer(result, :locked(lock), previous)
+
   sign = if lock.is_opposed { -1 } else { 1 }
   gap = short_way(lock.total - (previous.first + sign * previous.last))
   middle = if lock.is_up { quarter_turn } else { -quarter_turn }
@@ -46,7 +74,14 @@ fn nearest_locked(lock: Lock, previous: Angles) -> Angles {
     last: sign * (gap - gap / 2),
   }
 
-  after(previous, step)
+  chosen = after(previous, step)
+  prove every other: Angles {
+    if is_in_lock(other, lock) { distance(chosen, previous) <= distance(other, previous) }
+  } by {
+    locked_step_is_shortest(lock, previous, chosen, other)
+  }
+
+  chosen
 }
 
 // Returns the other three angles that give the same rotation, by going over the top.
@@ -79,4 +114,51 @@ fn after(start: Angles, step: Angles) -> Angles {
     middle: start.middle + step.middle,
     last: start.last + step.last,
   }
+}
+
+// The terms of the claims, which share nothing with the code above.
+
+spec fn is_same_angle(a: Int, b: Int) -> Bool { (a - b) % 360_000_000 == 0 }
+
+pub spec fn is_solution(angles: Angles, solutions: Solutions) -> Bool {
+  match solutions {
+    :regular(given) => is_same(angles, given) or is_twin(angles, given)
+    :locked(lock) => is_in_lock(angles, lock)
+  }
+}
+
+pub spec fn none_is_nearer(chosen: Angles, solutions: Solutions, previous: Angles) -> Bool {
+  every other: Angles {
+    if is_solution(other, solutions) { distance(chosen, previous) <= distance(other, previous) }
+  }
+}
+
+spec fn is_same(a: Angles, b: Angles) -> Bool {
+  is_same_angle(a.first, b.first)
+    and is_same_angle(a.middle, b.middle)
+    and is_same_angle(a.last, b.last)
+}
+
+spec fn is_twin(a: Angles, b: Angles) -> Bool {
+  is_same_angle(a.first - b.first, 180_000_000)
+    and is_same_angle(a.middle + b.middle, 180_000_000)
+    and is_same_angle(a.last - b.last, 180_000_000)
+}
+
+spec fn is_in_lock(angles: Angles, lock: Lock) -> Bool {
+  total = if lock.is_opposed { angles.first - angles.last } else { angles.first + angles.last }
+  is_same_angle(total, lock.total)
+    and is_same_angle(angles.middle, if lock.is_up { 90_000_000 } else { -90_000_000 })
+}
+
+spec fn square(n: Int) -> Int { n * n }
+
+pub spec fn distance(a: Angles, b: Angles) -> Int {
+  square(a.first - b.first) + square(a.middle - b.middle) + square(a.last - b.last)
+}
+
+pub spec fn is_within_half_a_turn(a: Angles, b: Angles) -> Bool {
+  (a.first - b.first).abs() <= 180_000_000
+    and (a.middle - b.middle).abs() <= 180_000_000
+    and (a.last - b.last).abs() <= 180_000_000
 }

@@ -33,3 +33,24 @@ pub fn Node.label(self) -> Text {
 // The nodes are in the file's order, so a node's parent is the last one before it that's less deep.
 // Being flat, the tree needs no recursion, and a deep one can't exhaust the caller's stack.
 pub data Animation { nodes: List<Node>, frame_count: Size, frame_time: Number }
+
+// Each node's name and depth, in order, which is all that makes up the tree's shape.
+pub spec fn outline(nodes: [Node]) -> [(List<u8>?, Size)] {
+  nodes.map(node => (node.name, node.depth))
+}
+
+// The same for just the joints, apart from those that have one of these names.
+pub spec fn joints_except(nodes: [Node], names: [List<u8>]) -> [(List<u8>?, Size)] {
+  outline(nodes).filter(entry => entry.0 is some(name) and not names.has(name))
+}
+
+pub spec fn joints(nodes: [Node]) -> [(List<u8>?, Size)] {
+  outline(nodes).filter(entry => entry.0 is not none)
+}
+
+// Whether every channel has a value for each frame, and no more.
+pub spec fn has_frames(nodes: [Node], frame_count: Int) -> Bool {
+  every node in nodes {
+    every channel in node.channels { channel.values.size == frame_count }
+  }
+}

@@ -29,3 +29,23 @@ pub fn Tilt.apply(self, point: [F64; 3]) -> [F64; 3] {
 pub fn Direction.signed(self, value: F64) -> F64 {
   if @is_negative { -value } else { value }
 }
+
+// Up stays up.
+claim every tilt: Tilt {
+  tilt.direction_of(tilt.old_up) == Direction { axis: tilt.new_up }
+}
+
+// Nothing is mirrored: the turned X crossed with the turned Y is still the turned Z.
+claim every tilt: Tilt {
+  is_cross_product(tilt.direction_of(:x), tilt.direction_of(:y), tilt.direction_of(:z))
+}
+
+spec fn is_cross_product(a: Direction, b: Direction, c: Direction) -> Bool {
+  along(c, :x) == along(a, :y) * along(b, :z) - along(a, :z) * along(b, :y)
+    and along(c, :y) == along(a, :z) * along(b, :x) - along(a, :x) * along(b, :z)
+    and along(c, :z) == along(a, :x) * along(b, :y) - along(a, :y) * along(b, :x)
+}
+
+spec fn along(direction: Direction, axis: Axis) -> Int {
+  if direction.axis != axis { 0 } else if direction.is_negative { -1 } else { 1 }
+}

@@ -14,6 +14,8 @@ export const tolerance_mm = 0.1
 pub fn measure_drift(before: Animation, source: Space, after: Animation, target: Space) -> F64 {
   require before.nodes.size == after.nodes.size, before.frame_count == after.frame_count
 
+  claim if succeeds { result <= 0.1 }
+
   tilt = Tilt { old_up: source.up, new_up: target.up }
   var largest = 0.0, old_chain = List<Pose>(), new_chain = List<Pose>()
   for frame in 0..before.frame_count {

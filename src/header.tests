@@ -5,7 +5,7 @@ fn header_of(text: [u8]) -> Header {
   read_header(edit input)
 }
 
-fn outline(text: Str) -> List<Text> {
+fn summary(text: Str) -> List<Text> {
   header_of(text).nodes.map(node => {
     "{node.depth} {node.label()} {node.offset} {node.channels.map(c => c.name()).join(" ")}".trim()
   })
@@ -21,7 +21,7 @@ fn complaint(text: Str) -> Text {
 }
 
 test "the tree, the frame count and the frame time are read" {
-  expect outline(leg) == [
+  expect summary(leg) == [
     "0 Hips [0, 90, 0] Xposition Zrotation Xrotation Yrotation",
     "1 Left Knee [1.5, -40, 0.5] Xrotation",
     "2 End Site [0, -45, 0]",
@@ -41,12 +41,12 @@ test "other exporters' habits are accepted" {
     leg.replace("Frames: 2", "Frames :2"),
   )
 
-  expect outline(text) == outline(leg)
+  expect summary(text) == summary(leg)
 }
 
 test "there may be several roots, and joints with no channels" {
   text = `HIERARCHY ROOT a:Hips { OFFSET 0 0 0 CHANNELS 0 } ROOT Pūkeko { OFFSET 1 2 3 }`
-  expect outline("{text} MOTION Frames: 0 Frame Time: 0")
+  expect summary("{text} MOTION Frames: 0 Frame Time: 0")
     == ["0 a:Hips [0, 0, 0]", "0 Pūkeko [1, 2, 3]"]
 }
 

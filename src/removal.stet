@@ -1,6 +1,6 @@
 // Removes unwanted joints from the ends of the tree.
 
-import ./animation { Animation, Node }
+import ./animation { Animation, Node, has_frames, joints, joints_except }
 import ./problems { Problem, quoted }
 
 // Removes each joint that has one of these names, with its channels and its End Sites. All the
@@ -9,6 +9,15 @@ import ./problems { Problem, quoted }
 // A joint that's left with nothing below it gets an End Site where its first child was, so that its
 // bone keeps its length and direction.
 pub fn remove_joints(take animation: Animation, names: [List<u8>]) -> Animation {
+  claim if succeeds {
+    joints(result.nodes) == joints_except((old animation).nodes, names)
+  }
+
+  claim if succeeds { result.frame_count == (old animation).frame_count }
+  claim if succeeds and has_frames((old animation).nodes, result.frame_count) {
+    has_frames(result.nodes, result.frame_count)
+  }
+
   check_removable(animation.nodes, names)
 
   Animation { nodes, frame_count, frame_time } = take animation
@@ -23,6 +32,9 @@ pub fn remove_joints(take animation: Animation, names: [List<u8>]) -> Animation 
 }
 
 pub fn remove_end_sites(edit animation: Animation) {
+  claim joints(animation.nodes) == joints((old animation).nodes)
+
+  proof joints_need_no_end_sites(animation.nodes)
   animation.nodes.retain(node => node.name is not none)
 }
 
@@ -55,11 +67,23 @@ fn not_removable(node: Node, reason: Str) -> Problem {
 }
 
 fn prune(take nodes: List<Node>, names: [List<u8>]) -> List<Node> {
+  claim joints(result) == joints_except(old nodes, names)
+  claim every count: Size {
+    if has_frames(old nodes, count) { has_frames(result, count) }
+  }
+
   var kept = List<Node>()
   var removed_depth: Size? = none  // This is set from a removed joint until the next kept node.
   var new_end: Node? = none  // This is only added if its parent turns out to have no other child.
 
-  for node in take nodes {
+  for index, node in take nodes {
+    invariant joints(kept) == joints_except((old nodes)[..index], names)
+    invariant every count: Size {
+      if has_frames(old nodes, count) { has_frames(kept, count) }
+    }
+
+    invariant if new_end is some(end) { end.name is none and end.channels.is_empty() }
+
     is_inside_removed = removed_depth is some(depth) and node.depth > depth
     if is_named(node, names) {
       if is_inside_removed { continue }
@@ -76,4 +100,10 @@ fn prune(take nodes: List<Node>, names: [List<u8>]) -> List<Node> {
 
   if new_end is some(end) { kept.push(end) }
   kept
+}
+
+proof fn joints_need_no_end_sites(nodes: [Node]) {
+  claim joints(nodes.filter(node => node.name is not none)) == joints(nodes)
+
+  if nodes.size > 0 { joints_need_no_end_sites(nodes[..nodes.size - 1]) }
 }

@@ -1,7 +1,7 @@
 // Rewrites each joint's rotation in another order.
 
-import ./angles { Angles, nearest }
-import ./animation { Animation, Channel, Node, Number }
+import ./angles { Angles, is_within_half_a_turn, nearest, none_is_nearer }
+import ./animation { Animation, Channel, Node, Number, has_frames, outline }
 import ./axes { Axis }
 import ./problems { Problem }
 import ./rotations { Matrix, RotationOrder, from_degrees, to_degrees }
@@ -9,6 +9,12 @@ import ./rotations { Matrix, RotationOrder, from_degrees, to_degrees }
 // Each joint gets its position channels as X, Y and Z, and then, if it rotates at all, three
 // rotation channels in `order`.
 pub fn change_order(take animation: Animation, order: RotationOrder) -> Animation {
+  claim if succeeds { outline(result.nodes) == outline((old animation).nodes) }
+  claim if succeeds { result.frame_count == (old animation).frame_count }
+  claim if succeeds and has_frames((old animation).nodes, result.frame_count) {
+    has_frames(result.nodes, result.frame_count)
+  }
+
   var changed = animation
   for edit node in changed.nodes { reorder(edit node, changed.frame_count, order) }
   changed
@@ -34,8 +40,20 @@ fn rotation_channels(node: Node, frame_count: Size, order: RotationOrder) -> Lis
 
 // Returns the joint's angles in each frame.
 fn angle_track(node: Node, frame_count: Size, order: RotationOrder) -> List<Angles> {
+  claim result.size == frame_count
+  claim every frame in 1..frame_count { is_within_half_a_turn(result[frame], result[frame - 1]) }
+  claim every frame in 1..frame_count {
+    none_is_nearer(result[frame], rotation_at(node, frame).solutions(order), result[frame - 1])
+  }
+
   var track = List<Angles>()
   for frame in 0..frame_count {
+    invariant track.size == frame
+    invariant every done in 1..frame { is_within_half_a_turn(track[done], track[done - 1]) }
+    invariant every done in 1..frame {
+      none_is_nearer(track[done], rotation_at(node, done).solutions(order), track[done - 1])
+    }
+
     previous = track.last() else starting_angles(node, order)
     track.push(nearest(rotation_at(node, frame).solutions(order), previous))
   }
@@ -60,7 +78,7 @@ fn starting_angle(node: Node, axis: Axis) -> Int {
 }
 
 // Returns a joint's rotation, relative to its parent.
-pub fn rotation_at(node: Node, frame: Int) -> Matrix {
+fn rotation_at(node: Node, frame: Int) -> Matrix {
   var matrix = Matrix.identity()
   for channel in node.channels {
     if channel.motion is :rotation { matrix.turn(channel.axis, channel.values[frame]) }

@@ -1,7 +1,7 @@
 // Moves a take to other units and another up axis.
 
 import arrays
-import ./animation { Animation, Channel, Node, Number }
+import ./animation { Animation, Channel, Node, Number, has_frames, outline }
 import ./axes { Axis, Tilt }
 import ./problems { Problem }
 
@@ -21,6 +21,12 @@ pub data Space { unit: Unit, up: Axis }
 // The whole scene is turned, and each joint's own axes with it. So an angle about one axis becomes
 // the same angle about that axis's new direction, and needs no trigonometry.
 pub fn change_space(animation: Animation, source: Space, target: Space) -> Animation {
+  claim if succeeds { outline(result.nodes) == outline(animation.nodes) }
+  claim if succeeds { result.frame_count == animation.frame_count }
+  claim if succeeds and has_frames(animation.nodes, animation.frame_count) {
+    has_frames(result.nodes, result.frame_count)
+  }
+
   change = Change {
     tilt: Tilt { old_up: source.up, new_up: target.up },
     scale: F64(source.unit.micrometres) / F64(target.unit.micrometres),
@@ -33,6 +39,12 @@ pub fn change_space(animation: Animation, source: Space, target: Space) -> Anima
 type Change { tilt: Tilt, scale: F64, unit: Unit }
 
 fn Change.node(self, node: Node) -> Node {
+  claim if succeeds { result.name == node.name and result.depth == node.depth }
+  claim if succeeds { result.channels.size == node.channels.size }
+  claim if succeeds {
+    every i, channel in result.channels { channel.values.size == node.channels[i].values.size }
+  }
+
   offset = @tilt.apply(arrays.map(node.offset, value => F64(value)))
   Node {
     name: node.name,
@@ -43,6 +55,8 @@ fn Change.node(self, node: Node) -> Node {
 }
 
 fn Change.channel(self, channel: Channel, node: Node) -> Channel {
+  claim if succeeds { result.values.size == channel.values.size }
+
   direction = @tilt.direction_of(channel.axis)
   values = List.filled_by(channel.values.size, index => {
     value = direction.signed(channel.values[index])

@@ -1,0 +1,72 @@
+// Why the angles that are chosen are the nearest.
+
+part of angles
+
+// A change of at most half a turn is the smallest that reaches its angle.
+proof fn short_way_is_shortest(short: Int, change: Int) {
+  require short.abs() <= 180_000_000, is_same_angle(change, short)
+
+  claim short.abs() <= change.abs()
+  claim square(short) <= square(change)
+}
+
+// Three such changes are the smallest that reach those three angles.
+proof fn short_step_is_shortest(previous: Angles, step: Angles, other: Angles) {
+  claim if is_short_step(previous, step, other) { step_size(step) <= distance(other, previous) }
+
+  if is_short_step(previous, step, other) {
+    short_way_is_shortest(step.first, other.first - previous.first)
+    short_way_is_shortest(step.middle, other.middle - previous.middle)
+    short_way_is_shortest(step.last, other.last - previous.last)
+  }
+}
+
+spec fn is_short_step(previous: Angles, step: Angles, other: Angles) -> Bool {
+  step.first.abs() <= 180_000_000
+    and step.middle.abs() <= 180_000_000
+    and step.last.abs() <= 180_000_000
+    and is_same_angle(other.first - previous.first, step.first)
+    and is_same_angle(other.middle - previous.middle, step.middle)
+    and is_same_angle(other.last - previous.last, step.last)
+}
+
+spec fn step_size(step: Angles) -> Int {
+  square(step.first) + square(step.middle) + square(step.last)
+}
+
+// Two changes that have to add up to a gap are smallest when they're as equal as can be.
+proof fn even_split_is_shortest(a: Int, b: Int, x: Int, y: Int) {
+  require (a - b).abs() <= 1, (a + b).abs() <= 180_000_000, is_same_angle(x + y, a + b)
+
+  claim square(a) + square(b) <= square(x) + square(y)
+
+  short_way_is_shortest(a + b, x + y)
+  prove 2 * (square(a) + square(b)) == square(a + b) + square(a - b)
+  prove 2 * (square(x) + square(y)) == square(x + y) + square(x - y)
+  prove square(a - b) <= 1
+  prove square(x - y) >= 0
+}
+
+proof fn locked_step_is_shortest(lock: Lock, previous: Angles, chosen: Angles, other: Angles) {
+  require is_in_lock(chosen, lock), is_within_half_a_turn(chosen, previous)
+  require is_even_split(lock, previous, chosen)
+
+  claim if is_in_lock(other, lock) { distance(chosen, previous) <= distance(other, previous) }
+
+  if is_in_lock(other, lock) {
+    short_way_is_shortest(chosen.middle - previous.middle, other.middle - previous.middle)
+    (a, x) = (chosen.first - previous.first, other.first - previous.first)
+    (b, y) = (chosen.last - previous.last, other.last - previous.last)
+    if lock.is_opposed {
+      even_split_is_shortest(a, -b, x, -y)
+    } else {
+      even_split_is_shortest(a, b, x, y)
+    }
+  }
+}
+
+spec fn is_even_split(lock: Lock, previous: Angles, chosen: Angles) -> Bool {
+  a = chosen.first - previous.first
+  b = if lock.is_opposed { previous.last - chosen.last } else { chosen.last - previous.last }
+  (a - b).abs() <= 1 and (a + b).abs() <= 180_000_000
+}
