@@ -40,3 +40,51 @@ test "every small skeleton is converted, with its frames and its joints" (
   expect converted.nodes.map(it => (it.name, it.depth))
     == original.nodes.map(it => (it.name, it.depth))
 }
+
+type Piece =
+  | open
+  | close
+  | joint
+  | end_site
+  | line_end
+  | minus
+  | digit
+  | exponent
+  | colon
+  | byte(u8)
+
+fn Piece.bytes(self) -> List<u8> {
+  match self {
+    :open => concat(["\{"])
+    :close => concat(["}"])
+    :joint => concat([" JOINT a \{ OFFSET 1 2 3 } "])
+    :end_site => concat([" End Site \{ OFFSET 1 2 3 } "])
+    :line_end => concat(["\r"])
+    :minus => concat(["-"])
+    :digit => concat(["9"])
+    :exponent => concat(["e8"])
+    :colon => concat([":"])
+    :byte(byte) => [byte]
+  }
+}
+
+// A damaged take is either refused for a reason, or delivered as a sound one.
+fn expect_sound_or_refused(text: [u8]) {
+  converted = convert(text, to_z_up_metres) catch refusal {
+    expect not refusal.problems.is_empty()
+    return
+  }
+
+  expect check(text).is_empty() and check(converted.bvh).is_empty()
+}
+
+test "a take may be cut off anywhere" {
+  for size in 0..=leg.size { expect_sound_or_refused(leg.bytes[..size]) }
+}
+
+test "a take may be damaged anywhere" (piece: Piece, replaces_a_byte: Bool) {
+  for at in 0..leg.size {
+    rest = leg.bytes[at + Int(replaces_a_byte)..]
+    expect_sound_or_refused(concat([leg.bytes[..at], piece.bytes(), rest]))
+  }
+}
