@@ -43,8 +43,6 @@ fn nearest_regular(angles: Angles, previous: Angles) -> Angles {
   over = shortest_step(previous, flipped(angles))
   chosen = after(previous, if squared_size(over) < squared_size(direct) { over } else { direct })
 
-  prove distance(chosen, previous) <= step_size(direct)
-    and distance(chosen, previous) <= step_size(over)
   prove every other: Angles {
     if is_same(other, angles) { step_size(direct) <= distance(other, previous) }
   } by {

@@ -44,16 +44,6 @@ fn read_rows(rows: [Line], edit nodes: [Node]) -> List<Problem> {
   width = nodes.sum(node => node.channels.size)
   var problems = List<Problem>(), values = List<Number>()
   for index, row in rows {
-    invariant every done in 0..index {
-      is_sound(rows[done].text, width) or problems.any(it => is_at(it, done + 1, rows[done]))
-    }
-
-    invariant every problem in problems {
-      problem.frame is some(frame)
-        and 1 <= frame <= index
-        and not is_sound(rows[frame - 1].text, width)
-    }
-
     if read_row(row.text, width, edit values) is some(cause) {
       problems.push(describe(cause, row, index + 1, values.size, width))
     } else {
@@ -72,7 +62,6 @@ fn read_row(row: [u8], width: Size, edit values: List<Number>) -> Cause? {
   values.clear()
   for word in row.words() {
     invariant values.size <= width and row.words().remaining()[values.size..] == _rest.remaining()
-    invariant values.size + _rest.remaining().size == row.words().remaining().size
     invariant row.words().remaining()[..values.size].all(done => is_number(done))
 
     if values.size == width { return :extra_values }

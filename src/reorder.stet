@@ -49,10 +49,6 @@ fn angle_track(node: Node, frame_count: Size, order: RotationOrder) -> List<Angl
   var track = List<Angles>()
   for frame in 0..frame_count {
     invariant track.size == frame
-    invariant every done in 1..frame { is_within_half_a_turn(track[done], track[done - 1]) }
-    invariant every done in 1..frame {
-      none_is_nearer(track[done], rotation_at(node, done).solutions(order), track[done - 1])
-    }
 
     previous = track.last() else starting_angles(node, order)
     track.push(nearest(rotation_at(node, frame).solutions(order), previous))

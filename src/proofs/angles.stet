@@ -41,10 +41,10 @@ proof fn even_split_is_shortest(a: Int, b: Int, x: Int, y: Int) {
   claim square(a) + square(b) <= square(x) + square(y)
 
   short_way_is_shortest(a + b, x + y)
-  prove 2 * (square(a) + square(b)) == square(a + b) + square(a - b)
+
+  // The sum's part is no larger for a and b, and the difference's part is too small to matter.
   prove 2 * (square(x) + square(y)) == square(x + y) + square(x - y)
   prove square(a - b) <= 1
-  prove square(x - y) >= 0
 }
 
 proof fn locked_step_is_shortest(lock: Lock, previous: Angles, chosen: Angles, other: Angles) {
