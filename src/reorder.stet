@@ -1,6 +1,6 @@
 // Rewrites each joint's rotation in another order.
 
-import ./angles { Angles, is_within_half_a_turn, nearest, none_is_nearer }
+import ./angles { Angles, is_solution, is_within_half_a_turn, nearest, none_is_nearer }
 import ./animation { Animation, Channel, Node, Number, has_frames, outline }
 import ./axes { Axis }
 import ./problems { Problem }
@@ -41,6 +41,10 @@ fn rotation_channels(node: Node, frame_count: Size, order: RotationOrder) -> Lis
 // Returns the joint's angles in each frame.
 fn angle_track(node: Node, frame_count: Size, order: RotationOrder) -> List<Angles> {
   claim result.size == frame_count
+  claim every frame, angles in result {
+    is_solution(angles, rotation_at(node, frame).solutions(order))
+  }
+
   claim every frame in 1..frame_count { is_within_half_a_turn(result[frame], result[frame - 1]) }
   claim every frame in 1..frame_count {
     none_is_nearer(result[frame], rotation_at(node, frame).solutions(order), result[frame - 1])
