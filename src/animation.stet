@@ -25,6 +25,8 @@ pub data Node {
   channels: List<Channel> = [],
 }
 
+pub fn Node.offset_vector(self) -> [F64; 3] { [@offset[0], @offset[1], @offset[2]] }
+
 // Returns what to call the node in a message.
 pub fn Node.label(self) -> Text {
   if @name is some(name) { name.utf8_lossy() } else { "End Site" }

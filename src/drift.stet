@@ -47,7 +47,7 @@ fn locate(node: Node, frame: Int, edit chain: List<Pose>) -> [F64; 3] {
   chain.truncate(node.depth)
   parent = chain.last() else Pose { position: [0.0; 3], rotation: Matrix.identity() }
 
-  var pose = parent, shift = [F64(node.offset[0]), F64(node.offset[1]), F64(node.offset[2])]
+  var pose = parent, shift = node.offset_vector()
   for channel in node.channels {
     match channel.motion {
       :position => shift[Int(channel.axis)] += channel.values[frame]

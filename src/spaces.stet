@@ -1,11 +1,10 @@
 // Moves a take to other units and another up axis.
 
-import arrays
 import ./animation { Animation, Channel, Node, Number, has_frames, outline }
 import ./axes { Axis, Tilt }
 import ./problems { Problem }
 
-// `places` is how many decimals are written, which is enough for about a nanometre.
+// A unit of length. Lengths are written with `places` decimals, which is about a nanometre.
 pub table Unit | micrometres: Int | places: Int {
   millimetres  | 1_000            | 6
   centimetres  | 10_000           | 7
@@ -45,11 +44,11 @@ fn Change.node(self, node: Node) -> Node {
     every i, channel in result.channels { channel.values.size == node.channels[i].values.size }
   }
 
-  offset = @tilt.apply(arrays.map(node.offset, value => F64(value)))
+  [x, y, z] = @tilt.apply(node.offset_vector())
   Node {
     name: node.name,
     depth: node.depth,
-    offset: arrays.map(offset, value => @length(value, node, none)),
+    offset: [@length(x, node, none), @length(y, node, none), @length(z, node, none)],
     channels: node.channels.map(channel => @channel(channel, node)),
   }
 }
