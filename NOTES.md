@@ -16,3 +16,35 @@
    previous frame's are written.
 5. A malformed frame is never delivered, and I'm told where each one is.
 6. No file, however damaged, crashes the exporter.
+
+## Other rules
+Reading
+- A frame is one line. Blank lines are skipped, and a line may end with LF, CR LF or CR.
+- A take whose number of rows isn't its `Frames:` is refused, and its bad rows are listed too.
+- A fault in the header is reported alone, and a malformed frame once, at its first fault.
+- Frames, lines and columns count from 1. Columns count bytes.
+- A number more than a billion from zero is refused, whether it's read or would be written. Beyond
+  that, a float has too few decimals to keep a joint in place.
+- Keywords and channel names may be in either case. A byte order mark is dropped.
+- A joint's name runs to the end of its line or to a `{`. It may have spaces, and its bytes are kept
+  whatever their encoding.
+- There may be several roots. A joint may have any of the six channels in any order, but none twice.
+- A joint is moved by its position channels before it's rotated, wherever they're listed.
+- The frame time may be 0, but not negative. Its value never changes.
+
+Converting
+- A joint's position channels are written first, as X, Y and Z. A joint with one or two rotation
+  channels gets all three, and one with none gets none.
+- Angles may go past 180 or 360 degrees, so that a joint that keeps turning never jumps back.
+- The first frame's angles are those nearest its own original angles about the same axes.
+- A middle angle within 0.0002 degrees of a right angle is written as that right angle. The other
+  two then share their change equally.
+- Angles are rounded to six decimals, and lengths to about a nanometre. Numbers are written with no
+  exponent and no trailing zeros, lines end with LF, and the tree is indented by up to 64 tabs.
+
+Removing
+- Names have to match exactly, and every joint with that name goes. A name that no joint has is
+  refused, since it's probably misspelled.
+- A root can't be removed, and nor can the last joints that have channels, if the take has frames.
+- A joint that loses all that was below it gets an End Site at its first child's offset, unless End
+  Sites are being left out.
