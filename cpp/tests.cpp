@@ -58,6 +58,41 @@ static void malformed_frames_are_located() {
   EXPECT(second.place && second.place->line == 20 && second.place->column == 8);
 }
 
+// Returns the cause of a conversion's only problem.
+static Cause cause_of(const std::string &bvh, const mocap::Options &options = client) {
+  auto refused = thrown<mocap::Refused>(bvh, options);
+  EXPECT(refused && refused->problems.size() == 1);
+  return refused->problems[0].cause;
+}
+
+static void each_cause_has_its_own_name() {
+  std::string leg = sample("leg.bvh");
+  EXPECT(cause_of(replaced(leg, "ROOT", "BOOT")) == Cause::bad_header);
+  EXPECT(cause_of(replaced(leg, "Frames: 2", "Frames: 3")) == Cause::wrong_frame_count);
+  EXPECT(cause_of(replaced(leg, "20 30", "20")) == Cause::missing_values);
+  EXPECT(cause_of(replaced(leg, "20 30", "20 25 30")) == Cause::extra_values);
+  EXPECT(cause_of(replaced(leg, "20 30", "20 nan")) == Cause::not_a_number);
+  EXPECT(cause_of(replaced(leg, "20 30", "20 3e38")) == Cause::too_large);
+  EXPECT(cause_of(replaced(leg, "0 -45 0", "0 -45000000 0")) == Cause::beyond_tolerance);
+
+  mocap::Options options = client;
+  options.remove_joints = {"Tail"};
+  EXPECT(cause_of(leg, options) == Cause::unknown_joint);
+  options.remove_joints = {"Hips"};
+  EXPECT(cause_of(leg, options) == Cause::not_removable);
+}
+
+// motion_tests.cpp ties each unit and order to its name, but it takes the axes by number.
+static void each_axis_has_its_own_name() {
+  auto has_hips_at = [](Axis up, const std::string &offset) {
+    mocap::Options options{stage, {Unit::centimetres, up}, RotationOrder::xyz};
+    return mocap::convert(sample("leg.bvh"), options).bvh.find(offset) != std::string::npos;
+  };
+  EXPECT(has_hips_at(Axis::x, "OFFSET 90 0 0\n"));
+  EXPECT(has_hips_at(Axis::y, "OFFSET 0 90 0\n"));
+  EXPECT(has_hips_at(Axis::z, "OFFSET 0 0 90\n"));
+}
+
 static void end_joints_are_removed() {
   mocap::Options options = client;
   options.remove_joints = {"Left Knee"};
@@ -102,6 +137,8 @@ static void threads_convert_at_once() {
 int main() {
   a_take_is_converted();
   malformed_frames_are_located();
+  each_cause_has_its_own_name();
+  each_axis_has_its_own_name();
   end_joints_are_removed();
   no_text_is_a_bad_header();
   a_bad_enum_throws_and_the_next_call_works();

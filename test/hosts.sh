@@ -41,3 +41,58 @@ expect_run $out/damaged.bvh 1 "line 20, column 11: frame 2: value 4, \"nan\", is
   cm y m z xyz
 expect_run samples/leg.bvh 2 "didn't expect \"km\"" cm y km z xyz
 expect_run samples/leg.bvh 2 "--remove needs a joint's name" cm y m z xyz --remove
+expect_run samples/leg.bvh 2 "too few arguments" cm y m z
+expect_run samples/leg.bvh 2 "didn't expect \"--keep\"" cm y m z xyz --keep
+
+# Every malformed frame is printed, and not just the first.
+sed 's/^0 0 0 0 0$/0 0/' $out/damaged.bvh > $out/twice.bvh
+expect_run $out/twice.bvh 1 "line 19, column 4: frame 1: expected 5 values, but found 2" \
+  cm y m z xyz
+[ "$(cut -d : -f 2 $out/errors.txt | tr -d '\n')" = " frame 1 frame 2" ]
+
+# Converts the leg, and expects the first line that has a keyword to be the one given.
+expect_line() {
+  expected=$1
+  shift
+  $out/convert_take "$@" < samples/leg.bvh > $out/take.bvh 2> $out/errors.txt
+  actual=$(grep -m 1 "${expected%% *}" $out/take.bvh | tr -d '\t')
+  [ "$actual" = "$expected" ] || { echo "$*: expected $expected, but found $actual"; exit 1; }
+}
+
+# Each word means what it says, for the source and for the target. The hips are at (0, 90, 0).
+expect_unit() {
+  expect_line "OFFSET 0 $2 0" "$1" y mm y xyz
+  expect_line "OFFSET 0 $3 0" cm y "$1" y xyz
+}
+
+expect_unit mm 90 900
+expect_unit cm 900 90
+expect_unit dm 9000 9
+expect_unit m 90000 0.9
+expect_unit in 2286 35.43307087
+expect_unit ft 27432 2.952755906
+
+expect_line 'OFFSET 90 0 0' cm y cm x xyz
+expect_line 'OFFSET 0 0 90' cm y cm z xyz
+expect_line 'OFFSET -90 0 0' cm x cm y xyz
+expect_line 'OFFSET 0 0 -90' cm z cm y xyz
+
+for order in xyz xzy yxz yzx zxy zyx; do
+  channels=$(echo $order | tr xyz XYZ | sed 's/./ &rotation/g')
+  expect_line "CHANNELS 4 Xposition$channels" cm y cm y $order
+done
+
+# Converts the leg with some flags, and expects the nodes that are left.
+expect_nodes() {
+  expected=$1
+  shift
+  $out/convert_take cm y cm y xyz "$@" < samples/leg.bvh > $out/take.bvh 2> $out/errors.txt
+  actual=$(grep -E 'JOINT|End Site' $out/take.bvh | tr -d '\t' | paste -s -d , -)
+  [ "$actual" = "$expected" ] || { echo "$*: expected $expected, but found $actual"; exit 1; }
+}
+
+expect_nodes 'JOINT Left Knee,End Site'
+expect_nodes 'End Site' --remove 'Left Knee'
+expect_nodes 'JOINT Left Knee' --remove-end-sites
+expect_run samples/leg.bvh 1 "there's no joint named \"Tail\"" \
+  cm y m z xyz --remove 'Left Knee' --remove Tail --remove 'Left Knee'
