@@ -1,5 +1,7 @@
 // Steps through BVH text, and keeps count of its lines. A line may end with LF, CR LF or CR.
 
+part proofs/scanner
+
 import ./problems { Place }
 
 const spaces = ascii_set(" \t\u{c}")
@@ -7,22 +9,38 @@ const line_ends = ascii_set("\r\n")
 const word_ends = ascii_set(" \t\u{c}\r\n\{}:")
 const name_ends = ascii_set("\r\n\{")
 
-pub type Scanner { text: [u8], at: Size = 0, line: Int = 1, line_start: Size = 0 }
-  where at <= text.size
+pub type Scanner {
+  pub readonly text: [u8],
+  pub readonly at: Size = 0,
+  line: Int = 1,
+  line_start: Size = 0,
+} where at <= text.size
+  claim @line == line_of(@text, @at) and is_line_start(@text, @line_start, @at)
 
 pub fn Scanner.new(text: [u8]) -> Scanner {
   Scanner { text: text.strip_prefix("\u{feff}") else text }
 }
 
-pub fn Scanner.place(self) -> Place { Place { line: @line, column: @at - @line_start + 1 } }
+pub fn Scanner.place(self) -> Place {
+  claim is_place_of(result, @text, @at)
+
+  Place { line: @line, column: @at - @line_start + 1 }
+}
 
 // Moves past spaces and line ends.
 pub fn Scanner.skip_blanks(edit self) {
+  claim @text == old @text and @at == @text.word_start(old @at)
+
   loop {
+    invariant @text == old @text and @text.word_start(@at) == @text.word_start(old @at)
+    invariant @line == line_of(@text, @at) and is_line_start(@text, @line_start, @at)
+
+    proof same_line(@text, @at, @text.skip(@at, spaces))
     @at = @text.skip(@at, spaces)
     rest = @text[@at..]
     if rest.first() is not some('\r' | '\n') { return }
 
+    proof next_line(@text, @at)
     @at += if rest.starts_with("\r\n") { 2 } else { 1 }
     @line += 1
     @line_start = @at
@@ -63,14 +81,22 @@ pub data Line { start: Place, text: [u8] }
 
 // Returns all the lines that are left, apart from blank ones.
 pub fn Scanner.read_lines(edit self) -> List<Line> {
+  claim are_lines_from(result, old @text, old @at)
+
   var lines = List<Line>()
+  spec var starts: [Int] = []
   loop {
+    invariant @text == old @text and are_lines_at(lines, @text, starts)
+    invariant starts + line_starts(@text, @at) == line_starts(@text, old @at)
+    decreases @text.size - @at
+
     @skip_blanks()
     rest = @text[@at..]
     if rest.is_empty() { return lines }
 
     size = rest.find_in_or_end(line_ends)
     lines.push(Line { start: @place(), text: rest[..size] })
+    spec starts = starts + [@at]
     @at += size
   }
 }
@@ -84,4 +110,60 @@ pub fn Line.place_of_word(self, index: Int) -> Place {
   }
 
   Place { line: @start.line, column: @start.column + at }
+}
+
+// The terms of the claims, which share nothing with the code above.
+
+// Whether a line ending's last byte is at `at`. The CR of a CR LF isn't its last.
+spec fn ends_a_line(text: [u8], at: Int) -> Bool {
+  text.get(at) is some('\n') or (text.get(at) is some('\r') and text.get(at + 1) is not some('\n'))
+}
+
+spec fn line_of(text: [u8], at: Int) -> Int {
+  1 + range_list(0, at).count(i => ends_a_line(text, i))
+}
+
+// Whether the line that has the byte at `at` begins at `start`.
+spec fn is_line_start(text: [u8], start: Int, at: Int) -> Bool {
+  0 <= start <= at
+    and (start == 0 or ends_a_line(text, start - 1))
+    and every i in start..at { not ends_a_line(text, i) }
+}
+
+spec fn is_place_of(place: Place, text: [u8], at: Int) -> Bool {
+  place.line == line_of(text, at) and is_line_start(text, at + 1 - place.column, at)
+}
+
+// Where the first CR or LF from `at` on is, or else the text's size.
+spec fn line_end(text: [u8], at: Int) -> Int {
+  require 0 <= at <= text.size
+  decreases text.size - at
+  claim at <= result <= text.size and (result == text.size or text[result] is '\r' | '\n')
+  claim every i in at..result { text[i] is not '\r' | '\n' }
+
+  if at == text.size or text[at] is '\r' | '\n' { at } else { line_end(text, at + 1) }
+}
+
+// Where each line from `at` on has its first word. A blank line has none, and isn't listed.
+spec fn line_starts(text: [u8], at: Int) -> [Int] {
+  require 0 <= at <= text.size
+  decreases text.size - at
+
+  start = text.word_start(at)
+  if start == text.size { [] } else { [start] + line_starts(text, line_end(text, start)) }
+}
+
+spec fn is_line_at(line: Line, text: [u8], start: Int) -> Bool {
+  0 <= start < text.size
+    and line.text == text[start..line_end(text, start)]
+    and is_place_of(line.start, text, start)
+}
+
+spec fn are_lines_at(lines: [Line], text: [u8], starts: [Int]) -> Bool {
+  lines.size == starts.size and every i, line in lines { is_line_at(line, text, starts[i]) }
+}
+
+// Whether these are all the lines from `at` on that aren't blank, each with its true place.
+pub spec fn are_lines_from(lines: [Line], text: [u8], at: Int) -> Bool {
+  0 <= at <= text.size and are_lines_at(lines, text, line_starts(text, at))
 }
