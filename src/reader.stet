@@ -3,7 +3,7 @@
 import ./animation { Animation, Node, Number }
 import ./header { read_header }
 import ./problems { Cause, Problem, Refusal, quoted }
-import ./scanner { Line, Scanner }
+import ./scanner { Line, Scanner, is_place_of_word }
 
 // Fails with the first fault in the header, or else with every fault in the rows.
 pub fn read_bvh(text: [u8]) -> Animation fails Refusal {
@@ -28,22 +28,16 @@ pub fn read_bvh(text: [u8]) -> Animation fails Refusal {
 
 // Adds each sound row to the channels, and returns one problem for each of the others.
 fn read_rows(rows: [Line], edit nodes: [Node]) -> List<Problem> {
-  // Every malformed row is reported, with its frame and its line, and no sound one is.
+  // Every malformed row is reported once, at its first fault, and no sound one is.
   spec expected = (old nodes).sum(node => node.channels.size)
 
-  claim every index, row in rows {
-    is_sound(row.text, expected) or result.any(it => is_at(it, index + 1, row))
-  }
-
-  claim every problem in result {
-    problem.frame is some(frame)
-      and 1 <= frame <= rows.size
-      and not is_sound(rows[frame - 1].text, expected)
-  }
+  claim reports_rows(result, rows, expected)
 
   width = nodes.sum(node => node.channels.size)
   var problems = List<Problem>(), values = List<Number>()
   for index, row in rows {
+    invariant reports_rows(problems, rows[..index], width)
+
     if read_row(row.text, width, edit values) is some(cause) {
       problems.push(describe(cause, row, index + 1, values.size, width))
     } else {
@@ -58,6 +52,7 @@ fn read_rows(rows: [Line], edit nodes: [Node]) -> List<Problem> {
 fn read_row(row: [u8], width: Size, edit values: List<Number>) -> Cause? {
   claim (result is none) == is_sound(row, width)
   claim if result is none { values.size == width }
+  claim if result is some(cause) { is_first_fault(cause, row, values.size, width) }
 
   values.clear()
   for word in row.words() {
@@ -84,7 +79,8 @@ fn add_frame(values: [Number], edit nodes: [Node]) {
 
 // `column` is the index of the word that's at fault, or of the first one that's missing.
 fn describe(cause: Cause, row: Line, frame: Int, column: Int, width: Int) -> Problem {
-  claim is_at(result, frame, row)
+  claim result.cause == cause and result.frame == frame
+  claim result.place is some(place) and is_place_of_word(place, row, column)
 
   message = if cause is :not_a_number | :too_large {
     word = row.text.words().get(column) else panic("the word was just read")
@@ -105,6 +101,48 @@ spec fn is_sound(row: [u8], width: Int) -> Bool {
 
 spec fn is_number(word: [u8]) -> Bool { word.to_float() is some(value) and value.abs() <= 1e9 }
 
-spec fn is_at(problem: Problem, frame: Int, row: Line) -> Bool {
-  problem.frame == frame and problem.place is some(place) and place.line == row.start.line
+// Whether a row's first fault is at the word with this index, and has this cause.
+spec fn is_first_fault(cause: Cause, row: [u8], index: Int, width: Int) -> Bool {
+  words = row.words().remaining()
+  0 <= index <= min(words.size, width)
+    and words[..index].all(word => is_number(word))
+    and match cause {
+      :missing_values => index == words.size < width
+      :extra_values => index == width < words.size
+      :not_a_number => index < min(words.size, width) and words[index].to_float() is none
+      :too_large => {
+        index < min(words.size, width)
+          and words[index].to_float() is not none
+          and not is_number(words[index])
+      }
+      else => false
+    }
+}
+
+// Whether a problem has the frame, the place and the cause of this row's first fault.
+spec fn reports_row(problem: Problem, rows: [Line], index: Int, width: Int) -> Bool {
+  0 <= index < rows.size
+    and problem.frame == index + 1
+    and problem.place is some(place)
+    and any word in 0..=width {
+      is_first_fault(problem.cause, rows[index].text, word, width)
+        and is_place_of_word(place, rows[index], word)
+    }
+}
+
+// The indexes of the rows that aren't sound, in order.
+spec fn malformed(rows: [Line], width: Int) -> [Int] {
+  claim every index, row in rows { result.has(index) == not is_sound(row.text, width) }
+  claim result.is_empty() == every row in rows { is_sound(row.text, width) }
+
+  last = rows.last() else return []
+  earlier = malformed(rows[..rows.size - 1], width)
+  if is_sound(last.text, width) { earlier } else { earlier + [rows.size - 1] }
+}
+
+// Whether there's one problem for each malformed row, in order, and nothing else.
+spec fn reports_rows(problems: [Problem], rows: [Line], width: Int) -> Bool {
+  indexes = malformed(rows, width)
+  problems.size == indexes.size
+    and every i, problem in problems { reports_row(problem, rows, indexes[i], width) }
 }

@@ -77,7 +77,8 @@ pub fn Scanner.read_name(edit self) -> List<u8> {
 }
 
 // A line that isn't blank, without its indent or its ending.
-pub data Line { start: Place, text: [u8] }
+pub type Line { pub readonly start: Place, pub readonly text: [u8] }
+  claim @text.word_start(0) == 0 and every byte in @text { byte is not '\r' | '\n' }
 
 // Returns all the lines that are left, apart from blank ones.
 pub fn Scanner.read_lines(edit self) -> List<Line> {
@@ -103,8 +104,12 @@ pub fn Scanner.read_lines(edit self) -> List<Line> {
 
 // Returns where the line's word at `index` begins, or where the line ends if it has no such word.
 pub fn Line.place_of_word(self, index: Int) -> Place {
+  claim is_place_of_word(result, self, index)
+
   var at = 0
-  for _ in 0..index {
+  for done in 0..index {
+    invariant at == word_offset(@text, done)
+
     at += @text[at..].find_in_or_end(spaces)
     at = @text.skip(at, spaces)
   }
@@ -166,4 +171,16 @@ spec fn are_lines_at(lines: [Line], text: [u8], starts: [Int]) -> Bool {
 // Whether these are all the lines from `at` on that aren't blank, each with its true place.
 pub spec fn are_lines_from(lines: [Line], text: [u8], at: Int) -> Bool {
   0 <= at <= text.size and are_lines_at(lines, text, line_starts(text, at))
+}
+
+// Where the word at `index` begins, or the text's size if it has no such word.
+spec fn word_offset(text: [u8], index: Int) -> Int {
+  claim 0 <= result <= text.size
+
+  text.word_start(if index <= 0 { 0 } else { text.word_end(word_offset(text, index - 1)) })
+}
+
+pub spec fn is_place_of_word(place: Place, line: Line, index: Int) -> Bool {
+  place.line == line.start.line
+    and place.column == line.start.column + word_offset(line.text, index)
 }

@@ -14,3 +14,39 @@ proof fn next_line(text: [u8], at: Int) {
   claim line_of(text, at + 1) == line_of(text, at) + Int(ends_a_line(text, at))
   claim line_of(text, at + 2) == line_of(text, at + 1) + Int(ends_a_line(text, at + 1))
 }
+
+// A word's column points at that word: the line's words from there on are it and those after it.
+pub proof fn offset_finds_its_word(text: [u8], index: Int) {
+  require 0 <= index <= text.word_list().size
+
+  claim text[word_offset(text, index)..].word_list() == text.word_list()[index..]
+
+  if index > 0 {
+    offset_finds_its_word(text, index - 1)
+    start = word_offset(text, index - 1)
+    end = text.word_end(start)
+    prove text[start..].word_start(0) == 0
+    prove text[start..].word_end(1) == end - start
+    prove text[start..][end - start..] == text[end..]
+    spaces_are_no_word(text, end)
+  } else {
+    spaces_are_no_word(text, 0)
+  }
+}
+
+proof fn spaces_are_no_word(text: [u8], at: Int) {
+  require 0 <= at <= text.size
+
+  claim text[text.word_start(at)..].word_list() == text[at..].word_list()
+
+  start = text.word_start(at)
+  prove text[at..].word_start(0) == start - at
+  prove text[start..].word_start(0) == 0
+  if start < text.size {
+    end = text.word_end(start + 1)
+    prove text[at..].word_end(start - at + 1) == end - at
+    prove text[start..].word_end(1) == end - start
+    prove text[at..][end - at..] == text[start..][end - start..]
+    prove text[at..][start - at..end - at] == text[start..][..end - start]
+  }
+}
