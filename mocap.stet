@@ -3,7 +3,7 @@
 import ./src/animation { Animation, has_frames, joints, joints_except }
 import ./src/drift { measure_drift }
 import ./src/problems { Problem, Refusal }
-import ./src/reader { read_bvh }
+import ./src/reader { is_sound_take, read_bvh, read_layout, reports_take }
 import ./src/removal { remove_end_sites, remove_joints }
 import ./src/reorder { change_order }
 import ./src/rotations { RotationOrder }
@@ -34,6 +34,32 @@ pub data Converted {
 // Returns the take in the conventions that `options` asks for. It fails with all that `check` would
 // report, or else with the reason that the take can't be converted.
 export fn convert(bvh: [u8], options: Options) -> Converted fails Refusal {
+  // A take that `check` finds fault with is never delivered.
+  claim if not check(bvh).is_empty() { fails refusal and refusal.problems == check(bvh) }
+
+  // A delivered take was sound, and has as many frames as its "Frames:" says.
+  claim if succeeds {
+    read_layout(bvh) returns layout
+      and is_sound_take(layout)
+      and result.frame_count == layout.header.frame_count
+  }
+
+  // The text is written from what `deliver` makes of the take, and nothing else refuses it.
+  claim if read_bvh(bvh) returns original {
+    if deliver(original, options) returns delivery {
+      succeeds
+        and result.bvh == write_bvh(delivery.animation)
+        and identical(result.drift_mm, delivery.drift_mm)
+    }
+  }
+
+  claim if read_bvh(bvh) returns original {
+    if deliver(original, options) fails problem { fails refusal and refusal.problems == [problem] }
+  }
+
+  // The C++ wrapper relies on there being a first problem.
+  claim if fails refusal { not refusal.problems.is_empty() }
+
   original = read_bvh(bvh)
   Delivery { animation, drift_mm } = deliver(original, options) catch problem {
     fail Refusal { problems: [problem] }
@@ -45,6 +71,11 @@ export fn convert(bvh: [u8], options: Options) -> Converted fails Refusal {
 // Returns what's wrong with a take's text, which is nothing if it's sound. A fault in the header
 // is reported alone. Otherwise each malformed frame is reported once, at its first fault.
 export fn check(bvh: [u8]) -> List<Problem> {
+  claim if read_layout(bvh) fails problem { result == [problem] }
+  claim if read_layout(bvh) returns layout {
+    result.is_empty() == is_sound_take(layout) and reports_take(result, layout)
+  }
+
   _ = read_bvh(bvh) catch refusal { return refusal.problems }
   []
 }
@@ -54,11 +85,11 @@ data Delivery { animation: Animation, drift_mm: F64 }
 fn deliver(take original: Animation, options: Options) -> Delivery {
   spec before = old original
 
+  proved require has_frames(before.nodes, before.frame_count)
+
   // The frame count never changes, and no channel gains or loses a value.
   claim if succeeds { result.animation.frame_count == before.frame_count }
-  claim if succeeds and has_frames(before.nodes, before.frame_count) {
-    has_frames(result.animation.nodes, before.frame_count)
-  }
+  claim if succeeds { has_frames(result.animation.nodes, before.frame_count) }
 
   // Exactly the named joints are gone, and the others keep their order, names and depths.
   claim if succeeds {

@@ -1,19 +1,24 @@
 // Reads all that comes before the rows: the tree of joints, the frame count and the frame time.
 
-import ./animation { Channel, Motion, Node, Number }
+import ./animation { Channel, Motion, Node, Number, has_frames }
 import ./axes { Axis }
 import ./problems { Place, Problem, quoted }
 import ./scanner { Scanner }
 
-// The nodes' channels have no values yet.
 pub data Header {
   nodes: List<Node>,
   frame_count: Int,
   frame_count_place: Place,
   frame_time: Number,
+  // How many of the text's bytes it takes up.
+  size: ProofOnly<Size>,
 }
 
 pub fn read_header(edit input: Scanner) -> Header {
+  claim input.text == old input.text
+  claim if succeeds { result.size == input.at and has_frames(result.nodes, 0) }
+  claim if fails problem { is_header_fault(problem) }
+
   read_keywords(edit input, ["HIERARCHY"])
   nodes = read_tree(edit input)
 
@@ -27,16 +32,23 @@ pub fn read_header(edit input: Scanner) -> Header {
     fail unexpected(edit input, "a time that isn't negative")
   }
 
-  Header { nodes, frame_count, frame_count_place, frame_time: read_number(edit input) }
+  frame_time = read_number(edit input)
+  Header { nodes, frame_count, frame_count_place, frame_time, size: proof_only(input.at) }
 }
 
 // Reads one or more roots, and the word MOTION that follows them.
 fn read_tree(edit input: Scanner) -> List<Node> {
+  claim input.text == old input.text
+  claim if succeeds { has_frames(result, 0) }
+  claim if fails problem { is_header_fault(problem) }
+
   read_keywords(edit input, ["ROOT"])
   var nodes: List<Node> = [read_joint(edit input, 0)]
   var depth: Size = 1
 
   loop {
+    invariant input.text == old input.text and has_frames(nodes, 0)
+
     if depth == 0 {
       if input.eat("MOTION") { return nodes }
       if not input.eat("ROOT") { fail unexpected(edit input, "ROOT or MOTION") }
@@ -73,6 +85,13 @@ fn read_offset(edit input: Scanner) -> [Number; 3] {
 }
 
 fn read_channels(edit input: Scanner) -> List<Channel> {
+  claim input.text == old input.text
+  claim if succeeds {
+    every channel in result { channel.values.is_empty() }
+  }
+
+  claim if fails problem { is_header_fault(problem) }
+
   var channels = List<Channel>()
   if not input.eat("CHANNELS") { return channels }
 
@@ -127,4 +146,8 @@ fn unexpected(edit input: Scanner, wanted: Str) -> Problem {
     place: input.place(),
     message: "expected {wanted}, but found {found}",
   }
+}
+
+pub spec fn is_header_fault(problem: Problem) -> Bool {
+  problem.cause is :bad_header and problem.place is not none and problem.frame is none
 }

@@ -1,15 +1,49 @@
 // Reads BVH text, and checks its rows against its tree.
 
-import ./animation { Animation, Node, Number }
-import ./header { read_header }
+import ./animation { Animation, Node, Number, has_frames }
+import ./header { Header, is_header_fault, read_header }
 import ./problems { Cause, Problem, Refusal, quoted }
-import ./scanner { Line, Scanner, is_place_of_word }
+import ./scanner { Line, Scanner, are_lines_from, is_place_of_word, without_bom }
+
+// A text's header, and its rows before they're checked.
+pub data Layout { header: Header, rows: List<Line> }
+
+pub fn read_layout(text: [u8]) -> Layout fails Problem {
+  // The rows are all the lines after the header, apart from blank ones.
+  claim if succeeds {
+    are_lines_from(result.rows, without_bom(text), result.header.size)
+  }
+
+  claim if succeeds { has_frames(result.header.nodes, 0) }
+  claim if fails problem { is_header_fault(problem) }
+
+  var input = Scanner.new(text)
+  header = read_header(edit input)
+  Layout { header, rows: input.read_lines() }
+}
 
 // Fails with the first fault in the header, or else with every fault in the rows.
 pub fn read_bvh(text: [u8]) -> Animation fails Refusal {
-  var input = Scanner.new(text)
-  var header = read_header(edit input) catch problem { fail Refusal { problems: [problem] } }
-  rows = input.read_lines()
+  claim if read_layout(text) fails problem { fails refusal and refusal.problems == [problem] }
+  claim if read_layout(text) returns layout {
+    succeeds == is_sound_take(layout)
+      and (if fails refusal { reports_take(refusal.problems, layout) })
+  }
+
+  // The take has the header's tree, count and time, and each channel has its column of the rows.
+  claim if succeeds {
+    read_layout(text) returns layout
+      and holds_rows(result.nodes, layout.header.nodes, layout.rows)
+      and result.frame_count == layout.header.frame_count
+      and identical(result.frame_time, layout.header.frame_time)
+  }
+
+  claim if succeeds { has_frames(result.nodes, result.frame_count) }
+  claim if fails refusal { not refusal.problems.is_empty() }
+
+  layout = read_layout(text) catch problem { fail Refusal { problems: [problem] } }
+  var header = layout.header
+  rows = layout.rows
 
   var problems = List<Problem>()
   if rows.size != header.frame_count {
@@ -28,15 +62,18 @@ pub fn read_bvh(text: [u8]) -> Animation fails Refusal {
 
 // Adds each sound row to the channels, and returns one problem for each of the others.
 fn read_rows(rows: [Line], edit nodes: [Node]) -> List<Problem> {
-  // Every malformed row is reported once, at its first fault, and no sound one is.
-  spec expected = (old nodes).sum(node => node.channels.size)
+  proved require has_frames(nodes, 0)
 
-  claim reports_rows(result, rows, expected)
+  // Every malformed row is reported once, at its first fault, and no sound one is.
+  claim reports_rows(result, rows, width_of(old nodes))
+  claim if result.is_empty() { holds_rows(nodes, old nodes, rows) }
 
   width = nodes.sum(node => node.channels.size)
   var problems = List<Problem>(), values = List<Number>()
   for index, row in rows {
     invariant reports_rows(problems, rows[..index], width)
+    invariant every i, node in nodes { is_alike(node, (old nodes)[i]) }
+    invariant if problems.is_empty() { holds_rows(nodes, old nodes, rows[..index]) }
 
     if read_row(row.text, width, edit values) is some(cause) {
       problems.push(describe(cause, row, index + 1, values.size, width))
@@ -52,12 +89,14 @@ fn read_rows(rows: [Line], edit nodes: [Node]) -> List<Problem> {
 fn read_row(row: [u8], width: Size, edit values: List<Number>) -> Cause? {
   claim (result is none) == is_sound(row, width)
   claim if result is none { values.size == width }
+  claim every column, value in values { has_number(row, column, value) }
   claim if result is some(cause) { is_first_fault(cause, row, values.size, width) }
 
   values.clear()
   for word in row.words() {
     invariant values.size <= width and row.words().remaining()[values.size..] == _rest.remaining()
     invariant row.words().remaining()[..values.size].all(done => is_number(done))
+    invariant every column, value in values { has_number(row, column, value) }
 
     if values.size == width { return :extra_values }
     value = word.to_float() else return :not_a_number
@@ -68,13 +107,31 @@ fn read_row(row: [u8], width: Size, edit values: List<Number>) -> Cause? {
 }
 
 fn add_frame(values: [Number], edit nodes: [Node]) {
-  var column = 0
-  for edit node in nodes {
-    for edit channel in node.channels {
-      channel.values.push(values[column])
-      column += 1
-    }
+  spec before = old nodes
+
+  proved require values.size == width_of(nodes)
+  claim every index, node in nodes {
+    has_frame_added(node, before[index], values, width_of(before[..index]))
   }
+
+  var column = 0
+  for index in 0..nodes.size {
+    invariant column == width_of(before[..index]) and identical(nodes[index..], before[index..])
+    invariant every i in 0..index {
+      has_frame_added(nodes[i], before[i], values, width_of(before[..i]))
+    }
+
+    add_values(values, column, edit nodes[index])
+    column += nodes[index].channels.size
+  }
+}
+
+// Gives each of the node's channels its value, from those that begin at `column`.
+fn add_values(values: [Number], column: Int, edit node: Node) {
+  proved require 0 <= column and column + node.channels.size <= values.size
+  claim has_frame_added(node, old node, values, column)
+
+  for index, edit channel in node.channels { channel.values.push(values[column + index]) }
 }
 
 // `column` is the index of the word that's at fault, or of the first one that's missing.
@@ -91,6 +148,63 @@ fn describe(cause: Cause, row: Line, frame: Int, column: Int, width: Int) -> Pro
   }
 
   Problem { cause, place: row.place_of_word(column), frame, message }
+}
+
+spec fn width_of(nodes: [Node]) -> Int { nodes.sum(node => node.channels.size) }
+
+// Whether two nodes are the same apart from their channels' values.
+spec fn is_alike(a: Node, b: Node) -> Bool {
+  a.name == b.name
+    and a.depth == b.depth
+    and identical(a.offset, b.offset)
+    and a.channels.size == b.channels.size
+    and every i, channel in a.channels {
+      channel.motion == b.channels[i].motion and channel.axis == b.channels[i].axis
+    }
+}
+
+spec fn has_frame_added(node: Node, before: Node, values: [Number], column: Int) -> Bool {
+  is_alike(node, before)
+    and 0 <= column <= values.size - node.channels.size
+    and every i, channel in node.channels {
+      identical(channel.values, before.channels[i].values + [values[column + i]])
+    }
+}
+
+// Whether the word at this index is this number.
+spec fn has_number(row: [u8], column: Int, number: F64) -> Bool {
+  row.words().remaining().get(column) is some(word)
+    and word.to_float() is some(value)
+    and identical(value, number)
+}
+
+// Whether these are the header's nodes, with each row's numbers given to the channels in order.
+pub spec fn holds_rows(nodes: [Node], header: [Node], rows: [Line]) -> Bool {
+  nodes.size == header.size and every index, node in nodes {
+    is_alike(node, header[index]) and every i, channel in node.channels {
+      channel.values.size == rows.size and every frame, row in rows {
+        has_number(row.text, width_of(header[..index]) + i, channel.values[frame])
+      }
+    }
+  }
+}
+
+// A sound take has as many rows as its "Frames:" says, and they're all sound.
+pub spec fn is_sound_take(layout: Layout) -> Bool {
+  layout.rows.size == layout.header.frame_count
+    and every row in layout.rows { is_sound(row.text, width_of(layout.header.nodes)) }
+}
+
+// Whether the problems are a wrong count of rows, if it is wrong, and then the malformed rows.
+pub spec fn reports_take(problems: [Problem], layout: Layout) -> Bool {
+  Layout { header, rows } = layout
+  if rows.size == header.frame_count { return reports_rows(problems, rows, width_of(header.nodes)) }
+
+  problems.first() is some(first)
+    and first.cause is :wrong_frame_count
+    and first.place == header.frame_count_place
+    and first.frame is none
+    and reports_rows(problems[1..], rows, width_of(header.nodes))
 }
 
 // A sound row has one number for each channel, and nothing else.

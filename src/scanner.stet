@@ -15,9 +15,13 @@ pub type Scanner {
   line: Int = 1,
   line_start: Size = 0,
 } where at <= text.size
+  // It only ever moves forward, through the same text.
+  claim every method { @text == old @text and @at >= old @at }
   claim @line == line_of(@text, @at) and is_line_start(@text, @line_start, @at)
 
 pub fn Scanner.new(text: [u8]) -> Scanner {
+  claim result.text == without_bom(text) and result.at == 0
+
   Scanner { text: text.strip_prefix("\u{feff}") else text }
 }
 
@@ -29,7 +33,7 @@ pub fn Scanner.place(self) -> Place {
 
 // Moves past spaces and line ends.
 pub fn Scanner.skip_blanks(edit self) {
-  claim @text == old @text and @at == @text.word_start(old @at)
+  claim @at == @text.word_start(old @at)
 
   loop {
     invariant @text == old @text and @text.word_start(@at) == @text.word_start(old @at)
@@ -118,6 +122,10 @@ pub fn Line.place_of_word(self, index: Int) -> Place {
 }
 
 // The terms of the claims, which share nothing with the code above.
+
+pub spec fn without_bom(text: [u8]) -> [u8] {
+  if text.starts_with([0xef, 0xbb, 0xbf]) { text[3..] } else { text }
+}
 
 // Whether a line ending's last byte is at `at`. The CR of a CR LF isn't its last.
 spec fn ends_a_line(text: [u8], at: Int) -> Bool {
