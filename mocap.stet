@@ -1,6 +1,6 @@
 // Converts BVH motion capture takes from one set of conventions to another.
 
-import ./src/animation { Animation, has_frames, joints, joints_except }
+import ./src/animation { Animation, has_frames, is_tree, joints, joints_except }
 import ./src/drift { measure_drift }
 import ./src/problems { Problem, Refusal }
 import ./src/reader { is_sound_take, read_bvh, read_layout, reports_take }
@@ -85,7 +85,7 @@ data Delivery { animation: Animation, drift_mm: F64 }
 fn deliver(take original: Animation, options: Options) -> Delivery {
   spec before = old original
 
-  proved require has_frames(before.nodes, before.frame_count)
+  proved require is_tree(before.nodes), has_frames(before.nodes, before.frame_count)
 
   // The frame count never changes, and no channel gains or loses a value.
   claim if succeeds { result.animation.frame_count == before.frame_count }

@@ -56,3 +56,14 @@ pub spec fn has_frames(nodes: [Node], frame_count: Int) -> Bool {
     every channel in node.channels { channel.values.size == frame_count }
   }
 }
+
+// The deepest that a node can be if it follows these. Nothing is below an End Site.
+pub spec fn next_depth_limit(nodes: [Node]) -> Int {
+  last = nodes.last() else return 0
+  if last.name is none { last.depth } else { last.depth + 1 }
+}
+
+// Whether each node is a root, or is one level below a joint.
+pub spec fn is_tree(nodes: [Node]) -> Bool {
+  every index, node in nodes { node.depth <= next_depth_limit(nodes[..index]) }
+}

@@ -1,6 +1,6 @@
 // Reads all that comes before the rows: the tree of joints, the frame count and the frame time.
 
-import ./animation { Channel, Motion, Node, Number, has_frames }
+import ./animation { Channel, Motion, Node, Number, has_frames, is_tree, next_depth_limit }
 import ./axes { Axis }
 import ./problems { Place, Problem, quoted }
 import ./scanner { Scanner }
@@ -16,7 +16,10 @@ pub data Header {
 
 pub fn read_header(edit input: Scanner) -> Header {
   claim input.text == old input.text
-  claim if succeeds { result.size == input.at and has_frames(result.nodes, 0) }
+  claim if succeeds {
+    result.size == input.at and has_frames(result.nodes, 0) and is_tree(result.nodes)
+  }
+
   claim if fails problem { is_header_fault(problem) }
 
   read_keywords(edit input, ["HIERARCHY"])
@@ -39,7 +42,7 @@ pub fn read_header(edit input: Scanner) -> Header {
 // Reads one or more roots, and the word MOTION that follows them.
 fn read_tree(edit input: Scanner) -> List<Node> {
   claim input.text == old input.text
-  claim if succeeds { has_frames(result, 0) }
+  claim if succeeds { has_frames(result, 0) and is_tree(result) }
   claim if fails problem { is_header_fault(problem) }
 
   read_keywords(edit input, ["ROOT"])
@@ -48,6 +51,7 @@ fn read_tree(edit input: Scanner) -> List<Node> {
 
   loop {
     invariant input.text == old input.text and has_frames(nodes, 0)
+    invariant is_tree(nodes) and depth <= next_depth_limit(nodes)
 
     if depth == 0 {
       if input.eat("MOTION") { return nodes }

@@ -1,6 +1,6 @@
 // Reads BVH text, and checks its rows against its tree.
 
-import ./animation { Animation, Node, Number, has_frames }
+import ./animation { Animation, Node, Number, has_frames, is_tree }
 import ./header { Header, is_header_fault, read_header }
 import ./problems { Cause, Problem, Refusal, quoted }
 import ./scanner { Line, Scanner, are_lines_from, is_place_of_word, without_bom }
@@ -14,7 +14,10 @@ pub fn read_layout(text: [u8]) -> Layout fails Problem {
     are_lines_from(result.rows, without_bom(text), result.header.size)
   }
 
-  claim if succeeds { has_frames(result.header.nodes, 0) }
+  claim if succeeds {
+    has_frames(result.header.nodes, 0) and is_tree(result.header.nodes)
+  }
+
   claim if fails problem { is_header_fault(problem) }
 
   var input = Scanner.new(text)
@@ -38,7 +41,10 @@ pub fn read_bvh(text: [u8]) -> Animation fails Refusal {
       and identical(result.frame_time, layout.header.frame_time)
   }
 
-  claim if succeeds { has_frames(result.nodes, result.frame_count) }
+  claim if succeeds {
+    has_frames(result.nodes, result.frame_count) and is_tree(result.nodes)
+  }
+
   claim if fails refusal { not refusal.problems.is_empty() }
 
   layout = read_layout(text) catch problem { fail Refusal { problems: [problem] } }

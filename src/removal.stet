@@ -1,6 +1,9 @@
 // Removes unwanted joints from the ends of the tree.
 
-import ./animation { Animation, Node, has_frames, joints, joints_except }
+part proofs/removal
+
+import ./animation { Animation, Node, has_frames, is_tree, joints, joints_except, next_depth_limit }
+import ./lineages { ancestors, joint_lineages, lineage, one_more }
 import ./problems { Problem, quoted }
 
 // Removes each joint that has one of these names, with its channels and its End Sites. All the
@@ -9,6 +12,23 @@ import ./problems { Problem, quoted }
 // A joint that's left with nothing below it gets an End Site where its first child was, so that its
 // bone keeps its length and direction.
 pub fn remove_joints(take animation: Animation, names: [List<u8>]) -> Animation {
+  spec before = old animation
+
+  proved require is_tree(animation.nodes)
+
+  // Each joint that stays has the same offset and values, and so do all those above it.
+  claim if succeeds {
+    identical(joint_lineages(result.nodes, []), joint_lineages(before.nodes, names))
+  }
+
+  // A removal is only refused for the reasons above, or if it would leave no channel.
+  claim if succeeds { is_removable(before.nodes, names) }
+  claim if is_removable(before.nodes, names) and keeps_a_channel(before.nodes, names) { succeeds }
+
+  claim if succeeds {
+    is_tree(result.nodes) and identical(result.frame_time, before.frame_time)
+  }
+
   claim if succeeds {
     joints(result.nodes) == joints_except((old animation).nodes, names)
   }
@@ -32,8 +52,12 @@ pub fn remove_joints(take animation: Animation, names: [List<u8>]) -> Animation 
 }
 
 pub fn remove_end_sites(edit animation: Animation) {
+  proved require is_tree(animation.nodes)
   claim joints(animation.nodes) == joints((old animation).nodes)
+  claim identical(joint_lineages(animation.nodes, []), joint_lineages((old animation).nodes, []))
+  claim is_tree(animation.nodes)
 
+  proof lineages_need_no_end_sites(animation.nodes)
   proof joints_need_no_end_sites(animation.nodes)
   animation.nodes.retain(node => node.name is not none)
 }
@@ -41,6 +65,9 @@ pub fn remove_end_sites(edit animation: Animation) {
 fn is_named(node: Node, names: [List<u8>]) -> Bool { node.name is some(name) and names.has(name) }
 
 fn check_removable(nodes: [Node], names: [List<u8>]) {
+  proved require is_tree(nodes)
+  claim succeeds == is_removable(nodes, names)
+
   // A misspelled name would otherwise deliver a joint that the client didn't want.
   for name in names {
     if not nodes.any(node => node.name == name) {
@@ -48,11 +75,32 @@ fn check_removable(nodes: [Node], names: [List<u8>]) {
     }
   }
 
-  var ancestors = List<Size>()
+  var chain = List<Size>()
   for index, node in nodes {
-    ancestors.truncate(node.depth)
-    parent = ancestors.last()
-    ancestors.push(index)
+    invariant every i in 0..index { can_stay_or_go(nodes, i, names) }
+    invariant next_depth_limit(nodes[..index]) <= chain.size
+    invariant every depth in 0..next_depth_limit(nodes[..index]) {
+      nodes[chain[depth]].name is not none
+    }
+
+    invariant every depth, at in chain {
+      at < index and identical(ancestors(nodes[..index], depth + 1), lineage(nodes, at))
+    }
+
+    proof one_more(nodes[..index], node)
+    prove identical(nodes[..index] + [node], nodes[..index + 1])
+    chain.truncate(node.depth)
+    parent = chain.last()
+    prove if parent is some(at) {
+      can_stay_or_go(nodes, at, names) and nodes[at].name is not none
+    }
+
+    prove if parent is some(at) {
+      identical(ancestors(nodes[..index], node.depth), lineage(nodes, at))
+    }
+
+    prove if parent is none { ancestors(nodes[..index], node.depth).is_empty() }
+    chain.push(index)
 
     if is_named(node, names) {
       if parent is none { fail not_removable(node, "it's a root") }
@@ -67,7 +115,13 @@ fn not_removable(node: Node, reason: Str) -> Problem {
 }
 
 fn prune(take nodes: List<Node>, names: [List<u8>]) -> List<Node> {
+  proved require is_tree(nodes), is_removable(nodes, names)
+  claim is_tree(result) and identical(joint_lineages(result, []), joint_lineages(old nodes, names))
   claim joints(result) == joints_except(old nodes, names)
+  claim if keeps_a_channel(old nodes, names) {
+    any node in result { not node.channels.is_empty() }
+  }
+
   claim every count: Size {
     if has_frames(old nodes, count) { has_frames(result, count) }
   }
@@ -77,13 +131,28 @@ fn prune(take nodes: List<Node>, names: [List<u8>]) -> List<Node> {
   var new_end: Node? = none  // This is only added if its parent turns out to have no other child.
 
   for index, node in take nodes {
-    invariant joints(kept) == joints_except((old nodes)[..index], names)
     invariant every count: Size {
       if has_frames(old nodes, count) { has_frames(kept, count) }
     }
 
-    invariant if new_end is some(end) { end.name is none and end.channels.is_empty() }
+    invariant if keeps_a_channel((old nodes)[..index], names) {
+      any other in kept { not other.channels.is_empty() }
+    }
 
+    invariant if new_end is some(end) { end.name is none and end.channels.is_empty() }
+    invariant if new_end is some(end) { end.depth <= next_depth_limit(kept) }
+    invariant is_pruned(kept, (old nodes)[..index], names)
+    invariant is_clear_to(removed_depth, (old nodes)[..index], names)
+
+    spec done = (old nodes)[..index]
+    prove identical(done + [node], (old nodes)[..index + 1])
+    prove can_stay_or_go(old nodes, index, names)
+    prove is_named(node, names) == has_name_in(node, names)
+    prove node.depth <= next_depth_limit(done)
+    proof clearing(removed_depth, kept, done, node, names)
+    proof skipping(kept, done, node, names)
+    proof keeping(kept, done, node, names)
+    proof if new_end is some(end) { keeping_after_an_end(kept, done, end, node, names) }
     is_inside_removed = removed_depth is some(depth) and node.depth > depth
     if is_named(node, names) {
       if is_inside_removed { continue }
@@ -98,12 +167,38 @@ fn prune(take nodes: List<Node>, names: [List<u8>]) -> List<Node> {
     }
   }
 
+  proof if new_end is some(end) { one_more(kept, end) }
   if new_end is some(end) { kept.push(end) }
   kept
 }
 
-proof fn joints_need_no_end_sites(nodes: [Node]) {
-  claim joints(nodes.filter(node => node.name is not none)) == joints(nodes)
+// The terms of the claims, which share nothing with the code above.
 
-  if nodes.size > 0 { joints_need_no_end_sites(nodes[..nodes.size - 1]) }
+spec fn has_name_in(node: Node, names: [List<u8>]) -> Bool {
+  any name in names { node.name == name }
+}
+
+spec fn has_none_of(nodes: [Node], names: [List<u8>]) -> Bool {
+  every node in nodes { not has_name_in(node, names) }
+}
+
+// A joint that goes isn't a root, and one that stays loses none of those above it.
+spec fn can_stay_or_go(nodes: [Node], index: Int, names: [List<u8>]) -> Bool {
+  require 0 <= index < nodes.size
+
+  node = nodes[index]
+  if has_name_in(node, names) { return node.depth > 0 }
+  node.name is none or has_none_of(ancestors(nodes[..index], node.depth), names)
+}
+
+spec fn is_removable(nodes: [Node], names: [List<u8>]) -> Bool {
+  (every name in names {
+    any node in nodes { node.name == name }
+  }) and every index in 0..nodes.size { can_stay_or_go(nodes, index, names) }
+}
+
+spec fn keeps_a_channel(nodes: [Node], names: [List<u8>]) -> Bool {
+  any node in nodes {
+    node.name is not none and not has_name_in(node, names) and not node.channels.is_empty()
+  }
 }
