@@ -1,7 +1,8 @@
 // Converts BVH motion capture takes from one set of conventions to another.
 
 import ./src/animation { Animation, has_frames, is_tree, joints, joints_except }
-import ./src/drift { measure_drift }
+import ./src/drift { are_within, measure_drift }
+import ./src/lineages { joint_lineages, outline_makes_the_tree }
 import ./src/problems { Problem, Refusal }
 import ./src/reader { is_sound_take, read_bvh, read_layout, reports_take }
 import ./src/removal { remove_end_sites, remove_joints }
@@ -91,18 +92,28 @@ fn deliver(take original: Animation, options: Options) -> Delivery {
   claim if succeeds { result.animation.frame_count == before.frame_count }
   claim if succeeds { has_frames(result.animation.nodes, before.frame_count) }
 
+  // The writer's braces rely on this.
+  claim if succeeds { is_tree(result.animation.nodes) }
+
   // Exactly the named joints are gone, and the others keep their order, names and depths.
   claim if succeeds {
     joints(result.animation.nodes) == joints_except(before.nodes, options.remove_joints)
   }
 
+  // In every frame, each of those is within 0.1 mm of where it was before anything was removed.
   claim if succeeds { result.drift_mm <= 0.1 }
+  claim if succeeds {
+    was = joint_lineages(before.nodes, options.remove_joints)
+    now = joint_lineages(result.animation.nodes, [])
+    are_within(result.drift_mm, was, options.source, now, options.target, before.frame_count)
+  }
 
   var kept = remove_joints(original, options.remove_joints)
   if options.remove_end_sites { remove_end_sites(edit kept) }
 
   moved = change_space(kept, options.source, options.target)
   animation = change_order(moved, options.rotation_order)
+  proof outline_makes_the_tree(kept.nodes, animation.nodes)
   drift_mm = measure_drift(kept, options.source, animation, options.target)
   Delivery { animation, drift_mm }
 }

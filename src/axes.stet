@@ -17,6 +17,13 @@ pub fn Tilt.direction_of(self, axis: Axis) -> Direction {
 }
 
 pub fn Tilt.apply(self, point: [F64; 3]) -> [F64; 3] {
+  // Each coordinate goes where its axis does.
+  claim every axis: Axis {
+    direction = @direction_of(axis)
+    value = point[Int(axis)]
+    identical(result[Int(direction.axis)], if direction.is_negative { -value } else { value })
+  }
+
   var turned = [0.0; 3]
   for axis in Axis.all {
     direction = @direction_of(axis)

@@ -1,7 +1,10 @@
 // Measures how far a conversion moved the joints, by posing both takes in every frame.
 
-import ./animation { Animation, Node }
-import ./axes { Tilt }
+part proofs/drift
+
+import ./animation { Animation, Channel, Node, has_frames, is_tree, next_depth_limit, outline }
+import ./axes { Axis, Tilt }
+import ./lineages { ancestors, joint_lineages, lineage, one_more }
 import ./problems { Problem }
 import ./rotations { Matrix }
 import ./spaces { Space }
@@ -13,16 +16,62 @@ export const tolerance_mm = 0.1
 // the tolerance. Only rounding moves them, but a long enough bone magnifies it without limit.
 pub fn measure_drift(before: Animation, source: Space, after: Animation, target: Space) -> F64 {
   require before.nodes.size == after.nodes.size, before.frame_count == after.frame_count
+  proved require is_tree(before.nodes), has_frames(before.nodes, before.frame_count)
+  proved require is_tree(after.nodes), has_frames(after.nodes, after.frame_count)
 
-  claim if succeeds { result <= 0.1 }
+  // The result is the largest drift of any node in any frame.
+  claim if succeeds {
+    result <= 0.1 and is_within(result, before, source, after, target)
+  }
+
+  claim if succeeds {
+    result == 0.0 or is_reached(result, before, source, after, target)
+  }
+
+  claim if succeeds and outline(before.nodes) == outline(after.nodes) {
+    are_within(
+      result,
+      joint_lineages(before.nodes, []),
+      source,
+      joint_lineages(after.nodes, []),
+      target,
+      before.frame_count,
+    )
+  }
+
+  // A take is only refused if some node did move too far.
+  claim if fails problem {
+    problem.cause is :beyond_tolerance and not is_within(0.1, before, source, after, target)
+  }
 
   tilt = Tilt { old_up: source.up, new_up: target.up }
   var largest = 0.0, old_chain = List<Pose>(), new_chain = List<Pose>()
   for frame in 0..before.frame_count {
+    invariant 0.0 <= largest <= 0.1
+    invariant largest == 0.0 or is_reached(largest, before, source, after, target)
+    invariant every done in 0..frame {
+      every i in 0..before.nodes.size {
+        drift_at(before, source, after, target, i, done) <= largest
+      }
+    }
+
     for index, node in before.nodes {
-      was = in_millimetres(locate(node, frame, edit old_chain), source)
-      now = in_millimetres(locate(after.nodes[index], frame, edit new_chain), target)
+      invariant 0.0 <= largest <= 0.1
+      invariant largest == 0.0 or is_reached(largest, before, source, after, target)
+      invariant every done in 0..frame {
+        every i in 0..before.nodes.size {
+          drift_at(before, source, after, target, i, done) <= largest
+        }
+      }
+
+      invariant every i in 0..index { drift_at(before, source, after, target, i, frame) <= largest }
+      invariant is_chain(old_chain, before.nodes[..index], frame)
+      invariant is_chain(new_chain, after.nodes[..index], frame)
+
+      was = in_millimetres(locate(before.nodes, index, frame, edit old_chain), source)
+      now = in_millimetres(locate(after.nodes, index, frame, edit new_chain), target)
       drift = distance(tilt.apply(was), now)
+      prove identical(drift, drift_at(before, source, after, target, index, frame))
       if not (drift <= tolerance_mm) {
         fail Problem {
           cause: :beyond_tolerance,
@@ -35,6 +84,10 @@ pub fn measure_drift(before: Animation, source: Space, after: Animation, target:
     }
   }
 
+  proof if outline(before.nodes) == outline(after.nodes) {
+    joints_are_within(largest, before, source, after, target, before.nodes.size)
+  }
+
   largest
 }
 
@@ -43,12 +96,26 @@ data Pose { position: [F64; 3], rotation: Matrix }
 
 // Returns a node's position. `chain` has the poses from a root down to the node before this one,
 // and is brought up to date.
-fn locate(node: Node, frame: Int, edit chain: List<Pose>) -> [F64; 3] {
+fn locate(nodes: [Node], index: Int, frame: Int, edit chain: List<Pose>) -> [F64; 3] {
+  proved require 0 <= index < nodes.size, is_tree(nodes), is_chain(chain, nodes[..index], frame)
+  proved require every channel in nodes[index].channels { 0 <= frame < channel.values.size }
+  claim identical(result, pose_of(lineage(nodes, index), frame).position)
+  claim is_chain(chain, nodes[..index + 1], frame)
+
+  node = nodes[index]
+  proof one_more(nodes[..index], node)
+  prove identical(nodes[..index] + [node], nodes[..index + 1])
+
   chain.truncate(node.depth)
   parent = chain.last() else Pose { position: [0.0; 3], rotation: Matrix.identity() }
+  prove identical(parent, pose_of(ancestors(nodes[..index], node.depth), frame))
 
   var pose = parent, shift = node.offset_vector()
-  for channel in node.channels {
+  for done, channel in node.channels {
+    invariant identical(pose.position, parent.position)
+    invariant identical(pose.rotation, turned(parent.rotation, node.channels[..done], frame))
+    invariant identical(shift, shifted(node.offset_vector(), node.channels[..done], frame))
+
     match channel.motion {
       :position => shift[Int(channel.axis)] += channel.values[frame]
       :rotation => pose.rotation.turn(channel.axis, channel.values[frame])
@@ -59,6 +126,7 @@ fn locate(node: Node, frame: Int, edit chain: List<Pose>) -> [F64; 3] {
     pose.position[axis] += row[0] * shift[0] + row[1] * shift[1] + row[2] * shift[2]
   }
 
+  prove identical(pose, pose_below(parent, node, frame))
   chain.push(pose)
   pose.position
 }
@@ -71,4 +139,119 @@ fn in_millimetres(point: [F64; 3], space: Space) -> [F64; 3] {
 fn distance(a: [F64; 3], b: [F64; 3]) -> F64 {
   (x, y, z) = (a[0] - b[0], a[1] - b[1], a[2] - b[2])
   (x * x + y * y + z * z).sqrt()
+}
+
+// The terms of the claims. They share `Matrix.turn` and `Tilt.apply` with the code above.
+
+spec fn shifted(offset: [F64; 3], channels: [Channel], frame: Int) -> [F64; 3] {
+  last = channels.last() else return offset
+  var point = shifted(offset, channels[..channels.size - 1], frame)
+  if last.motion is :position and last.values.get(frame) is some(length) {
+    point[Int(last.axis)] += length
+  }
+
+  point
+}
+
+spec fn turned(rotation: Matrix, channels: [Channel], frame: Int) -> Matrix {
+  last = channels.last() else return rotation
+  var matrix = turned(rotation, channels[..channels.size - 1], frame)
+  if last.motion is :rotation and last.values.get(frame) is some(degrees) {
+    matrix.turn(last.axis, degrees)
+  }
+
+  matrix
+}
+
+spec fn dot(a: [F64; 3], b: [F64; 3]) -> F64 { a[0] * b[0] + a[1] * b[1] + a[2] * b[2] }
+
+// A node is moved along its parent's axes, and then it's rotated.
+spec fn pose_below(parent: Pose, node: Node, frame: Int) -> Pose {
+  shift = shifted(node.offset_vector(), node.channels, frame)
+  (start, rows) = (parent.position, parent.rotation.rows)
+  Pose {
+    position: [
+      start[0] + dot(rows[0], shift),
+      start[1] + dot(rows[1], shift),
+      start[2] + dot(rows[2], shift),
+    ],
+    rotation: turned(parent.rotation, node.channels, frame),
+  }
+}
+
+// The pose of the last node of a lineage.
+spec fn pose_of(nodes: [Node], frame: Int) -> Pose {
+  last = nodes.last() else return Pose { position: [0.0; 3], rotation: Matrix.identity() }
+  pose_below(pose_of(nodes[..nodes.size - 1], frame), last, frame)
+}
+
+spec fn position_mm(nodes: [Node], space: Space, frame: Int) -> [F64; 3] {
+  point = pose_of(nodes, frame).position
+  mm = F64(space.unit.micrometres) / 1000.0
+  [point[0] * mm, point[1] * mm, point[2] * mm]
+}
+
+// How many millimetres apart the ends of two lineages are, once the first has the second's up axis.
+pub spec fn drift_of(was: [Node], source: Space, now: [Node], target: Space, frame: Int) -> F64 {
+  a = Tilt { old_up: source.up, new_up: target.up }.apply(position_mm(was, source, frame))
+  b = position_mm(now, target, frame)
+  gap = [a[0] - b[0], a[1] - b[1], a[2] - b[2]]
+  dot(gap, gap).sqrt()
+}
+
+spec fn drift_at(
+  before: Animation,
+  source: Space,
+  after: Animation,
+  target: Space,
+  index: Int,
+  frame: Int,
+) -> F64 {
+  require 0 <= index < before.nodes.size == after.nodes.size
+
+  drift_of(lineage(before.nodes, index), source, lineage(after.nodes, index), target, frame)
+}
+
+spec fn is_within(
+  mm: F64,
+  before: Animation,
+  source: Space,
+  after: Animation,
+  target: Space,
+) -> Bool {
+  before.nodes.size == after.nodes.size and every frame in 0..before.frame_count {
+    every index in 0..before.nodes.size {
+      drift_at(before, source, after, target, index, frame) <= mm
+    }
+  }
+}
+
+spec fn is_reached(
+  mm: F64,
+  before: Animation,
+  source: Space,
+  after: Animation,
+  target: Space,
+) -> Bool {
+  before.nodes.size == after.nodes.size and any frame in 0..before.frame_count {
+    any index in 0..before.nodes.size {
+      drift_at(before, source, after, target, index, frame) == mm
+    }
+  }
+}
+
+// Whether the ends of two lists of lineages are, pair by pair, this near in every frame.
+pub spec fn are_within(
+  mm: F64,
+  was: [[Node]],
+  source: Space,
+  now: [[Node]],
+  target: Space,
+  frame_count: Int,
+) -> Bool {
+  was.size == now.size and every joint in 0..was.size {
+    every frame in 0..frame_count {
+      drift_of(was[joint], source, now[joint], target, frame) <= mm
+    }
+  }
 }

@@ -55,7 +55,10 @@ pub fn remove_end_sites(edit animation: Animation) {
   proved require is_tree(animation.nodes)
   claim joints(animation.nodes) == joints((old animation).nodes)
   claim identical(joint_lineages(animation.nodes, []), joint_lineages((old animation).nodes, []))
-  claim is_tree(animation.nodes)
+  claim is_tree(animation.nodes) and every node in animation.nodes { node.name is not none }
+  claim every count: Size {
+    if has_frames((old animation).nodes, count) { has_frames(animation.nodes, count) }
+  }
 
   proof lineages_need_no_end_sites(animation.nodes)
   proof joints_need_no_end_sites(animation.nodes)
