@@ -14,9 +14,10 @@ pub table RotationOrder | first: Axis | middle: Axis | last: Axis {
   zyx                   | :z          | :y           | :x
 }
 
-// A middle angle within this many degrees of a right angle counts as gimbal lock. Any closer, the
-// other two angles would follow the rounding in a file with four decimals, and swing at random.
-const lock_margin = 0.0002
+// A middle angle that's this steep, or within 0.0002 degrees of a right angle, counts as gimbal
+// lock. Any closer, the other two angles would follow the rounding in a file with four decimals,
+// and swing at random.
+const lock_threshold = 89_999_800
 
 pub data Matrix { rows: [[F64; 3]; 3] }
 
@@ -43,15 +44,16 @@ pub fn Matrix.solutions(self, order: RotationOrder) -> Solutions {
 
   sin_middle = sign * @rows[i][k]
   cos_middle = (@rows[i][i] * @rows[i][i] + @rows[i][j] * @rows[i][j]).sqrt()
-  if cos_middle <= lock_margin.to_radians() {
-    is_up = sin_middle > 0.0
+  middle = angle_of(sin_middle, cos_middle)
+  if middle.abs() >= lock_threshold {
+    is_up = middle > 0
     total = angle_of(sign * @rows[k][j], @rows[j][j])
     return :locked(Lock { is_up, is_opposed: is_up != is_cyclic, total })
   }
 
   :regular(Angles {
     first: angle_of(-sign * @rows[j][k], @rows[k][k]),
-    middle: angle_of(sin_middle, cos_middle),
+    middle,
     last: angle_of(-sign * @rows[i][j], @rows[i][i]),
   })
 }

@@ -40,11 +40,11 @@ test "the chosen angles give the same rotation" (
 test "angles are found again at gimbal lock, and on either side of its margin" {
   order = each(RotationOrder.all)
   pole = each(90.0, -90.0)
-  miss = each(0.0, 0.00019, -0.00019, 0.00021, -0.00021, 30.0, -30.0)
+  miss = each(0.0, 0.00019, -0.00019, 0.0002, -0.0002, 0.00021, -0.00021, 30.0, -30.0)
   original = [25.0, pole + miss, -140.0]
   previous = Angles { first: 25_000_000, middle: from_degrees(pole), last: -140_000_000 }
 
   found = degrees_of(nearest(matrix_of(order, original).solutions(order), previous))
-  middle = if miss.abs() < 0.0002 { pole } else { (pole + miss).round_to(6) }
+  middle = if miss.abs() <= 0.0002 { pole } else { (pole + miss).round_to(6) }
   expect found == [25.0, middle, -140.0]
 }
