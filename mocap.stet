@@ -6,7 +6,7 @@ import ./src/lineages { joint_lineages, outline_makes_the_tree }
 import ./src/problems { Problem, Refusal }
 import ./src/reader { is_sound_take, read_bvh, read_layout, reports_take }
 import ./src/removal { remove_end_sites, remove_joints }
-import ./src/reorder { change_order }
+import ./src/reorder { change_order, is_smooth }
 import ./src/rotations { RotationOrder }
 import ./src/spaces { Space, change_space }
 import ./src/writer { write_bvh }
@@ -106,6 +106,13 @@ fn deliver(take original: Animation, options: Options) -> Delivery {
     was = joint_lineages(before.nodes, options.remove_joints)
     now = joint_lineages(result.animation.nodes, [])
     are_within(result.drift_mm, was, options.source, now, options.target, before.frame_count)
+  }
+
+  // The rotation channels are in the order that was asked for, and no joint spins.
+  claim if succeeds {
+    every node in result.animation.nodes {
+      is_smooth(node, before.frame_count, options.rotation_order)
+    }
   }
 
   var kept = remove_joints(original, options.remove_joints)

@@ -8,8 +8,17 @@ const quarter_turn = 90 * per_degree
 const half_turn = 180 * per_degree
 const full_turn = 360 * per_degree
 
+// This is a billion degrees, the largest number that a take can hold.
+pub const max_angle = 1_000_000_000 * per_degree
+
 // Three angles about different axes, in the order of their channels.
 pub data Angles { first: Int, middle: Int, last: Int }
+
+pub fn Angles.is_in_range(self) -> Bool {
+  -max_angle <= @first <= max_angle
+    and -max_angle <= @middle <= max_angle
+    and -max_angle <= @last <= max_angle
+}
 
 // All the angles that give one rotation. Whole turns may be added to any angle.
 pub type Solutions =
@@ -147,6 +156,36 @@ spec fn is_in_lock(angles: Angles, lock: Lock) -> Bool {
   total = if lock.is_opposed { angles.first - angles.last } else { angles.first + angles.last }
   is_same_angle(total, lock.total)
     and is_same_angle(angles.middle, if lock.is_up { 90_000_000 } else { -90_000_000 })
+}
+
+// Whether two sets of angles give the same rotation, in an order that's cyclic (XYZ, YZX or ZXY) or
+// isn't. They may differ by whole turns, by going over the top, or by a trade in gimbal lock.
+pub spec fn is_equivalent(a: Angles, b: Angles, is_cyclic: Bool) -> Bool {
+  has_same_sum = is_same_angle(a.first + a.last, b.first + b.last)
+  has_same_difference = is_same_angle(a.first - a.last, b.first - b.last)
+  is_up = is_same_angle(a.middle, 90_000_000) and is_same_angle(b.middle, 90_000_000)
+  is_down = is_same_angle(a.middle, -90_000_000) and is_same_angle(b.middle, -90_000_000)
+
+  is_same(a, b)
+    or is_twin(a, b)
+    or (is_up and if is_cyclic { has_same_sum } else { has_same_difference })
+    or (is_down and if is_cyclic { has_same_difference } else { has_same_sum })
+}
+
+// Whether a joint doesn't spin from one frame to the next: no angle changes by more than half a
+// turn, and no equivalent angles would have been nearer.
+pub spec fn is_shortest_move(previous: Angles, now: Angles, is_cyclic: Bool) -> Bool {
+  is_within_half_a_turn(now, previous) and every other: Angles {
+    if is_equivalent(other, now, is_cyclic) { distance(now, previous) <= distance(other, previous) }
+  }
+}
+
+// Whether these are all the angles that are equivalent to any one of them.
+pub spec fn is_complete(solutions: Solutions, is_cyclic: Bool) -> Bool {
+  match solutions {
+    :regular(given) => given.middle.abs() < 90_000_000
+    :locked(lock) => lock.is_opposed == (lock.is_up != is_cyclic)
+  }
 }
 
 spec fn square(n: Int) -> Int { n * n }

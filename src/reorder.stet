@@ -1,10 +1,13 @@
 // Rewrites each joint's rotation in another order.
 
-import ./angles { Angles, is_solution, is_within_half_a_turn, nearest, none_is_nearer }
+import ./angles {
+  Angles, max_angle, is_shortest_move, is_solution, nearest, nearest_is_shortest_move,
+  none_is_nearer,
+}
 import ./animation { Animation, Channel, Node, Number, has_frames, outline }
 import ./axes { Axis }
 import ./problems { Problem }
-import ./rotations { Matrix, RotationOrder, from_degrees, to_degrees }
+import ./rotations { Matrix, RotationOrder, from_degrees, is_cyclic_order, to_degrees }
 
 // Each joint gets its position channels as X, Y and Z, and then, if it rotates at all, three
 // rotation channels in `order`.
@@ -15,12 +18,28 @@ pub fn change_order(take animation: Animation, order: RotationOrder) -> Animatio
     has_frames(result.nodes, result.frame_count)
   }
 
+  // No joint spins, and each frame's angles are those of its own rotation.
+  claim if succeeds {
+    every node in result.nodes { is_smooth(node, result.frame_count, order) }
+  }
+
+  claim if succeeds {
+    every index, node in result.nodes {
+      has_rotation_of(node, (old animation).nodes[index], result.frame_count, order)
+    }
+  }
+
   var changed = animation
   for edit node in changed.nodes { reorder(edit node, changed.frame_count, order) }
   changed
 }
 
 fn reorder(edit node: Node, frame_count: Size, order: RotationOrder) {
+  claim node.name == old node.name and node.depth == old node.depth
+  claim if succeeds and has_frames([old node], frame_count) { has_frames([node], frame_count) }
+  claim if succeeds { is_smooth(node, frame_count, order) }
+  claim if succeeds { has_rotation_of(node, old node, frame_count, order) }
+
   rotations = rotation_channels(node, frame_count, order)
   node.channels.retain(channel => channel.motion is :position)
   node.channels.sort_by(channel => Int(channel.axis))
@@ -28,26 +47,44 @@ fn reorder(edit node: Node, frame_count: Size, order: RotationOrder) {
 }
 
 fn rotation_channels(node: Node, frame_count: Size, order: RotationOrder) -> List<Channel> {
+  claim if succeeds and not rotates(node) { result.is_empty() }
+  claim if succeeds and rotates(node) {
+    is_rotation(result, frame_count, order)
+      and never_spins(result, frame_count, order)
+      and follows(result, node, frame_count, order)
+  }
+
   if not node.channels.any(channel => channel.motion is :rotation) { return [] }
 
   track = angle_track(node, frame_count, order)
   [
-    channel_of(node, order.first, track.map(angles => angles.first)),
-    channel_of(node, order.middle, track.map(angles => angles.middle)),
-    channel_of(node, order.last, track.map(angles => angles.last)),
+    channel_of(order.first, track.map(angles => angles.first)),
+    channel_of(order.middle, track.map(angles => angles.middle)),
+    channel_of(order.last, track.map(angles => angles.last)),
   ]
 }
 
 // Returns the joint's angles in each frame.
 fn angle_track(node: Node, frame_count: Size, order: RotationOrder) -> List<Angles> {
-  claim result.size == frame_count
-  claim every frame, angles in result {
-    is_solution(angles, rotation_at(node, frame).solutions(order))
+  claim if succeeds {
+    result.size == frame_count and every angles in result { angles.is_in_range() }
   }
 
-  claim every frame in 1..frame_count { is_within_half_a_turn(result[frame], result[frame - 1]) }
-  claim every frame in 1..frame_count {
-    none_is_nearer(result[frame], rotation_at(node, frame).solutions(order), result[frame - 1])
+  claim if succeeds {
+    every frame, angles in result {
+      is_solution(angles, rotation_at(node, frame).solutions(order))
+    }
+  }
+
+  claim if succeeds {
+    every frame in 1..frame_count {
+      is_shortest_move(result[frame - 1], result[frame], is_cyclic_order(order))
+        and none_is_nearer(
+          result[frame],
+          rotation_at(node, frame).solutions(order),
+          result[frame - 1],
+        )
+    }
   }
 
   var track = List<Angles>()
@@ -55,7 +92,18 @@ fn angle_track(node: Node, frame_count: Size, order: RotationOrder) -> List<Angl
     invariant track.size == frame
 
     previous = track.last() else starting_angles(node, order)
-    track.push(nearest(rotation_at(node, frame).solutions(order), previous))
+    solutions = rotation_at(node, frame).solutions(order)
+    angles = nearest(solutions, previous)
+    proof nearest_is_shortest_move(previous, angles, solutions, is_cyclic_order(order))
+    if not angles.is_in_range() {
+      fail Problem {
+        cause: :too_large,
+        frame: frame + 1,
+        message: "an angle of {node.label()} would be over a billion degrees",
+      }
+    }
+
+    track.push(angles)
   }
 
   track
@@ -87,14 +135,81 @@ fn rotation_at(node: Node, frame: Int) -> Matrix {
   matrix
 }
 
-fn channel_of(node: Node, axis: Axis, angles: [Int]) -> Channel {
-  values = List.filled_by(angles.size, index => {
-    Number.of(to_degrees(angles[index])) else fail Problem {
-      cause: :too_large,
-      frame: index + 1,
-      message: "an angle of {node.label()} would be over a billion degrees",
-    }
-  })
+fn channel_of(axis: Axis, angles: [Int]) -> Channel {
+  proved require every angle in angles { angle.abs() <= max_angle }
+  claim result.motion is :rotation and result.axis == axis and result.values.size == angles.size
+  claim every frame, angle in angles { millionths(result.values[frame]) == angle }
 
-  Channel { motion: :rotation, axis, values }
+  Channel { motion: :rotation, axis, values: angles.map(angle => number_of(angle)) }
+}
+
+fn number_of(angle: Int) -> Number {
+  require angle.abs() <= max_angle
+  claim millionths(result) == angle
+
+  degrees = to_degrees(angle)
+  prove identical(degrees, F64(angle) / 1e6)
+  prove (degrees * 1e6).round().to_int() == angle
+  degrees
+}
+
+// The terms of the claims. They share `rotation_at` and `Matrix.solutions` with the code above.
+
+// The whole number of millionths of a degree that an angle is, if it is one.
+spec fn millionths(degrees: F64) -> Int? {
+  count = try (degrees * 1e6).round().to_int()
+  if F64(count) / 1e6 == degrees { count } else { none }
+}
+
+// What three channels hold in a frame.
+spec fn angles_in(channels: [Channel], frame: Int) -> Angles? {
+  [first, middle, last] = channels else return none
+  Angles {
+    first: try millionths(try first.values.get(frame)),
+    middle: try millionths(try middle.values.get(frame)),
+    last: try millionths(try last.values.get(frame)),
+  }
+}
+
+spec fn rotates(node: Node) -> Bool {
+  any channel in node.channels { channel.motion is :rotation }
+}
+
+spec fn is_rotation(channels: [Channel], frame_count: Int, order: RotationOrder) -> Bool {
+  channels is [first, middle, last]
+    and (first.axis, middle.axis, last.axis) == (order.first, order.middle, order.last)
+    and every channel in channels {
+      channel.motion is :rotation and channel.values.size == frame_count
+    }
+}
+
+spec fn never_spins(channels: [Channel], frame_count: Int, order: RotationOrder) -> Bool {
+  every frame in 1..frame_count {
+    angles_in(channels, frame - 1) is some(previous)
+      and angles_in(channels, frame) is some(now)
+      and is_shortest_move(previous, now, is_cyclic_order(order))
+  }
+}
+
+spec fn follows(channels: [Channel], node: Node, frame_count: Size, order: RotationOrder) -> Bool {
+  every frame in 0..frame_count {
+    angles_in(channels, frame) is some(angles)
+      and is_solution(angles, rotation_at(node, frame).solutions(order))
+  }
+}
+
+spec fn last_three(channels: [Channel]) -> [Channel] { channels[max(channels.size - 3, 0)..] }
+
+// If a node rotates, that's by just its last three channels, which are in `order` and never spin.
+pub spec fn is_smooth(node: Node, frame_count: Int, order: RotationOrder) -> Bool {
+  if not rotates(node) { return true }
+
+  (every i in 0..node.channels.size - 3 { node.channels[i].motion is :position })
+    and is_rotation(last_three(node.channels), frame_count, order)
+    and never_spins(last_three(node.channels), frame_count, order)
+}
+
+spec fn has_rotation_of(node: Node, was: Node, frame_count: Size, order: RotationOrder) -> Bool {
+  rotates(node) == rotates(was)
+    and (not rotates(was) or follows(last_three(node.channels), was, frame_count, order))
 }

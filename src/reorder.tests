@@ -52,6 +52,20 @@ test "an angle that winds past a billion degrees is refused" {
   }
 }
 
+test "an angle may reach a billion degrees, either way and about any axis" {
+  (channel, sign) = (each("Xr", "Yr", "Zr"), each("", "-"))
+  expect rows_in(:xyz, channel, "{sign}999999999; {sign}1e9").contains("{sign}1000000000")
+  expect change_order(one_joint(channel, "{sign}1e9; {sign}280.000001"), :xyz) fails Problem {
+    cause: :too_large,
+    ..,
+  }
+}
+
+test "the first frame in which an angle is too large is the one reported" {
+  rows = "1e9 1e9; 1e9 -70; -70 -70"
+  expect change_order(one_joint("Xr Zr", rows), :xyz) fails Problem { frame: some(2), .. }
+}
+
 test "no angle changes by more than half a turn" (plan: Plan, order: RotationOrder) {
   for channel in change_order(plan.animation(), order).nodes.flat_map(node => node.channels) {
     if channel.motion is :position { continue }

@@ -1,7 +1,7 @@
 // Rotations as matrices, and the way back from a matrix to angles. BVH's matrices act on column
 // vectors, and a joint's is the product of its channels' in the order that they're listed.
 
-import ./angles { Angles, Lock, Solutions, per_degree }
+import ./angles { Angles, Lock, Solutions, is_complete, per_degree }
 import ./axes { Axis }
 
 // The order of a joint's rotation channels, so `zxy` is "Zrotation Xrotation Yrotation".
@@ -13,6 +13,8 @@ pub table RotationOrder | first: Axis | middle: Axis | last: Axis {
   zxy                   | :z          | :x           | :y
   zyx                   | :z          | :y           | :x
 }
+
+pub spec fn is_cyclic_order(order: RotationOrder) -> Bool { order is :xyz | :yzx | :zxy }
 
 // A middle angle that's this steep, or within 0.0002 degrees of a right angle, counts as gimbal
 // lock. Any closer, the other two angles would follow the rounding in a file with four decimals,
@@ -38,6 +40,8 @@ pub fn Matrix.turn(edit self, axis: Axis, degrees: F64) {
 
 // Returns the angles that give this rotation in `order`.
 pub fn Matrix.solutions(self, order: RotationOrder) -> Solutions {
+  claim is_complete(result, is_cyclic_order(order))
+
   (i, j, k) = (Int(order.first), Int(order.middle), Int(order.last))
   is_cyclic = j == (i + 1) % 3
   sign = if is_cyclic { 1.0 } else { -1.0 }

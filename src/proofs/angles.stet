@@ -70,3 +70,30 @@ spec fn is_even_split(lock: Lock, previous: Angles, chosen: Angles) -> Bool {
   b = if lock.is_opposed { previous.last - chosen.last } else { chosen.last - previous.last }
   (a - b).abs() <= 1 and (a + b).abs() <= 180_000_000
 }
+
+// The nearest of a rotation's solutions is also the nearest of its own equivalents.
+pub proof fn nearest_is_shortest_move(
+  previous: Angles,
+  now: Angles,
+  solutions: Solutions,
+  is_cyclic: Bool,
+) {
+  require is_complete(solutions, is_cyclic), is_solution(now, solutions)
+  require none_is_nearer(now, solutions, previous), is_within_half_a_turn(now, previous)
+
+  claim is_shortest_move(previous, now, is_cyclic)
+
+  prove every other: Angles {
+    if is_equivalent(other, now, is_cyclic) { is_solution(other, solutions) }
+  } by {
+    equivalent_is_a_solution(other, now, solutions, is_cyclic)
+  }
+}
+
+proof fn equivalent_is_a_solution(a: Angles, b: Angles, solutions: Solutions, is_cyclic: Bool) {
+  require is_complete(solutions, is_cyclic), is_solution(b, solutions)
+
+  claim if is_equivalent(a, b, is_cyclic) { is_solution(a, solutions) }
+
+  cases solutions, is_same(a, b), is_twin(a, b)
+}
