@@ -1,5 +1,8 @@
 // Converts BVH motion capture takes from one set of conventions to another.
 
+// No file may crash the exporter, so every index, sum and conversion has to be proved safe.
+must only panic explicitly
+
 import ./src/animation { Animation, has_frames, is_tree, joints, joints_except }
 import ./src/drift { are_within, measure_drift }
 import ./src/lineages { joint_lineages, outline_makes_the_tree }
@@ -7,7 +10,7 @@ import ./src/problems { Problem, Refusal }
 import ./src/reader { is_sound_take, read_bvh, read_layout, reports_take }
 import ./src/removal { remove_end_sites, remove_joints }
 import ./src/reorder { change_order, is_smooth }
-import ./src/rotations { RotationOrder }
+import ./src/rotations { RotationOrder, angle_of }
 import ./src/spaces { Space, change_space }
 import ./src/writer { write_bvh }
 
@@ -35,6 +38,10 @@ pub data Converted {
 // Returns the take in the conventions that `options` asks for. It fails with all that `check` would
 // report, or else with the reason that the take can't be converted.
 export fn convert(bvh: [u8], options: Options) -> Converted fails Refusal {
+  // The one panic that's left is for an arctangent that isn't an angle.
+  claim never panics except [angle_of]
+  claim terminates
+
   // A take that `check` finds fault with is never delivered.
   claim if not check(bvh).is_empty() { fails refusal and refusal.problems == check(bvh) }
 
@@ -72,6 +79,9 @@ export fn convert(bvh: [u8], options: Options) -> Converted fails Refusal {
 // Returns what's wrong with a take's text, which is nothing if it's sound. A fault in the header
 // is reported alone. Otherwise each malformed frame is reported once, at its first fault.
 export fn check(bvh: [u8]) -> List<Problem> {
+  claim never panics
+  claim terminates
+
   claim if read_layout(bvh) fails problem { result == [problem] }
   claim if read_layout(bvh) returns layout {
     result.is_empty() == is_sound_take(layout) and reports_take(result, layout)

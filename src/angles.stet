@@ -27,12 +27,20 @@ pub type Solutions =
   // The first and the last axes line up, so only the two angles' total matters.
   | locked(Lock)
 
+pub spec fn Solutions.is_in_range(self) -> Bool {
+  match self {
+    :regular(angles) => angles.is_in_range()
+    :locked(lock) => lock.total.abs() <= max_angle
+  }
+}
+
 // The middle angle is a quarter turn, up or down. The total is first + last, or first - last if
 // the two axes point opposite ways.
 pub data Lock { is_up: Bool, is_opposed: Bool, total: Int }
 
 // Returns the solution that's nearest `previous`, by the sum of the squares of the three changes.
 pub fn nearest(solutions: Solutions, previous: Angles) -> Angles {
+  proved require solutions.is_in_range(), previous.is_in_range()
   claim is_solution(result, solutions) and none_is_nearer(result, solutions, previous)
 
   // No angle goes the long way round, and a joint that holds its pose holds its angles.
@@ -46,6 +54,7 @@ pub fn nearest(solutions: Solutions, previous: Angles) -> Angles {
 }
 
 fn nearest_regular(angles: Angles, previous: Angles) -> Angles {
+  proved require angles.is_in_range(), previous.is_in_range()
   claim none_is_nearer(result, :regular(angles), previous)
 
   direct = shortest_step(previous, angles)
@@ -69,6 +78,7 @@ fn nearest_regular(angles: Angles, previous: Angles) -> Angles {
 
 // The first and the last angles share the change in their total equally.
 fn nearest_locked(lock: Lock, previous: Angles) -> Angles {
+  proved require lock.total.abs() <= max_angle, previous.is_in_range()
   claim none_is_nearer(result, :locked(lock), previous)
 
   sign = if lock.is_opposed { -1 } else { 1 }
@@ -93,6 +103,8 @@ fn nearest_locked(lock: Lock, previous: Angles) -> Angles {
 
 // Returns the other three angles that give the same rotation, by going over the top.
 fn flipped(angles: Angles) -> Angles {
+  proved require angles.is_in_range()
+
   Angles {
     first: angles.first + half_turn,
     middle: half_turn - angles.middle,
@@ -101,6 +113,8 @@ fn flipped(angles: Angles) -> Angles {
 }
 
 fn shortest_step(start: Angles, end: Angles) -> Angles {
+  proved require start.is_in_range(), is_at_most(end, 2 * max_angle)
+
   Angles {
     first: short_way(end.first - start.first),
     middle: short_way(end.middle - start.middle),
@@ -109,13 +123,21 @@ fn shortest_step(start: Angles, end: Angles) -> Angles {
 }
 
 // Takes whole turns off a change, until it's at most half a turn either way.
-fn short_way(change: Int) -> Int { (change + half_turn).floor_mod(full_turn) - half_turn }
+fn short_way(change: Int) -> Int {
+  proved require change.abs() <= 3 * max_angle
+
+  (change + half_turn).floor_mod(full_turn) - half_turn
+}
 
 fn squared_size(step: Angles) -> Int {
+  proved require is_at_most(step, half_turn)
+
   step.first * step.first + step.middle * step.middle + step.last * step.last
 }
 
 fn after(start: Angles, step: Angles) -> Angles {
+  proved require start.is_in_range(), is_at_most(step, half_turn)
+
   Angles {
     first: start.first + step.first,
     middle: start.middle + step.middle,
@@ -186,6 +208,10 @@ pub spec fn is_complete(solutions: Solutions, is_cyclic: Bool) -> Bool {
     :regular(given) => given.middle.abs() < 90_000_000
     :locked(lock) => lock.is_opposed == (lock.is_up != is_cyclic)
   }
+}
+
+spec fn is_at_most(angles: Angles, limit: Int) -> Bool {
+  angles.first.abs() <= limit and angles.middle.abs() <= limit and angles.last.abs() <= limit
 }
 
 spec fn square(n: Int) -> Int { n * n }

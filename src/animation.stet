@@ -50,6 +50,10 @@ pub spec fn joints(nodes: [Node]) -> [(List<u8>?, Size)] {
   outline(nodes).filter(entry => entry.0 is not none)
 }
 
+pub spec fn has_frame(node: Node, frame: Int) -> Bool {
+  every channel in node.channels { 0 <= frame < channel.values.size }
+}
+
 // Whether every channel has a value for each frame, and no more.
 pub spec fn has_frames(nodes: [Node], frame_count: Int) -> Bool {
   every node in nodes {

@@ -2,7 +2,9 @@
 
 part proofs/drift
 
-import ./animation { Animation, Channel, Node, has_frames, is_tree, next_depth_limit, outline }
+import ./animation {
+  Animation, Channel, Node, has_frame, has_frames, is_tree, next_depth_limit, outline,
+}
 import ./axes { Axis, Tilt }
 import ./lineages { ancestors, joint_lineages, lineage, one_more }
 import ./problems { Problem }
@@ -98,7 +100,7 @@ data Pose { position: [F64; 3], rotation: Matrix }
 // and is brought up to date.
 fn locate(nodes: [Node], index: Int, frame: Int, edit chain: List<Pose>) -> [F64; 3] {
   proved require 0 <= index < nodes.size, is_tree(nodes), is_chain(chain, nodes[..index], frame)
-  proved require every channel in nodes[index].channels { 0 <= frame < channel.values.size }
+  proved require has_frame(nodes[index], frame)
   claim identical(result, pose_of(lineage(nodes, index), frame).position)
   claim is_chain(chain, nodes[..index + 1], frame)
 

@@ -16,9 +16,7 @@ pub data Header {
 
 pub fn read_header(edit input: Scanner) -> Header {
   claim input.text == old input.text
-  claim if succeeds {
-    result.size == input.at and has_frames(result.nodes, 0) and is_tree(result.nodes)
-  }
+  claim if succeeds { result.size == input.at and are_header_nodes(result.nodes) }
 
   claim if fails problem { is_header_fault(problem) }
 
@@ -42,7 +40,7 @@ pub fn read_header(edit input: Scanner) -> Header {
 // Reads one or more roots, and the word MOTION that follows them.
 fn read_tree(edit input: Scanner) -> List<Node> {
   claim input.text == old input.text
-  claim if succeeds { has_frames(result, 0) and is_tree(result) }
+  claim if succeeds { are_header_nodes(result) }
   claim if fails problem { is_header_fault(problem) }
 
   read_keywords(edit input, ["ROOT"])
@@ -50,8 +48,9 @@ fn read_tree(edit input: Scanner) -> List<Node> {
   var depth: Size = 1
 
   loop {
-    invariant input.text == old input.text and has_frames(nodes, 0)
-    invariant is_tree(nodes) and depth <= next_depth_limit(nodes)
+    invariant input.text == old input.text and are_header_nodes(nodes)
+    invariant depth <= next_depth_limit(nodes)
+    decreases input.text.size - input.at
 
     if depth == 0 {
       if input.eat("MOTION") { return nodes }
@@ -89,9 +88,9 @@ fn read_offset(edit input: Scanner) -> [Number; 3] {
 }
 
 fn read_channels(edit input: Scanner) -> List<Channel> {
-  claim input.text == old input.text
+  claim input.text == old input.text and input.at >= old input.at
   claim if succeeds {
-    every channel in result { channel.values.is_empty() }
+    result.size <= 6 and every channel in result { channel.values.is_empty() }
   }
 
   claim if fails problem { is_header_fault(problem) }
@@ -150,6 +149,11 @@ fn unexpected(edit input: Scanner, wanted: Str) -> Problem {
     place: input.place(),
     message: "expected {wanted}, but found {found}",
   }
+}
+
+// The nodes are a tree, each has at most six channels, and those have no values yet.
+pub spec fn are_header_nodes(nodes: [Node]) -> Bool {
+  is_tree(nodes) and has_frames(nodes, 0) and every node in nodes { node.channels.size <= 6 }
 }
 
 pub spec fn is_header_fault(problem: Problem) -> Bool {

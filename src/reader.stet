@@ -1,7 +1,7 @@
 // Reads BVH text, and checks its rows against its tree.
 
 import ./animation { Animation, Node, Number, has_frames, is_tree }
-import ./header { Header, is_header_fault, read_header }
+import ./header { Header, are_header_nodes, is_header_fault, read_header }
 import ./problems { Cause, Problem, Refusal, quoted }
 import ./scanner { Line, Scanner, are_lines_from, is_place_of_word, without_bom }
 
@@ -14,9 +14,7 @@ pub fn read_layout(text: [u8]) -> Layout fails Problem {
     are_lines_from(result.rows, without_bom(text), result.header.size)
   }
 
-  claim if succeeds {
-    has_frames(result.header.nodes, 0) and is_tree(result.header.nodes)
-  }
+  claim if succeeds { are_header_nodes(result.header.nodes) }
 
   claim if fails problem { is_header_fault(problem) }
 
@@ -68,7 +66,7 @@ pub fn read_bvh(text: [u8]) -> Animation fails Refusal {
 
 // Adds each sound row to the channels, and returns one problem for each of the others.
 fn read_rows(rows: [Line], edit nodes: [Node]) -> List<Problem> {
-  proved require has_frames(nodes, 0)
+  proved require are_header_nodes(nodes)
 
   // Every malformed row is reported once, at its first fault, and no sound one is.
   claim reports_rows(result, rows, width_of(old nodes))
@@ -142,11 +140,12 @@ fn add_values(values: [Number], column: Int, edit node: Node) {
 
 // `column` is the index of the word that's at fault, or of the first one that's missing.
 fn describe(cause: Cause, row: Line, frame: Int, column: Int, width: Int) -> Problem {
+  proved require is_first_fault(cause, row.text, column, width)
   claim result.cause == cause and result.frame == frame
   claim result.place is some(place) and is_place_of_word(place, row, column)
 
   message = if cause is :not_a_number | :too_large {
-    word = row.text.words().get(column) else panic("the word was just read")
+    word = row.text.words().get(column) else never
     fault = if cause is :too_large { "is larger than a billion" } else { "isn't a number" }
     "value {column + 1}, {quoted(word)}, {fault}"
   } else {

@@ -4,7 +4,7 @@ import ./angles {
   Angles, max_angle, is_shortest_move, is_solution, nearest, nearest_is_shortest_move,
   none_is_nearer,
 }
-import ./animation { Animation, Channel, Node, Number, has_frames, outline }
+import ./animation { Animation, Channel, Node, Number, has_frame, has_frames, outline }
 import ./axes { Axis }
 import ./problems { Problem }
 import ./rotations { Matrix, RotationOrder, from_degrees, is_cyclic_order, to_degrees }
@@ -12,11 +12,10 @@ import ./rotations { Matrix, RotationOrder, from_degrees, is_cyclic_order, to_de
 // Each joint gets its position channels as X, Y and Z, and then, if it rotates at all, three
 // rotation channels in `order`.
 pub fn change_order(take animation: Animation, order: RotationOrder) -> Animation {
+  proved require has_frames(animation.nodes, animation.frame_count)
   claim if succeeds { outline(result.nodes) == outline((old animation).nodes) }
   claim if succeeds { result.frame_count == (old animation).frame_count }
-  claim if succeeds and has_frames((old animation).nodes, result.frame_count) {
-    has_frames(result.nodes, result.frame_count)
-  }
+  claim if succeeds { has_frames(result.nodes, result.frame_count) }
 
   // No joint spins, and each frame's angles are those of its own rotation.
   claim if succeeds {
@@ -35,8 +34,9 @@ pub fn change_order(take animation: Animation, order: RotationOrder) -> Animatio
 }
 
 fn reorder(edit node: Node, frame_count: Size, order: RotationOrder) {
+  proved require has_frames([node], frame_count)
   claim node.name == old node.name and node.depth == old node.depth
-  claim if succeeds and has_frames([old node], frame_count) { has_frames([node], frame_count) }
+  claim if succeeds { has_frames([node], frame_count) }
   claim if succeeds { is_smooth(node, frame_count, order) }
   claim if succeeds { has_rotation_of(node, old node, frame_count, order) }
 
@@ -47,6 +47,7 @@ fn reorder(edit node: Node, frame_count: Size, order: RotationOrder) {
 }
 
 fn rotation_channels(node: Node, frame_count: Size, order: RotationOrder) -> List<Channel> {
+  proved require has_frames([node], frame_count)
   claim if succeeds and not rotates(node) { result.is_empty() }
   claim if succeeds and rotates(node) {
     is_rotation(result, frame_count, order)
@@ -66,6 +67,7 @@ fn rotation_channels(node: Node, frame_count: Size, order: RotationOrder) -> Lis
 
 // Returns the joint's angles in each frame.
 fn angle_track(node: Node, frame_count: Size, order: RotationOrder) -> List<Angles> {
+  proved require has_frames([node], frame_count)
   claim if succeeds {
     result.size == frame_count and every angles in result { angles.is_in_range() }
   }
@@ -112,6 +114,9 @@ fn angle_track(node: Node, frame_count: Size, order: RotationOrder) -> List<Angl
 // The first frame has no previous one, so it stays near its own angles about the same axes. A
 // smooth take that's already in the right order then keeps its numbers.
 fn starting_angles(node: Node, order: RotationOrder) -> Angles {
+  proved require has_frame(node, 0)
+  claim result.is_in_range()
+
   Angles {
     first: starting_angle(node, order.first),
     middle: starting_angle(node, order.middle),
@@ -120,6 +125,8 @@ fn starting_angles(node: Node, order: RotationOrder) -> Angles {
 }
 
 fn starting_angle(node: Node, axis: Axis) -> Int {
+  proved require has_frame(node, 0)
+
   channel =
     node.channels.first_where(it => it.motion is :rotation and it.axis == axis) else return 0
   from_degrees(channel.values[0])
@@ -127,6 +134,8 @@ fn starting_angle(node: Node, axis: Axis) -> Int {
 
 // Returns a joint's rotation, relative to its parent.
 fn rotation_at(node: Node, frame: Int) -> Matrix {
+  proved require has_frame(node, frame)
+
   var matrix = Matrix.identity()
   for channel in node.channels {
     if channel.motion is :rotation { matrix.turn(channel.axis, channel.values[frame]) }
@@ -192,7 +201,7 @@ spec fn never_spins(channels: [Channel], frame_count: Int, order: RotationOrder)
 }
 
 spec fn follows(channels: [Channel], node: Node, frame_count: Size, order: RotationOrder) -> Bool {
-  every frame in 0..frame_count {
+  has_frames([node], frame_count) and every frame in 0..frame_count {
     angles_in(channels, frame) is some(angles)
       and is_solution(angles, rotation_at(node, frame).solutions(order))
   }

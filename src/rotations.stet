@@ -1,7 +1,8 @@
 // Rotations as matrices, and the way back from a matrix to angles. BVH's matrices act on column
 // vectors, and a joint's is the product of its channels' in the order that they're listed.
 
-import ./angles { Angles, Lock, Solutions, is_complete, per_degree }
+import ./angles { Angles, Lock, Solutions, is_complete, max_angle, per_degree }
+import ./animation { Number }
 import ./axes { Axis }
 
 // The order of a joint's rotation channels, so `zxy` is "Zrotation Xrotation Yrotation".
@@ -40,7 +41,7 @@ pub fn Matrix.turn(edit self, axis: Axis, degrees: F64) {
 
 // Returns the angles that give this rotation in `order`.
 pub fn Matrix.solutions(self, order: RotationOrder) -> Solutions {
-  claim is_complete(result, is_cyclic_order(order))
+  claim is_complete(result, is_cyclic_order(order)) and result.is_in_range()
 
   (i, j, k) = (Int(order.first), Int(order.middle), Int(order.last))
   is_cyclic = j == (i + 1) % 3
@@ -62,10 +63,19 @@ pub fn Matrix.solutions(self, order: RotationOrder) -> Solutions {
   })
 }
 
-fn angle_of(sin: F64, cos: F64) -> Int { from_degrees(sin.atan2(cos).to_degrees()) }
+// The prover can't follow the trigonometry, so it's only tested that this never panics.
+pub fn angle_of(sin: F64, cos: F64) -> Int {
+  claim result.abs() <= 180_000_000
 
-pub fn from_degrees(degrees: F64) -> Int {
-  (degrees * F64(per_degree)).round().to_int() else panic("an angle is at most a billion degrees")
+  angle = (sin.atan2(cos).to_degrees() * F64(per_degree)).round()
+  angle.to_int(-180 * per_degree, 180 * per_degree)
+    else panic("an arctangent is within half a turn")
+}
+
+pub fn from_degrees(degrees: Number) -> Int {
+  claim result.abs() <= max_angle
+
+  (degrees * F64(per_degree)).round().to_int() else never
 }
 
 pub fn to_degrees(angle: Int) -> F64 { F64(angle) / F64(per_degree) }

@@ -48,3 +48,28 @@ test "angles are found again at gimbal lock, and on either side of its margin" {
   middle = if miss.abs() <= 0.0002 { pole } else { (pole + miss).round_to(6) }
   expect found == [25.0, middle, -140.0]
 }
+
+// No proof reaches the panic in `angle_of`, so these try the angles that are likeliest to.
+test "any angles that a take can hold have solutions" (
+  source: RotationOrder,
+  target: RotationOrder,
+  degrees: [Number; 3],
+) {
+  matrix = matrix_of(source, [degrees[0], degrees[1], degrees[2]])
+  chosen = nearest(matrix.solutions(target), Angles { first: 0, middle: 0, last: 0 })
+  expect is_near(matrix_of(target, degrees_of(chosen)), matrix, 4e-6)
+}
+
+test "the most extreme angles have solutions" {
+  extremes = [0.0, -0.0, 5e-324, 90.0, -90.0, 180.0, -180.0, 179.99999999999997, 1e9, -1e9]
+  target = each(RotationOrder.all)
+  for first in extremes {
+    for middle in extremes {
+      for last in extremes {
+        matrix = matrix_of(:zxy, [first, middle, last])
+        chosen = nearest(matrix.solutions(target), Angles { first: 0, middle: 0, last: 0 })
+        expect is_near(matrix_of(target, degrees_of(chosen)), matrix, 4e-6)
+      }
+    }
+  }
+}

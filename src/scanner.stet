@@ -67,6 +67,8 @@ pub fn Scanner.advance(edit self) {
 
 // Moves past the next token if it's `keyword`, in either case.
 pub fn Scanner.eat(edit self, keyword: Str) -> Bool {
+  claim if result { @at >= old @at + keyword.size }
+
   if not @peek().equals_no_case_ascii(keyword) { return false }
   @advance()
   true
@@ -83,6 +85,7 @@ pub fn Scanner.read_name(edit self) -> List<u8> {
 // A line that isn't blank, without its indent or its ending.
 pub type Line { pub readonly start: Place, pub readonly text: [u8] }
   claim @text.word_start(0) == 0 and every byte in @text { byte is not '\r' | '\n' }
+  claim 1 <= @start.column <= 1 << 56
 
 // Returns all the lines that are left, apart from blank ones.
 pub fn Scanner.read_lines(edit self) -> List<Line> {

@@ -1,12 +1,14 @@
 // Writes a take as BVH text.
 
-import ./animation { Animation, Node, Number }
+import ./animation { Animation, Node, Number, has_frame, has_frames }
 
 // Indenting further would make a deep tree's text grow with the square of its depth.
 const max_indent = 64
 
 // Every number is written exactly, so reading the text gives the same take back.
 pub fn write_bvh(animation: Animation) -> List<u8> {
+  proved require has_frames(animation.nodes, animation.frame_count)
+
   var out = List<u8>()
   out.extend("HIERARCHY\n")
   write_tree(edit out, animation.nodes)
@@ -48,6 +50,8 @@ fn write_line(edit out: List<u8>, depth: Int, line: [u8]) {
 }
 
 fn write_row(edit out: List<u8>, nodes: [Node], frame: Int) {
+  proved require every node in nodes { has_frame(node, frame) }
+
   row_start = out.size
   for node in nodes {
     for channel in node.channels {
