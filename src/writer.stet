@@ -1,6 +1,6 @@
 // Writes a take as BVH text.
 
-import ./animation { Animation, Node, Number, has_frame, has_frames }
+import ./animation { Animation, Channel, Node, Number, has_frame, has_frames }
 
 // Indenting further would make a deep tree's text grow with the square of its depth.
 const max_indent = 64
@@ -9,13 +9,24 @@ const max_indent = 64
 pub fn write_bvh(animation: Animation) -> List<u8> {
   proved require has_frames(animation.nodes, animation.frame_count)
 
+  // After the tree, the text has the frame count, the frame time and one row for each frame.
+  claim result.ends_with(motion_text(animation))
+
   var out = List<u8>()
   out.extend("HIERARCHY\n")
   write_tree(edit out, animation.nodes)
 
+  spec tree = out
   out.extend("MOTION\nFrames: {animation.frame_count}\n")
   out.extend("Frame Time: {decimal(animation.frame_time)}\n")
-  for frame in 0..animation.frame_count { write_row(edit out, animation.nodes, frame) }
+  spec header = out
+  for frame in 0..animation.frame_count {
+    invariant out == header + rows_text(animation.nodes, frame)
+
+    write_row(edit out, animation.nodes, frame)
+  }
+
+  prove out == tree + motion_text(animation)
   out
 }
 
@@ -51,10 +62,16 @@ fn write_line(edit out: List<u8>, depth: Int, line: [u8]) {
 
 fn write_row(edit out: List<u8>, nodes: [Node], frame: Int) {
   proved require every node in nodes { has_frame(node, frame) }
+  claim out == old out + row_text(nodes, frame) + "\n"
 
   row_start = out.size
-  for node in nodes {
-    for channel in node.channels {
+  for index, node in nodes {
+    invariant out == old out + row_text(nodes[..index], frame)
+
+    for done, channel in node.channels {
+      invariant out
+        == old out + with_channels(row_text(nodes[..index], frame), node.channels[..done], frame)
+
       if out.size > row_start { out.push(' ') }
       out.extend(decimal(channel.values[frame]))
     }
@@ -65,3 +82,32 @@ fn write_row(edit out: List<u8>, nodes: [Node], frame: Int) {
 
 // Some BVH readers can't read an exponent.
 fn decimal(number: Number) -> Text { number.without_exponent() }
+
+// The terms of the claims. They share `decimal` with the code above.
+
+// A row so far, followed by each of these channels' values, with a space between any two.
+spec fn with_channels(row: [u8], channels: [Channel], frame: Int) -> [u8] {
+  last = channels.last() else return row
+  earlier = with_channels(row, channels[..channels.size - 1], frame)
+  value = last.values.get(frame) else return earlier
+  if earlier.is_empty() { decimal(value).bytes } else { earlier + " " + decimal(value).bytes }
+}
+
+spec fn row_text(nodes: [Node], frame: Int) -> [u8] {
+  last = nodes.last() else return []
+  with_channels(row_text(nodes[..nodes.size - 1], frame), last.channels, frame)
+}
+
+spec fn rows_text(nodes: [Node], count: Int) -> [u8] {
+  if count <= 0 {
+    []
+  } else {
+    rows_text(nodes, count - 1) + row_text(nodes, count - 1) + "\n"
+  }
+}
+
+spec fn motion_text(animation: Animation) -> [u8] {
+  "MOTION\nFrames: {animation.frame_count}\n".bytes
+    + "Frame Time: {decimal(animation.frame_time)}\n".bytes
+    + rows_text(animation.nodes, animation.frame_count)
+}
