@@ -3,7 +3,7 @@
 // No file may crash the exporter, so every index, sum and conversion has to be proved safe.
 must only panic explicitly
 
-import ./src/animation { Animation, has_frames, is_tree, joints, joints_except }
+import ./src/animation { Animation, has_frames, is_tree, joints, joints_except, outline }
 import ./src/drift { are_within, measure_drift }
 import ./src/lineages { joint_lineages, outline_makes_the_tree }
 import ./src/problems { Problem, Refusal }
@@ -102,6 +102,8 @@ fn deliver(take original: Animation, options: Options) -> Delivery {
   claim if succeeds { result.animation.frame_count == before.frame_count }
   claim if succeeds { has_frames(result.animation.nodes, before.frame_count) }
 
+  claim if succeeds { identical(result.animation.frame_time, before.frame_time) }
+
   // The writer's braces rely on this.
   claim if succeeds { is_tree(result.animation.nodes) }
 
@@ -110,7 +112,12 @@ fn deliver(take original: Animation, options: Options) -> Delivery {
     joints(result.animation.nodes) == joints_except(before.nodes, options.remove_joints)
   }
 
-  // In every frame, each of those is within 0.1 mm of where it was before anything was removed.
+  claim if succeeds and options.remove_end_sites {
+    every entry in outline(result.animation.nodes) { entry.0 is not none }
+  }
+
+  // In every frame, each remaining joint is within 0.1 mm of where it was before anything was
+  // removed.
   claim if succeeds { result.drift_mm <= 0.1 }
   claim if succeeds {
     was = joint_lineages(before.nodes, options.remove_joints)

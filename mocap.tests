@@ -41,6 +41,34 @@ test "every small skeleton is converted, with its frames and its joints" (
     == original.nodes.map(it => (it.name, it.depth))
 }
 
+test "End Sites are only left out on request, whatever else is removed" (
+  plan: Plan,
+  remove_end_sites: Bool,
+) {
+  original = plan.animation()
+  space = Space { unit: :millimetres, up: :y }
+
+  // The last few joints have nothing else below them, so they can go unless one is a root.
+  joints = original.nodes.filter(node => node.name is not none)
+  for count in 0..joints.size {
+    if joints.last_items(count).any(node => node.depth == 0) { break }
+    names = joints.last_items(count).filter_map(node => node.name)
+    options = Options {
+      source: space,
+      target: space,
+      rotation_order: :xyz,
+      remove_joints: names,
+      remove_end_sites,
+    }
+
+    converted = read_bvh(convert(write_bvh(original), options).bvh)
+    expected = remove_joints(original, names).nodes
+      .filter(node => node.name is not none or not remove_end_sites)
+    expect converted.nodes.map(it => (it.name, it.depth, it.offset))
+      == expected.map(it => (it.name, it.depth, it.offset))
+  }
+}
+
 type Piece =
   | open
   | close

@@ -108,6 +108,15 @@ static void end_joints_are_removed() {
   EXPECT(!refused->problems[0].place);
 }
 
+static void a_name_may_hold_any_byte() {
+  std::string name("a\0\xff" "b", 4), take = replaced(sample("leg.bvh"), "Left Knee", name);
+  EXPECT(mocap::convert(take, client).bvh.find("JOINT " + name + "\n") != std::string::npos);
+
+  mocap::Options options = client;
+  options.remove_joints = {name};
+  EXPECT(mocap::convert(take, options).bvh.find("JOINT") == std::string::npos);
+}
+
 static void no_text_is_a_bad_header() {
   auto refused = thrown<mocap::Refused>(std::string_view(), client);
   EXPECT(refused && refused->problems[0].cause == Cause::bad_header && !refused->problems[0].frame);
@@ -140,6 +149,7 @@ int main() {
   each_cause_has_its_own_name();
   each_axis_has_its_own_name();
   end_joints_are_removed();
+  a_name_may_hold_any_byte();
   no_text_is_a_bad_header();
   a_bad_enum_throws_and_the_next_call_works();
   threads_convert_at_once();

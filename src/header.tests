@@ -36,6 +36,7 @@ test "other exporters' habits are accepted" {
     leg.replace("\n", "\r"),
     leg.replace("\n", " "),
     leg.replace("  ", "\t"),
+    leg.replace("OFFSET 0 90 0", "OFFSET\t0\t90\u{c}0"),
     leg.replace("Hips\n", "Hips"),
     leg.replace("End Site", "End site").replace("Xrotation", "XROTATION"),
     leg.replace("Frames: 2", "Frames :2"),

@@ -55,6 +55,19 @@ test "the last channels can't be removed" {
   }
 }
 
+test "the last channels are needed however many joints stay, but only if there are frames" {
+  var animation = read_bvh(hand)
+  for edit node in animation.nodes {
+    if node.label() != "Tip" { node.channels.clear() }
+  }
+
+  expect remove_joints(animation, [concat(["Tip"])]) fails Problem { cause: :not_removable, .. }
+
+  animation.frame_count = 0
+  for edit channel in animation.nodes[4].channels { channel.values.clear() }
+  expect remove_joints(animation, [concat(["Tip"])]).nodes.all(node => node.channels.is_empty())
+}
+
 test "End Sites can be left out" {
   var animation = read_bvh(hand)
   remove_end_sites(edit animation)

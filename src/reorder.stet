@@ -15,6 +15,7 @@ pub fn change_order(take animation: Animation, order: RotationOrder) -> Animatio
   proved require has_frames(animation.nodes, animation.frame_count)
   claim if succeeds { outline(result.nodes) == outline((old animation).nodes) }
   claim if succeeds { result.frame_count == (old animation).frame_count }
+  claim if succeeds { identical(result.frame_time, (old animation).frame_time) }
   claim if succeeds { has_frames(result.nodes, result.frame_count) }
 
   // No joint spins, and each frame's angles are those of its own rotation.

@@ -44,6 +44,21 @@ test "the channels are named in the new order" {
     == "Xposition Zposition Zrotation Xrotation Yrotation"
 }
 
+test "position channels are all kept, with their values" (plan: Plan, order: RotationOrder) {
+  original = plan.animation()
+  for index, node in change_order(original, order).nodes {
+    positions = original.nodes[index].channels.filter(it => it.motion is :position)
+    expect node.channels.filter(it => it.motion is :position)
+      == positions.sorted_by(it => Int(it.axis))
+  }
+}
+
+// Some programs put a position channel in the offset's place, so even one that's 0 moves the joint.
+expect rows_in(:xyz, "Yp", "0; 0") == "0; 0"
+
+// The first frame stays near its own angle, and not near a position along the same axis.
+expect rows_in(:xyz, "Xp Xr", "720 10") == "720 10 0 0"
+
 test "an angle that winds past a billion degrees is refused" {
   expect change_order(one_joint("Xr", "1e9; -70"), :xyz) fails Problem {
     cause: :too_large,

@@ -22,6 +22,7 @@ pub data Space { unit: Unit, up: Axis }
 pub fn change_space(animation: Animation, source: Space, target: Space) -> Animation {
   claim if succeeds { outline(result.nodes) == outline(animation.nodes) }
   claim if succeeds { result.frame_count == animation.frame_count }
+  claim if succeeds { identical(result.frame_time, animation.frame_time) }
   claim if succeeds and has_frames(animation.nodes, animation.frame_count) {
     has_frames(result.nodes, result.frame_count)
   }

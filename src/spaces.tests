@@ -16,6 +16,15 @@ fn hip_height(unit: Unit) -> F64 {
 
 expect Unit.all.map(hip_height) == [900.0, 90.0, 9.0, 0.9, 35.43307087, 2.952755906]
 
+test "a length is rounded by no more than a nanometre, in any unit" {
+  unit = each(Unit.all)
+  fine = read_bvh(leg.replace("90", "0.7777777777777").replace("2.5", "0.7777777777777"))
+  hips = change_space(fine, y_up, Space { ..y_up, unit }).nodes[0]
+  for length in [hips.offset[1], hips.channels[0].values[1]] {
+    expect (length * F64(unit.micrometres)).is_near(7777.777777777, 0.001)
+  }
+}
+
 test "a unit changes positions, but not angles" {
   hips = change_space(read_bvh(leg), y_up, Space { ..y_up, unit: :metres }).nodes[0]
   expect hips.channels.map(channel => F64(channel.values[1])) == [0.025, 10.0, 20.0, 30.0]

@@ -25,6 +25,12 @@ test "a name that isn't UTF-8 keeps its bytes" {
   expect write_bvh(read_bvh(leg.bytes.replace("Left Knee", latin1))).contains(latin1)
 }
 
+test "the tree is indented by up to 64 tabs" {
+  joints = "JOINT a \{ OFFSET 0 0 0 ".repeat(70) + "} ".repeat(70)
+  deep = read_bvh("HIERARCHY ROOT a \{ OFFSET 0 0 0 {joints} } MOTION Frames: 0 Frame Time: 1")
+  expect write_bvh(deep).utf8_lossy().lines().map(line => line.count("\t")).max() == 64
+}
+
 test "a very deep tree is written in proportion to its size" {
   depth = 1000
   joints = "JOINT a \{ OFFSET 0 0 0 ".repeat(depth) + "} ".repeat(depth)

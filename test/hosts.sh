@@ -96,3 +96,14 @@ expect_nodes 'End Site' --remove 'Left Knee'
 expect_nodes 'JOINT Left Knee' --remove-end-sites
 expect_run samples/leg.bvh 1 "there's no joint named \"Tail\"" \
   cm y m z xyz --remove 'Left Knee' --remove Tail --remove 'Left Knee'
+
+# A take that's larger than the caller's buffer is read and written whole.
+sed 's/^Frames: 2/Frames: 20002/' samples/leg.bvh > $out/long.bvh
+awk 'BEGIN { for (i = 0; i < 20000; i++) print "0 0 0 0 0" }' >> $out/long.bvh
+expect_run $out/long.bvh 0 'frames: 20002, largest drift: 0.000000 mm' cm y cm y zxy
+[ "$(wc -l < $out/take.bvh)" = "$(wc -l < $out/long.bvh)" ]
+
+# A take that couldn't be written isn't reported as converted.
+code=0
+$out/convert_take cm y m z xyz < samples/leg.bvh >&- 2> $out/errors.txt || code=$?
+[ "$code $(cat $out/errors.txt)" = "1 can't write the take" ]
