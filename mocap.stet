@@ -5,7 +5,7 @@ must only panic explicitly
 
 import ./src/animation { Animation, has_frames, is_tree, joints, joints_except, outline }
 import ./src/drift { are_within, measure_drift }
-import ./src/lineages { joint_lineages, outline_makes_the_tree }
+import ./src/lineages { joint_lineages }
 import ./src/problems { Problem, Refusal }
 import ./src/reader { is_sound_take, read_bvh, read_layout, reports_take }
 import ./src/removal { remove_end_sites, remove_joints }
@@ -137,7 +137,6 @@ fn deliver(take original: Animation, options: Options) -> Delivery {
 
   moved = change_space(kept, options.source, options.target)
   animation = change_order(moved, options.rotation_order)
-  proof outline_makes_the_tree(kept.nodes, animation.nodes)
   drift_mm = measure_drift(kept, options.source, animation, options.target)
   Delivery { animation, drift_mm }
 }

@@ -6,7 +6,7 @@ import ./animation {
   Animation, Channel, Node, has_frame, has_frames, is_tree, next_depth_limit, outline,
 }
 import ./axes { Axis, Tilt }
-import ./lineages { ancestors, joint_lineages, lineage, one_more }
+import ./lineages { ancestors, joint_lineages, lineage }
 import ./problems { Problem }
 import ./rotations { Matrix }
 import ./spaces { Space }
@@ -49,16 +49,7 @@ pub fn measure_drift(before: Animation, source: Space, after: Animation, target:
   tilt = Tilt { old_up: source.up, new_up: target.up }
   var largest = 0.0, old_chain = List<Pose>(), new_chain = List<Pose>()
   for frame in 0..before.frame_count {
-    invariant 0.0 <= largest <= 0.1
-    invariant largest == 0.0 or is_reached(largest, before, source, after, target)
-    invariant every done in 0..frame {
-      every i in 0..before.nodes.size {
-        drift_at(before, source, after, target, i, done) <= largest
-      }
-    }
-
     for index, node in before.nodes {
-      invariant 0.0 <= largest <= 0.1
       invariant largest == 0.0 or is_reached(largest, before, source, after, target)
       invariant every done in 0..frame {
         every i in 0..before.nodes.size {
@@ -67,8 +58,10 @@ pub fn measure_drift(before: Animation, source: Space, after: Animation, target:
       }
 
       invariant every i in 0..index { drift_at(before, source, after, target, i, frame) <= largest }
+
+      // Each chain has the poses above this node, so a pose is only worked out once.
       invariant is_chain(old_chain, before.nodes[..index], frame)
-      invariant is_chain(new_chain, after.nodes[..index], frame)
+        and is_chain(new_chain, after.nodes[..index], frame)
 
       was = in_millimetres(locate(before.nodes, index, frame, edit old_chain), source)
       now = in_millimetres(locate(after.nodes, index, frame, edit new_chain), target)
@@ -105,17 +98,12 @@ fn locate(nodes: [Node], index: Int, frame: Int, edit chain: List<Pose>) -> [F64
   claim is_chain(chain, nodes[..index + 1], frame)
 
   node = nodes[index]
-  proof one_more(nodes[..index], node)
-  prove identical(nodes[..index] + [node], nodes[..index + 1])
-
   chain.truncate(node.depth)
   parent = chain.last() else Pose { position: [0.0; 3], rotation: Matrix.identity() }
   prove identical(parent, pose_of(ancestors(nodes[..index], node.depth), frame))
 
   var pose = parent, shift = node.offset_vector()
   for done, channel in node.channels {
-    invariant identical(pose.position, parent.position)
-    invariant identical(pose.rotation, turned(parent.rotation, node.channels[..done], frame))
     invariant identical(shift, shifted(node.offset_vector(), node.channels[..done], frame))
 
     match channel.motion {
@@ -143,7 +131,8 @@ fn distance(a: [F64; 3], b: [F64; 3]) -> F64 {
   (x * x + y * y + z * z).sqrt()
 }
 
-// The terms of the claims. They share `Matrix.turn` and `Tilt.apply` with the code above.
+// The terms of the claims. They share `Matrix.turn`, `Tilt.apply` and the units' sizes with the
+// code above.
 
 spec fn shifted(offset: [F64; 3], channels: [Channel], frame: Int) -> [F64; 3] {
   last = channels.last() else return offset

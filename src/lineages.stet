@@ -1,7 +1,7 @@
 // Terms for claims about where a node is. Its *lineage* is the nodes from its root down to itself,
 // with their offsets and all their values, and nothing else has any bearing on its place.
 
-import ./animation { Node, is_tree, next_depth_limit, outline }
+import ./animation { Node, is_tree, next_depth_limit }
 
 // The nodes that are above one of this depth, if it follows `nodes`. The root comes first.
 pub spec fn ancestors(nodes: [Node], depth: Int) -> [Node] {
@@ -45,14 +45,4 @@ pub proof fn one_more(nodes: [Node], node: Node) {
       if node.depth < depth { lineage(more, nodes.size) } else { ancestors(nodes, depth) },
     )
   }
-
-  prove every index in 0..=nodes.size { identical(more[..index], nodes[..index]) }
-}
-
-pub proof fn outline_makes_the_tree(a: [Node], b: [Node]) {
-  require is_tree(a), outline(a) == outline(b)
-
-  claim is_tree(b)
-
-  prove every index in 0..a.size { outline(a)[index] == outline(b)[index] }
 }

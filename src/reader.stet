@@ -99,8 +99,6 @@ fn read_row(row: [u8], width: Size, edit values: List<Number>) -> Cause? {
   values.clear()
   for word in row.words() {
     invariant values.size <= width and row.words().remaining()[values.size..] == _rest.remaining()
-    invariant row.words().remaining()[..values.size].all(done => is_number(done))
-    invariant every column, value in values { has_number(row, column, value) }
 
     if values.size == width { return :extra_values }
     value = word.to_float() else return :not_a_number
@@ -121,6 +119,8 @@ fn add_frame(values: [Number], edit nodes: [Node]) {
   var column = 0
   for index in 0..nodes.size {
     invariant column == width_of(before[..index]) and identical(nodes[index..], before[index..])
+
+    // Each node's values begin where those of the nodes before it end.
     invariant every i in 0..index {
       has_frame_added(nodes[i], before[i], values, width_of(before[..i]))
     }

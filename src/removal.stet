@@ -80,7 +80,10 @@ fn check_removable(nodes: [Node], names: [List<u8>]) {
 
   var chain = List<Size>()
   for index, node in nodes {
+    // Only a joint's parent is looked at, since that has already passed the same test.
     invariant every i in 0..index { can_stay_or_go(nodes, i, names) }
+
+    // `chain` has the index of each joint that this node could be below.
     invariant next_depth_limit(nodes[..index]) <= chain.size
     invariant every depth in 0..next_depth_limit(nodes[..index]) {
       nodes[chain[depth]].name is not none
@@ -90,19 +93,8 @@ fn check_removable(nodes: [Node], names: [List<u8>]) {
       at < index and identical(ancestors(nodes[..index], depth + 1), lineage(nodes, at))
     }
 
-    proof one_more(nodes[..index], node)
-    prove identical(nodes[..index] + [node], nodes[..index + 1])
     chain.truncate(node.depth)
     parent = chain.last()
-    prove if parent is some(at) {
-      can_stay_or_go(nodes, at, names) and nodes[at].name is not none
-    }
-
-    prove if parent is some(at) {
-      identical(ancestors(nodes[..index], node.depth), lineage(nodes, at))
-    }
-
-    prove if parent is none { ancestors(nodes[..index], node.depth).is_empty() }
     chain.push(index)
 
     if is_named(node, names) {
@@ -147,6 +139,7 @@ fn prune(take nodes: List<Node>, names: [List<u8>]) -> List<Node> {
     invariant is_pruned(kept, (old nodes)[..index], names)
     invariant is_clear_to(removed_depth, (old nodes)[..index], names)
 
+    // There's a lemma for each thing that can become of the node.
     spec done = (old nodes)[..index]
     prove identical(done + [node], (old nodes)[..index + 1])
     prove can_stay_or_go(old nodes, index, names)
@@ -156,6 +149,7 @@ fn prune(take nodes: List<Node>, names: [List<u8>]) -> List<Node> {
     proof skipping(kept, done, node, names)
     proof keeping(kept, done, node, names)
     proof if new_end is some(end) { keeping_after_an_end(kept, done, end, node, names) }
+
     is_inside_removed = removed_depth is some(depth) and node.depth > depth
     if is_named(node, names) {
       if is_inside_removed { continue }

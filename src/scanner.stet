@@ -37,7 +37,6 @@ pub fn Scanner.skip_blanks(edit self) {
 
   loop {
     invariant @text == old @text and @text.word_start(@at) == @text.word_start(old @at)
-    invariant @line == line_of(@text, @at) and is_line_start(@text, @line_start, @at)
 
     proof same_line(@text, @at, @text.skip(@at, spaces))
     @at = @text.skip(@at, spaces)

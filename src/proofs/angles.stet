@@ -42,8 +42,10 @@ proof fn even_split_is_shortest(a: Int, b: Int, x: Int, y: Int) {
 
   short_way_is_shortest(a + b, x + y)
 
-  // The sum's part is no larger for a and b, and the difference's part is too small to matter.
+  // The sum's part is no larger for a and b.
   prove 2 * (square(x) + square(y)) == square(x + y) + square(x - y)
+
+  // The difference's part is too small to matter.
   prove square(a - b) <= 1
 }
 
@@ -94,6 +96,4 @@ proof fn equivalent_is_a_solution(a: Angles, b: Angles, solutions: Solutions, is
   require is_complete(solutions, is_cyclic), is_solution(b, solutions)
 
   claim if is_equivalent(a, b, is_cyclic) { is_solution(a, solutions) }
-
-  cases solutions, is_same(a, b), is_twin(a, b)
 }

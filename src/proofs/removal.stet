@@ -46,7 +46,6 @@ proof fn clearing(removed_depth: Size?, kept: [Node], done: [Node], node: Node, 
 
   claim if can_keep(done, node, names) { is_clear_to(none, done + [node], names) }
 
-  one_more(done, node)
   less_deep_is_clear(done, node.depth, names)
 }
 
@@ -105,8 +104,6 @@ proof fn lineages_need_no_end_sites(nodes: [Node]) {
 
   if nodes.last() is some(last) {
     done = nodes[..nodes.size - 1]
-    prove identical(done + [last], nodes)
-    one_more(done, last)
     lineages_need_no_end_sites(done)
     skipping(done.filter(node => node.name is not none), done, last, [])
     keeping(done.filter(node => node.name is not none), done, last, [])

@@ -21,32 +21,5 @@ pub proof fn offset_finds_its_word(text: [u8], index: Int) {
 
   claim text[word_offset(text, index)..].word_list() == text.word_list()[index..]
 
-  if index > 0 {
-    offset_finds_its_word(text, index - 1)
-    start = word_offset(text, index - 1)
-    end = text.word_end(start)
-    prove text[start..].word_start(0) == 0
-    prove text[start..].word_end(1) == end - start
-    prove text[start..][end - start..] == text[end..]
-    spaces_are_no_word(text, end)
-  } else {
-    spaces_are_no_word(text, 0)
-  }
-}
-
-proof fn spaces_are_no_word(text: [u8], at: Int) {
-  require 0 <= at <= text.size
-
-  claim text[text.word_start(at)..].word_list() == text[at..].word_list()
-
-  start = text.word_start(at)
-  prove text[at..].word_start(0) == start - at
-  prove text[start..].word_start(0) == 0
-  if start < text.size {
-    end = text.word_end(start + 1)
-    prove text[at..].word_end(start - at + 1) == end - at
-    prove text[start..].word_end(1) == end - start
-    prove text[at..][end - at..] == text[start..][end - start..]
-    prove text[at..][start - at..end - at] == text[start..][..end - start]
-  }
+  if index > 0 { offset_finds_its_word(text, index - 1) }
 }
