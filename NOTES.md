@@ -39,6 +39,7 @@ Converting
 - The first frame's angles are those nearest its own original angles about the same axes.
 - A middle angle within 0.0002 degrees of a right angle is written as that right angle. The other
   two then share their change equally.
+- If a joint's angles would pass a billion degrees, the first frame in which one does is reported.
 - Angles are rounded to six decimals, and lengths to about a nanometre. Numbers are written with no
   exponent and no trailing zeros, lines end with LF, and the tree is indented by up to 64 tabs.
 
