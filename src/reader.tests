@@ -77,3 +77,16 @@ test "every malformed frame is located, and no other" (rows: List<(Damage, Bool)
   problems = problems_in(with_rows(rows.size, text))
   expect problems.map(it => (it.cause, it.frame, it.place?.line)) == expected
 }
+
+fn faults_in(text: [u8]) -> List<(Cause, Int?)> {
+  problems_in(text).map(problem => (problem.cause, problem.place?.line))
+}
+
+test "a word after the frame time isn't a frame" {
+  expect faults_in(leg.replace("0.04", "0.04 s")) == [(:bad_header, 18)]
+}
+
+test "a missing frame time isn't taken from the first row" {
+  first_row = each("7 1 2 3 4 5", "0 0 0 0 0")
+  expect faults_in(leg.replace(" 0.04\n0 0 0 0 0", "\n{first_row}")) == [(:bad_header, 18)]
+}
