@@ -3,7 +3,7 @@
 import ./animation { Animation, Node, Number, has_frames, is_tree }
 import ./header { Header, are_header_nodes, is_header_fault, read_header }
 import ./problems { Cause, Problem, Refusal, quoted }
-import ./scanner { Line, Scanner, are_lines_from, is_place_of_word, without_bom }
+import ./scanner { Line, Scanner, are_lines_from, is_past_last_word, is_place_of_word, without_bom }
 
 // A text's header, and its rows before they're checked.
 pub data Layout { header: Header, rows: List<Line> }
@@ -13,6 +13,9 @@ pub fn read_layout(text: [u8]) -> Layout fails Problem {
   claim if succeeds {
     are_lines_from(result.rows, without_bom(text), result.header.size)
   }
+
+  // No row shares a line with the header, so each is a whole line.
+  claim if succeeds { is_past_last_word(without_bom(text), result.header.size) }
 
   claim if succeeds { are_header_nodes(result.header.nodes) }
 

@@ -90,3 +90,47 @@ test "a missing frame time isn't taken from the first row" {
   first_row = each("7 1 2 3 4 5", "0 0 0 0 0")
   expect faults_in(leg.replace(" 0.04\n0 0 0 0 0", "\n{first_row}")) == [(:bad_header, 18)]
 }
+
+// Returns the line with each of its words left out, and with `extra` in each of its gaps.
+fn slips_of(line: Str, extra: Str) -> List<Text> {
+  words = line.words().list()
+  var slips = List<Text>()
+  for at in 0..=words.size {
+    before = words[..at].join(" ")
+    slips.push("{before} {extra} {words[at..].join(" ")}")
+    if at < words.size { slips.push("{before} {words[at + 1..].join(" ")}") }
+  }
+
+  slips
+}
+
+fn motion_of(animation: Animation) -> (Number, List<List<Number>>) {
+  (animation.frame_time, animation.nodes.flat_map(node => node.channels.map(it => it.values)))
+}
+
+// A row of one value is the likeliest to pass for a part of the header.
+const door = """
+  HIERARCHY
+  ROOT Door \{ OFFSET 0 0 0 CHANNELS 1 Yrotation }
+  MOTION
+  Frames: 2
+  Frame Time: 0.04
+  10
+  20
+  """
+
+test "a header with a word too many or too few is blamed itself, or else changes no motion" {
+  text = each(leg, door)
+  extra = each("7", "s", "1 2 3 4 5", ":", "}")
+  lines = text.lines()
+  for at in 0..lines.size - 2 {
+    for slip in slips_of(lines[at], extra) {
+      damaged = "{lines[..at].join("\n")}\n{slip}\n{lines[at + 1..].join("\n")}"
+      if problems_in(damaged).is_empty() {
+        expect motion_of(read_bvh(damaged)) == motion_of(read_bvh(text))
+      } else {
+        expect problems_in(damaged).map(it => it.cause) == [:bad_header]
+      }
+    }
+  }
+}

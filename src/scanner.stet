@@ -159,6 +159,11 @@ spec fn line_end(text: [u8], at: Int) -> Int {
   if at == text.size or text[at] is '\r' | '\n' { at } else { line_end(text, at + 1) }
 }
 
+// Whether there's no word from `at` to the end of its line.
+pub spec fn is_past_last_word(text: [u8], at: Int) -> Bool {
+  0 <= at <= text.size and text.word_start(at) >= line_end(text, at)
+}
+
 // Where each line from `at` on has its first word. A blank line has none, and isn't listed.
 spec fn line_starts(text: [u8], at: Int) -> [Int] {
   require 0 <= at <= text.size
