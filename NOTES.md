@@ -30,7 +30,8 @@ Reading
   whatever their encoding.
 - There may be several roots. A joint may have any of the six channels in any order, but none twice.
 - A joint is moved by its position channels before it's rotated, wherever they're listed.
-- The frame time may be 0, but not negative. Its value never changes.
+- The frame time may be 0, but not negative. Its value never changes. It has to be on the line of
+  `Frame Time:`, with nothing after it.
 
 Converting
 - A joint's position channels are written first, as X, Y and Z. A joint with one or two rotation

@@ -3,7 +3,7 @@
 import ./animation { Channel, Motion, Node, Number, has_frames, is_tree, next_depth_limit }
 import ./axes { Axis }
 import ./problems { Place, Problem, quoted }
-import ./scanner { Scanner }
+import ./scanner { Scanner, is_past_last_word }
 
 pub data Header {
   nodes: List<Node>,
@@ -17,7 +17,7 @@ pub data Header {
 pub fn read_header(edit input: Scanner) -> Header {
   claim input.text == old input.text
   claim if succeeds { result.size == input.at and are_header_nodes(result.nodes) }
-
+  claim if succeeds { is_past_last_word(input.text, input.at) }
   claim if fails problem { is_header_fault(problem) }
 
   read_keywords(edit input, ["HIERARCHY"])
@@ -28,13 +28,25 @@ pub fn read_header(edit input: Scanner) -> Header {
   frame_count_place = input.place()
   input.advance()
 
+  frame_time = read_frame_time(edit input)
+  Header { nodes, frame_count, frame_count_place, frame_time, size: proof_only(input.at) }
+}
+
+// The time has to be on the line of its keywords, and to end it, since no keyword follows it.
+// Otherwise a row's value could be taken for the time, or a stray word for a row.
+fn read_frame_time(edit input: Scanner) -> Number {
   read_keywords(edit input, ["Frame", "Time", ":"])
+  if input.is_at_line_end() {
+    fail bad_header(input, "a frame time", "the end of the line")
+  }
+
   if input.peek().to_float() is some(seconds) and seconds < 0.0 {
     fail unexpected(edit input, "a time that isn't negative")
   }
 
   frame_time = read_number(edit input)
-  Header { nodes, frame_count, frame_count_place, frame_time, size: proof_only(input.at) }
+  if not input.is_at_line_end() { fail unexpected(edit input, "the end of the line") }
+  frame_time
 }
 
 // Reads one or more roots, and the word MOTION that follows them.
@@ -144,6 +156,10 @@ fn read_keywords(edit input: Scanner, keywords: [Str]) {
 fn unexpected(edit input: Scanner, wanted: Str) -> Problem {
   token = input.peek()
   found = if token.is_empty() { "the end of the text" } else { quoted(token) }
+  bad_header(input, wanted, found)
+}
+
+fn bad_header(input: Scanner, wanted: Str, found: Str) -> Problem {
   Problem {
     cause: :bad_header,
     place: input.place(),

@@ -34,7 +34,7 @@ test "other exporters' habits are accepted" {
     "\u{feff}{leg}",
     leg.replace("\n", "\r\n"),
     leg.replace("\n", "\r"),
-    leg.replace("\n", " "),
+    leg.replace("\n", " ").replace("0.04", "0.04 \t\n"),
     leg.replace("  ", "\t"),
     leg.replace("OFFSET 0 90 0", "OFFSET\t0\t90\u{c}0"),
     leg.replace("Hips\n", "Hips"),
@@ -66,6 +66,8 @@ test complaint_after {
   "MOTION", "}"         => `16:1 expected ROOT or MOTION, but found "}"`
   ": 2", ": -2"         => `17:9 expected a count of frames, but found "-2"`
   "0.04", "-1"          => `18:13 expected a time that isn't negative, but found "-1"`
+  " 0.04", ""           => `18:12 expected a frame time, but found the end of the line`
+  "0.04", "0.04 s"      => `18:18 expected the end of the line, but found "s"`
 }
 
 expect complaint("") == `1:1 expected "HIERARCHY", but found the end of the text`

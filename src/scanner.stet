@@ -50,6 +50,13 @@ pub fn Scanner.skip_blanks(edit self) {
   }
 }
 
+// Whether only spaces are left on this line.
+pub fn Scanner.is_at_line_end(self) -> Bool {
+  claim result == is_past_last_word(@text, @at)
+
+  @text.get(@text.skip(@at, spaces)) is none | some('\r' | '\n')
+}
+
 // Returns the header's next token without moving past it. That's a word, a brace or a colon, or
 // nothing at the end of the text.
 pub fn Scanner.peek(edit self) -> [u8] {
