@@ -116,3 +116,9 @@ test "a take may be damaged anywhere" (piece: Piece, replaces_a_byte: Bool) {
     expect_sound_or_refused(concat([leg.bytes[..at], piece.bytes(), rest]))
   }
 }
+
+test "a joint's name doesn't put control codes in a message" {
+  long = leg.replace("Left Knee", "Left\u{0}\u{1b}[2JKnee").replace("-4e1", "-4e7")
+  expect convert(long, to_z_up_metres) fails refusal
+    and refusal.problems[0].message.starts_with("Left??[2JKnee would move")
+}
