@@ -23,6 +23,8 @@ Reading
 - A take whose number of rows isn't its `Frames:` is refused, and its bad rows are listed too.
 - A fault in the header is reported alone, and a malformed frame once, at its first fault.
 - Frames, lines and columns count from 1. Columns count bytes.
+- A message shows up to 120 bytes of a joint's name, or 40 of a quoted word, with `?` for each
+  control code.
 - A number more than a billion from zero is refused, whether it's read or would be written. Beyond
   that, a float has too few decimals to keep a joint in place.
 - Keywords and channel names may be in either case. A byte order mark is dropped.

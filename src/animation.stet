@@ -1,6 +1,7 @@
 // A take, as the reader makes it, the conversions change it and the writer prints it.
 
 import ./axes { Axis }
+import ./problems { printable }
 
 // A float holds about 15 digits, so beyond a billion it has too few decimals left to keep a joint
 // in place. This also catches the 3.4e38 that some trackers write for a marker that they lost.
@@ -27,9 +28,10 @@ pub data Node {
 
 pub fn Node.offset_vector(self) -> [F64; 3] { [@offset[0], @offset[1], @offset[2]] }
 
-// Returns what to call the node in a message.
+// Returns what to call the node in a message. A rig's names often share a long prefix, so it has
+// room for any real one.
 pub fn Node.label(self) -> Text {
-  if @name is some(name) { name.utf8_lossy() } else { "End Site" }
+  if @name is some(name) { printable(name, 120) } else { "End Site" }
 }
 
 // The nodes are in the file's order, so a node's parent is the last one before it that's less deep.

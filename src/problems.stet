@@ -38,11 +38,13 @@ pub data Problem {
 // There's at least one problem, and those in the text are in its order.
 pub data Refusal { problems: List<Problem> }
 
-// Quotes a word of the input for a message. A damaged file's words can be of any length, and can
-// hold a terminal's control codes.
-pub fn quoted(word: [u8]) -> Text {
-  shown = word.first_items(40)
+// Returns a part of the input for a message. A damaged file's words and names can be of any length,
+// and can hold a terminal's control codes.
+pub fn printable(bytes: [u8], max_size: Size) -> Text {
+  shown = bytes.first_items(max_size)
   chars = shown.utf8_lossy().char_list().map(c => if c.is_unsafe_to_print() { '?' } else { c })
-  ending = if shown.size < word.size { "..." } else { "" }
-  "\"{Text.from_chars(chars)}{ending}\""
+  ending = if shown.size < bytes.size { "..." } else { "" }
+  "{Text.from_chars(chars)}{ending}"
 }
+
+pub fn quoted(word: [u8]) -> Text { "\"{printable(word, 40)}\"" }
