@@ -134,3 +134,10 @@ test "a header with a word too many or too few is blamed itself, or else changes
     }
   }
 }
+
+// This is the largest double to 15 digits, which rounds up past it. Trackers write it for a marker
+// that they lost.
+test "a number that's beyond a float is too large, and is still a number" {
+  expect report(1, "1.79769313486232E+308 2 3 4 5")
+    == `19:1 frame 1 too_large: value 1, "1.79769313486232E+308", is larger than a billion`
+}
