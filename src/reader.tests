@@ -141,3 +141,18 @@ test "a number that's beyond a float is too large, and is still a number" {
   expect report(1, "1.79769313486232E+308 2 3 4 5")
     == `19:1 frame 1 too_large: value 1, "1.79769313486232E+308", is larger than a billion`
 }
+
+test "a number is only ever refused for its size" (digit: u8, exponent: i16, is_negative: Bool) {
+  // This is from 1.5 to 9.5 times a power of ten, so it's over a billion from the ninth power on.
+  word = "{if is_negative { "-" } else { "" }}{1 + digit % 9}.5e{exponent}"
+  in_row = problems_in(with_rows(1, "{word} 2 3 4 5"))
+  in_header = problems_in(leg.replace("90", word))
+
+  if exponent < 9 {
+    expect in_row.is_empty() and in_header.is_empty()
+  } else {
+    expect in_row.map(it => it.cause) == [:too_large]
+    expect in_header.map(it => it.message)
+      == [`expected a number no larger than a billion, but found ` + quoted(word)]
+  }
+}
