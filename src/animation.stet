@@ -10,6 +10,15 @@ pub const max_magnitude = 1e9
 // A length in the take's unit, an angle in degrees or a time in seconds.
 pub type Number = F64 where it.abs() <= max_magnitude
 
+pub fn number_in(word: [u8]) -> Number? { Number.of(try word.to_float()) }
+
+// Whether a word is a decimal number of any size. `to_float` gives none for one beyond 1e308.
+pub fn is_decimal(word: [u8]) -> Bool {
+  text = word.utf8() else return false
+  _ = text.parse_float() catch error { return error is :too_large }
+  true
+}
+
 pub type Motion = position | rotation
 
 // One column of the rows, with a value for each frame.

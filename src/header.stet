@@ -1,6 +1,8 @@
 // Reads all that comes before the rows: the tree of joints, the frame count and the frame time.
 
-import ./animation { Channel, Motion, Node, Number, has_frames, is_tree, next_depth_limit }
+import ./animation {
+  Channel, Motion, Node, Number, has_frames, is_decimal, is_tree, next_depth_limit, number_in,
+}
 import ./axes { Axis }
 import ./problems { Place, Problem, quoted }
 import ./scanner { Scanner, is_past_last_word }
@@ -140,8 +142,9 @@ fn channel_named(word: [u8]) -> Channel? {
 }
 
 fn read_number(edit input: Scanner) -> Number {
-  value = input.peek().to_float() else fail unexpected(edit input, "a number")
-  number = Number.of(value) else fail unexpected(edit input, "a number no larger than a billion")
+  if not is_decimal(input.peek()) { fail unexpected(edit input, "a number") }
+  number =
+    number_in(input.peek()) else fail unexpected(edit input, "a number no larger than a billion")
   input.advance()
   number
 }

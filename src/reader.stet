@@ -1,6 +1,6 @@
 // Reads BVH text, and checks its rows against its tree.
 
-import ./animation { Animation, Node, Number, has_frames, is_tree }
+import ./animation { Animation, Node, Number, has_frames, is_decimal, is_tree, number_in }
 import ./header { Header, are_header_nodes, is_header_fault, read_header }
 import ./problems { Cause, Problem, Refusal, quoted }
 import ./scanner { Line, Scanner, are_lines_from, is_past_last_word, is_place_of_word, without_bom }
@@ -104,8 +104,8 @@ fn read_row(row: [u8], width: Size, edit values: List<Number>) -> Cause? {
     invariant values.size <= width and row.words().remaining()[values.size..] == _rest.remaining()
 
     if values.size == width { return :extra_values }
-    value = word.to_float() else return :not_a_number
-    values.push(Number.of(value) else return :too_large)
+    value = number_in(word) else return if is_decimal(word) { :too_large } else { :not_a_number }
+    values.push(value)
   }
 
   if values.size < width { :missing_values } else { none }
@@ -223,6 +223,11 @@ spec fn is_sound(row: [u8], width: Int) -> Bool {
 
 spec fn is_number(word: [u8]) -> Bool { word.to_float() is some(value) and value.abs() <= 1e9 }
 
+// Whether a word is spelled as a decimal number, whatever its size.
+spec fn is_numeral(word: [u8]) -> Bool {
+  word.utf8() is some(text) and not (text.parse_float() fails :malformed)
+}
+
 // Whether a row's first fault is at the word with this index, and has this cause.
 spec fn is_first_fault(cause: Cause, row: [u8], index: Int, width: Int) -> Bool {
   words = row.words().remaining()
@@ -231,11 +236,9 @@ spec fn is_first_fault(cause: Cause, row: [u8], index: Int, width: Int) -> Bool 
     and match cause {
       :missing_values => index == words.size < width
       :extra_values => index == width < words.size
-      :not_a_number => index < min(words.size, width) and words[index].to_float() is none
+      :not_a_number => index < min(words.size, width) and not is_numeral(words[index])
       :too_large => {
-        index < min(words.size, width)
-          and words[index].to_float() is not none
-          and not is_number(words[index])
+        index < min(words.size, width) and is_numeral(words[index]) and not is_number(words[index])
       }
       else => false
     }
