@@ -4,7 +4,7 @@
 must only panic explicitly
 
 import ./src/animation { Animation, has_frames, is_tree, joints, joints_except, outline }
-import ./src/drift { are_within, measure_drift }
+import ./src/drift { are_within, is_largest_drift, measure_drift }
 import ./src/lineages { joint_lineages }
 import ./src/problems { Problem, Refusal }
 import ./src/reader { is_sound_take, read_bvh, read_layout, reports_take }
@@ -125,6 +125,14 @@ fn deliver(take original: Animation, options: Options) -> Delivery {
     are_within(result.drift_mm, was, options.source, now, options.target, before.frame_count)
   }
 
+  // The drift that's reported is the true largest, and covers the End Sites that are delivered too.
+  claim if succeeds {
+    without_unwanted(before, options) returns wanted
+      and is_largest_drift(
+        result.drift_mm, wanted, options.source, result.animation, options.target,
+      )
+  }
+
   // The rotation channels are in the order that was asked for, and no joint spins.
   claim if succeeds {
     every node in result.animation.nodes {
@@ -132,11 +140,17 @@ fn deliver(take original: Animation, options: Options) -> Delivery {
     }
   }
 
-  var kept = remove_joints(original, options.remove_joints)
-  if options.remove_end_sites { remove_end_sites(edit kept) }
-
+  kept = without_unwanted(original, options)
   moved = change_space(kept, options.source, options.target)
   animation = change_order(moved, options.rotation_order)
   drift_mm = measure_drift(kept, options.source, animation, options.target)
   Delivery { animation, drift_mm }
+}
+
+fn without_unwanted(take animation: Animation, options: Options) -> Animation {
+  proved require is_tree(animation.nodes)
+
+  var kept = remove_joints(animation, options.remove_joints)
+  if options.remove_end_sites { remove_end_sites(edit kept) }
+  kept
 }

@@ -23,11 +23,7 @@ pub fn measure_drift(before: Animation, source: Space, after: Animation, target:
 
   // The result is the largest drift of any node in any frame.
   claim if succeeds {
-    result <= 0.1 and is_within(result, before, source, after, target)
-  }
-
-  claim if succeeds {
-    result == 0.0 or is_reached(result, before, source, after, target)
+    result <= 0.1 and is_largest_drift(result, before, source, after, target)
   }
 
   claim if succeeds and outline(before.nodes) == outline(after.nodes) {
@@ -229,6 +225,18 @@ spec fn is_reached(
       drift_at(before, source, after, target, index, frame) == mm
     }
   }
+}
+
+// Whether no node moved further than this in any frame, and one moved just this far unless it's 0.
+pub spec fn is_largest_drift(
+  mm: F64,
+  before: Animation,
+  source: Space,
+  after: Animation,
+  target: Space,
+) -> Bool {
+  is_within(mm, before, source, after, target)
+    and (mm == 0.0 or is_reached(mm, before, source, after, target))
 }
 
 // Whether the ends of two lists of lineages are, pair by pair, this near in every frame.
