@@ -9,8 +9,8 @@ import ./problems { Problem, quoted }
 // Removes each joint that has one of these names, with its channels and its End Sites. All the
 // joints below it have to be named too, so none that remains loses its parent.
 //
-// A joint that's left with nothing below it gets an End Site where its first child was, so that its
-// bone keeps its length and direction.
+// A joint that's left with nothing below it gets an End Site at its first child's offset, so that
+// its bone keeps the length and direction that it has at rest.
 pub fn remove_joints(take animation: Animation, names: [List<u8>]) -> Animation {
   spec before = old animation
 

@@ -113,7 +113,7 @@ fn angle_track(node: Node, frame_count: Size, order: RotationOrder) -> List<Angl
 }
 
 // The first frame has no previous one, so it stays near its own angles about the same axes. A
-// smooth take that's already in the right order then keeps its numbers.
+// smooth take that's already in the right order then keeps its numbers, away from gimbal lock.
 fn starting_angles(node: Node, order: RotationOrder) -> Angles {
   proved require has_frame(node, 0)
   claim result.is_in_range()
