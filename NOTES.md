@@ -9,48 +9,28 @@
   - Even with no change of order, ZXY rows that go smoothly from `0 90 0` to `120 90 0` and then
     `120 89 0` end as `60 90 60` and `120 89 0`. Keeping the source's angles would avoid that jump,
     but they aren't the nearest.
-- **Should a last row with no line ending be refused?** Today it's accepted, since sound files can
-  end that way. So a file that's cut off inside its very last number is delivered, with -4 for -45.
-  If the stage's exporter always ends its last line, refusing would close that gap.
-- **Is a blank line among the rows a malformed frame?** Today it's skipped. So a row that was wiped
-  is only reported as a wrong count, with no line of its own, and later frames are numbered one too
-  low. The other reading would locate it, but refuse files that have blank lines between rows.
 - **Where does the End Site go for a removed joint that has position channels?** Today it's at the
   joint's offset, so if a rig keeps its bone lengths in those channels, the last bone has no length.
   It could use the first frame's position instead.
-- **Do position channels that are listed after rotations still move the joint first?** Today they
-  do, and they're written first. A client who applies channels in their listed order would see that
-  joint move.
 - **May a name have a `{` in it?** Today that's a bad header, which also refuses some Shift-JIS
   names, where it's a character's second byte. A name could run to the end of its line whenever the
   next line begins with a brace.
-- **Should the work on one take be limited?** Today it isn't. Each malformed row takes about 260
-  bytes to report, so 6 MB of one-character rows take 800 MB, and a far larger file could have the
-  system end the exporter. Joints with no channels are posed in every frame, so 8,000 of them in
-  8,000 frames (0.2 MB) take 3 seconds. A limit would mean leaving some frames unreported, or
-  refusing some sound takes.
-- **Should a take with malformed frames still be converted?** Today it isn't: the caller gets the
-  place of every malformed frame, and no text. Dropping such a frame would change the frame count,
-  and filling it in would deliver motion that nobody performed.
-- **What is an "end joint"?** It could be a joint with no joints below it, such as a toe, or BVH's
-  `End Site` marker. Both can be removed: joints by name, and End Sites all at once.
-- **What is the tolerance?** The spec gives none, so it's 0.1 mm, which is about the accuracy of an
-  optical stage. Writing a middle angle as a right angle can use all of that 29 metres away, so a
-  sound take whose root is turned by 89.9998 degrees is refused if its hips go that far. A narrower
-  margin for gimbal lock would accept it, but let more noise into the angles.
 
 ## Rules that must always hold
 1. A converted take has as many frames as the original.
 2. The joints that remain are in their original order, and only those that I named are gone.
-3. In every frame, each joint is within 0.1 mm of where it was. Nothing is mirrored.
+3. In every frame, each joint is within the tolerance, 0.1 mm, of where it was. Nothing is mirrored.
 4. No joint spins between frames: of the angles that give the same pose, the ones nearest the
    previous frame's are written.
-5. A malformed frame is never delivered, and I'm told where each one is.
+5. A take with malformed frames is refused, and I'm told where each one is.
 6. No file, however damaged, crashes the exporter.
 
 ## Other rules
 Reading
-- A frame is one line. Blank lines are skipped, and a line may end with LF, CR LF or CR.
+- A frame is one line, which may end with LF, CR LF or CR. A last row needs no line ending.
+- Blank lines are skipped, so a wiped row shows only as a wrong count, and later frames are numbered
+  one too low.
+- The work on a take has no limit, so every malformed row costs memory.
 - A take whose number of rows isn't its `Frames:` is refused, and its bad rows are listed too.
 - A fault in the header is reported alone, and a malformed frame once, at its first fault.
 - Frames, lines and columns count from 1. Columns count bytes.
@@ -78,6 +58,7 @@ Converting
   exponent and no trailing zeros, lines end with LF, and the tree is indented by up to 64 tabs.
 
 Removing
+- "End joints" means both joints, which are removed by name, and End Sites, which go all at once.
 - Names have to match exactly, and every joint with that name goes. A name that no joint has is
   refused, since it's probably misspelled.
 - A root can't be removed, and nor can the last joints that have channels, if the take has frames.
