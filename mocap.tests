@@ -1,10 +1,20 @@
 import ./src/axes { Axis }
-import ./src/samples { Plan, leg }
+import ./src/samples { Plan, hips, leg }
 
 const to_z_up_metres = Options {
   source: Space { unit: :centimetres, up: :y },
   target: Space { unit: :metres, up: :z },
   rotation_order: :xyz,
+}
+
+const stage = Space { unit: :centimetres, up: :y }
+
+fn to_order(rotation_order: RotationOrder) -> Options {
+  Options { source: stage, target: stage, rotation_order }
+}
+
+fn rows_of(converted: Converted) -> Text {
+  converted.bvh.utf8_lossy().lines().last_items(converted.frame_count).join("; ")
 }
 
 test "a take is delivered as text" {
@@ -24,6 +34,14 @@ test "a bone so long that rounding would move its end is refused" {
   expect convert(long, to_z_up_metres) fails Refusal {
     problems: [Problem { cause: :beyond_tolerance, .. }],
   }
+}
+
+test "a nearly right angle is only written as a right angle if that's within the tolerance" {
+  expect rows_of(convert(hips("0 0 89.99981"), to_order(:xyz))) == "0 90 0"
+
+  long = hips("0 0 89.99981", "End Site \{ OFFSET {each(3100, 100_000)} 0 0 }")
+  converted = convert(long, to_order(:xyz))
+  expect converted.drift_mm <= 0.1 and rows_of(converted) == "0 89.99981 0"
 }
 
 test "every small skeleton is converted, with its frames and its joints" (

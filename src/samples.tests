@@ -5,6 +5,18 @@ import ./axes { Axis }
 
 pub const leg: Str = embed "../samples/leg.bvh"
 
+// Returns a take whose root, Hips, has ZXY rotations and `below` below it. Its rows are written as
+// "1 2 3; 4 5 6".
+pub fn hips(rows: Str, below: Str = "End Site \{ OFFSET 10 0 0 }") -> Text {
+  frame_count = if rows.is_empty() { 0 } else { rows.count(";") + 1 }
+  """
+    HIERARCHY
+    ROOT Hips \{ OFFSET 0 0 0 CHANNELS 3 Zrotation Xrotation Yrotation {below} }
+    MOTION Frames: {frame_count} Frame Time: 1
+    {rows.replace(";", "\n")}
+    """
+}
+
 // An angle in degrees, or a length. Right angles are common, since they cause gimbal lock.
 pub type Value = quarter_turns(i8) | hundredths(i16)
 
