@@ -1,5 +1,5 @@
 import ./src/axes { Axis }
-import ./src/samples { Plan, hips, leg }
+import ./src/samples { Plan, Value, hips, leg }
 
 const to_z_up_metres = Options {
   source: Space { unit: :centimetres, up: :y },
@@ -42,6 +42,41 @@ test "a nearly right angle is only written as a right angle if that's within the
   long = hips("0 0 89.99981", "End Site \{ OFFSET {each(3100, 100_000)} 0 0 }")
   converted = convert(long, to_order(:xyz))
   expect converted.drift_mm <= 0.1 and rows_of(converted) == "0 89.99981 0"
+}
+
+// How many ten-millionths of a degree an angle is from a right angle. It may be outside the margin.
+type Miss = Int where -2500 <= it <= 2500
+
+// Six decimals are enough to keep the end of a bone a kilometre long in place.
+test "a joint that's nearly in gimbal lock is converted, with a bone of up to a kilometre" (
+  miss: Miss,
+  quarter_turns: i8,
+  angles: [Value; 2],
+  target: Space,
+) {
+  steep = 90.0 * F64(2 * Int(quarter_turns) + 1) + F64(miss) / 1e7
+  (a, b) = (angles[0].number(), angles[1].number())
+
+  // Whatever the order, one of these rows is nearly in gimbal lock.
+  rows = "{a} {steep} {b}; {a} 0 {steep}; 0 {a} {steep}; {steep} {a} 0; {steep} 0 {b}; 0 {steep} 0"
+  for size in [1, 3100, 57_000] {
+    text = hips(rows, "End Site \{ OFFSET {size} {size} {size} }")
+    for rotation_order in RotationOrder.all {
+      expect convert(text, Options { source: stage, target, rotation_order }).drift_mm <= 0.1
+    }
+  }
+}
+
+test "a nearly right angle isn't why another angle passes a billion degrees" {
+  rows = "1000000000 89.9999 0; 1000000000 89.9999 10"
+  expect rows_of(convert(hips(rows), to_order(:zxy))) == rows
+}
+
+test "a take that has to be refused isn't blamed on its nearly right angle" {
+  long = hips("0 0 89.99981; 0 0 10.0000004", "End Site \{ OFFSET 1e8 0 0 }")
+  expect convert(long, to_order(:xyz)) fails Refusal {
+    problems: [Problem { cause: :beyond_tolerance, frame: some(2), .. }],
+  }
 }
 
 test "every small skeleton is converted, with its frames and its joints" (
