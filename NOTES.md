@@ -52,7 +52,8 @@ Converting
 - Angles may go past 180 or 360 degrees, so that a joint that keeps turning never jumps back.
 - The first frame's angles are those nearest its own original angles about the same axes.
 - A middle angle within 0.0002 degrees of a right angle is written as that right angle. The other
-  two then share their change equally.
+  two then share their change equally. If the take would then be refused, the whole take is
+  converted without that margin, and only a problem that's still there is reported.
 - If a joint's angles would pass a billion degrees, the first frame in which one does is reported.
 - Angles are rounded to six decimals, and lengths to about a nanometre. Numbers are written with no
   exponent and no trailing zeros, lines end with LF, and the tree is indented by up to 64 tabs.

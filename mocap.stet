@@ -10,7 +10,7 @@ import ./src/problems { Problem, Refusal }
 import ./src/reader { is_sound_take, read_bvh, read_layout, reports_take }
 import ./src/removal { remove_end_sites, remove_joints }
 import ./src/reorder { change_order, is_smooth }
-import ./src/rotations { RotationOrder, angle_of }
+import ./src/rotations { LockMargin, RotationOrder, angle_of }
 import ./src/spaces { Space, change_space }
 import ./src/writer { write_bvh }
 
@@ -140,9 +140,30 @@ fn deliver(take original: Animation, options: Options) -> Delivery {
     }
   }
 
+  // Nearly right angles are written as right angles if that works, and are never why it fails.
+  claim if without_unwanted(before, options) returns wanted {
+    if rewrite(wanted, options, :wide) returns delivery { succeeds and identical(result, delivery) }
+  }
+
+  claim if without_unwanted(before, options) returns wanted {
+    if fails problem {
+      rewrite(wanted, options, :zero) fails reason and problem == reason
+    }
+  }
+
   kept = without_unwanted(original, options)
+
+  // The wide margin steadies the angles, but it can push a distant joint beyond the tolerance, or
+  // an angle past a billion degrees.
+  rewrite(kept, options, :wide) catch _ { rewrite(kept, options, :zero) }
+}
+
+// Changes the unit, the up axis and the rotation order, and checks that the joints stay in place.
+fn rewrite(kept: Animation, options: Options, margin: LockMargin) -> Delivery {
+  proved require is_tree(kept.nodes), has_frames(kept.nodes, kept.frame_count)
+
   moved = change_space(kept, options.source, options.target)
-  animation = change_order(moved, options.rotation_order)
+  animation = change_order(moved, options.rotation_order, margin)
   drift_mm = measure_drift(kept, options.source, animation, options.target)
   Delivery { animation, drift_mm }
 }

@@ -188,6 +188,17 @@ static void every_convention_keeps_the_performance() {
 static const mocap::Options client{{Unit::centimetres, Axis::y}, {Unit::metres, Axis::z},
                                    RotationOrder::xyz};
 
+static void a_distant_joint_stays_in_place_near_gimbal_lock() {
+  std::string text = "HIERARCHY ROOT a { OFFSET 0 0 0 CHANNELS 3 Zrotation Xrotation Yrotation";
+  text += " End Site { OFFSET 50000 50000 50000 } } MOTION Frames: 8 Frame Time: 1\n";
+  text += "0 0 89.99981\n0.0001 0 90\n30 0 90\n30 0.0001 90.0001\n";
+  text += "20 89.9999 40\n20 -90.000001 40\n89.9999 0 10\n270.0001 10 0\n";
+  for (const auto &[order, axes] : axes_of) {
+    mocap::Options options{client.source, client.target, order};
+    expect_faithful(text, mocap::convert(text, options), options);
+  }
+}
+
 static void ten_minutes_at_120_frames_a_second() {
   std::string text = performance(Unit::centimetres, 10 * 60 * 120);
   auto start = std::chrono::steady_clock::now();
@@ -216,6 +227,7 @@ static void a_million_malformed_frames_are_all_located() {
 
 int main() {
   every_convention_keeps_the_performance();
+  a_distant_joint_stays_in_place_near_gimbal_lock();
   ten_minutes_at_120_frames_a_second();
   a_very_deep_tree_needs_no_stack();
   a_million_malformed_frames_are_all_located();

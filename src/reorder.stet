@@ -7,11 +7,15 @@ import ./angles {
 import ./animation { Animation, Channel, Node, Number, has_frame, has_frames, outline }
 import ./axes { Axis }
 import ./problems { Problem }
-import ./rotations { Matrix, RotationOrder, from_degrees, is_cyclic_order, to_degrees }
+import ./rotations { LockMargin, Matrix, RotationOrder, from_degrees, is_cyclic_order, to_degrees }
 
 // Each joint gets its position channels as X, Y and Z, and then, if it rotates at all, three
 // rotation channels in `order`.
-pub fn change_order(take animation: Animation, order: RotationOrder) -> Animation {
+pub fn change_order(
+  take animation: Animation,
+  order: RotationOrder,
+  margin: LockMargin,
+) -> Animation {
   proved require has_frames(animation.nodes, animation.frame_count)
   claim if succeeds { outline(result.nodes) == outline((old animation).nodes) }
   claim if succeeds { result.frame_count == (old animation).frame_count }
@@ -25,40 +29,45 @@ pub fn change_order(take animation: Animation, order: RotationOrder) -> Animatio
 
   claim if succeeds {
     every index, node in result.nodes {
-      has_rotation_of(node, (old animation).nodes[index], result.frame_count, order)
+      has_rotation_of(node, (old animation).nodes[index], result.frame_count, order, margin)
     }
   }
 
   var changed = animation
-  for edit node in changed.nodes { reorder(edit node, changed.frame_count, order) }
+  for edit node in changed.nodes { reorder(edit node, changed.frame_count, order, margin) }
   changed
 }
 
-fn reorder(edit node: Node, frame_count: Size, order: RotationOrder) {
+fn reorder(edit node: Node, frame_count: Size, order: RotationOrder, margin: LockMargin) {
   proved require has_frames([node], frame_count)
   claim node.name == old node.name and node.depth == old node.depth
   claim if succeeds { has_frames([node], frame_count) }
   claim if succeeds { is_smooth(node, frame_count, order) }
-  claim if succeeds { has_rotation_of(node, old node, frame_count, order) }
+  claim if succeeds { has_rotation_of(node, old node, frame_count, order, margin) }
 
-  rotations = rotation_channels(node, frame_count, order)
+  rotations = rotation_channels(node, frame_count, order, margin)
   node.channels.retain(channel => channel.motion is :position)
   node.channels.sort_by(channel => Int(channel.axis))
   node.channels.append(rotations)
 }
 
-fn rotation_channels(node: Node, frame_count: Size, order: RotationOrder) -> List<Channel> {
+fn rotation_channels(
+  node: Node,
+  frame_count: Size,
+  order: RotationOrder,
+  margin: LockMargin,
+) -> List<Channel> {
   proved require has_frames([node], frame_count)
   claim if succeeds and not rotates(node) { result.is_empty() }
   claim if succeeds and rotates(node) {
     is_rotation(result, frame_count, order)
       and never_spins(result, frame_count, order)
-      and follows(result, node, frame_count, order)
+      and follows(result, node, frame_count, order, margin)
   }
 
   if not node.channels.any(channel => channel.motion is :rotation) { return [] }
 
-  track = angle_track(node, frame_count, order)
+  track = angle_track(node, frame_count, order, margin)
   [
     channel_of(order.first, track.map(angles => angles.first)),
     channel_of(order.middle, track.map(angles => angles.middle)),
@@ -67,7 +76,12 @@ fn rotation_channels(node: Node, frame_count: Size, order: RotationOrder) -> Lis
 }
 
 // Returns the joint's angles in each frame.
-fn angle_track(node: Node, frame_count: Size, order: RotationOrder) -> List<Angles> {
+fn angle_track(
+  node: Node,
+  frame_count: Size,
+  order: RotationOrder,
+  margin: LockMargin,
+) -> List<Angles> {
   proved require has_frames([node], frame_count)
   claim if succeeds {
     result.size == frame_count and every angles in result { angles.is_in_range() }
@@ -75,7 +89,7 @@ fn angle_track(node: Node, frame_count: Size, order: RotationOrder) -> List<Angl
 
   claim if succeeds {
     every frame, angles in result {
-      is_solution(angles, rotation_at(node, frame).solutions(order))
+      is_solution(angles, rotation_at(node, frame).solutions(order, margin))
     }
   }
 
@@ -84,7 +98,7 @@ fn angle_track(node: Node, frame_count: Size, order: RotationOrder) -> List<Angl
       is_shortest_move(result[frame - 1], result[frame], is_cyclic_order(order))
         and none_is_nearer(
           result[frame],
-          rotation_at(node, frame).solutions(order),
+          rotation_at(node, frame).solutions(order, margin),
           result[frame - 1],
         )
     }
@@ -95,7 +109,7 @@ fn angle_track(node: Node, frame_count: Size, order: RotationOrder) -> List<Angl
     invariant track.size == frame
 
     previous = track.last() else starting_angles(node, order)
-    solutions = rotation_at(node, frame).solutions(order)
+    solutions = rotation_at(node, frame).solutions(order, margin)
     angles = nearest(solutions, previous)
     proof nearest_is_shortest_move(previous, angles, solutions, is_cyclic_order(order))
     if not angles.is_in_range() {
@@ -201,10 +215,16 @@ spec fn never_spins(channels: [Channel], frame_count: Int, order: RotationOrder)
   }
 }
 
-spec fn follows(channels: [Channel], node: Node, frame_count: Size, order: RotationOrder) -> Bool {
+spec fn follows(
+  channels: [Channel],
+  node: Node,
+  frame_count: Size,
+  order: RotationOrder,
+  margin: LockMargin,
+) -> Bool {
   has_frames([node], frame_count) and every frame in 0..frame_count {
     angles_in(channels, frame) is some(angles)
-      and is_solution(angles, rotation_at(node, frame).solutions(order))
+      and is_solution(angles, rotation_at(node, frame).solutions(order, margin))
   }
 }
 
@@ -219,7 +239,13 @@ pub spec fn is_smooth(node: Node, frame_count: Int, order: RotationOrder) -> Boo
     and never_spins(last_three(node.channels), frame_count, order)
 }
 
-spec fn has_rotation_of(node: Node, was: Node, frame_count: Size, order: RotationOrder) -> Bool {
+spec fn has_rotation_of(
+  node: Node,
+  was: Node,
+  frame_count: Size,
+  order: RotationOrder,
+  margin: LockMargin,
+) -> Bool {
   rotates(node) == rotates(was)
-    and (not rotates(was) or follows(last_three(node.channels), was, frame_count, order))
+    and (not rotates(was) or follows(last_three(node.channels), was, frame_count, order, margin))
 }

@@ -10,7 +10,7 @@ fn one_joint(channels: Str, rows: Str) -> Animation {
 }
 
 fn rows_in(order: RotationOrder, channels: Str, rows: Str) -> Text {
-  text = write_bvh(change_order(one_joint(channels, rows), order)).utf8_lossy()
+  text = write_bvh(change_order(one_joint(channels, rows), order, :wide)).utf8_lossy()
   text.lines().last_items(rows.count(";") + 1).join("; ")
 }
 
@@ -39,14 +39,14 @@ test rows_in {
 }
 
 test "the channels are named in the new order" {
-  channels = change_order(one_joint("Xr Zp Yr Xp", "1 2 3 4"), :zxy).nodes[0].channels
+  channels = change_order(one_joint("Xr Zp Yr Xp", "1 2 3 4"), :zxy, :wide).nodes[0].channels
   expect channels.map(channel => channel.name()).join(" ")
     == "Xposition Zposition Zrotation Xrotation Yrotation"
 }
 
 test "position channels are all kept, with their values" (plan: Plan, order: RotationOrder) {
   original = plan.animation()
-  for index, node in change_order(original, order).nodes {
+  for index, node in change_order(original, order, :wide).nodes {
     positions = original.nodes[index].channels.filter(it => it.motion is :position)
     expect node.channels.filter(it => it.motion is :position)
       == positions.sorted_by(it => Int(it.axis))
@@ -60,7 +60,7 @@ expect rows_in(:xyz, "Yp", "0; 0") == "0; 0"
 expect rows_in(:xyz, "Xp Xr", "720 10") == "720 10 0 0"
 
 test "an angle that winds past a billion degrees is refused" {
-  expect change_order(one_joint("Xr", "1e9; -70"), :xyz) fails Problem {
+  expect change_order(one_joint("Xr", "1e9; -70"), :xyz, :wide) fails Problem {
     cause: :too_large,
     frame: some(2),
     ..,
@@ -70,19 +70,21 @@ test "an angle that winds past a billion degrees is refused" {
 test "an angle may reach a billion degrees, either way and about any axis" {
   (channel, sign) = (each("Xr", "Yr", "Zr"), each("", "-"))
   expect rows_in(:xyz, channel, "{sign}999999999; {sign}1e9").contains("{sign}1000000000")
-  expect change_order(one_joint(channel, "{sign}1e9; {sign}280.000001"), :xyz) fails Problem {
-    cause: :too_large,
-    ..,
-  }
+  expect change_order(
+    one_joint(channel, "{sign}1e9; {sign}280.000001"),
+    :xyz,
+    :wide,
+  ) fails Problem { cause: :too_large, .. }
 }
 
 test "the first frame in which an angle is too large is the one reported" {
   rows = "1e9 1e9; 1e9 -70; -70 -70"
-  expect change_order(one_joint("Xr Zr", rows), :xyz) fails Problem { frame: some(2), .. }
+  expect change_order(one_joint("Xr Zr", rows), :xyz, :wide) fails Problem { frame: some(2), .. }
 }
 
 test "no angle changes by more than half a turn" (plan: Plan, order: RotationOrder) {
-  for channel in change_order(plan.animation(), order).nodes.flat_map(node => node.channels) {
+  changed = change_order(plan.animation(), order, each(LockMargin.all))
+  for channel in changed.nodes.flat_map(node => node.channels) {
     if channel.motion is :position { continue }
     for frame in 1..3 {
       expect (channel.values[frame] - channel.values[frame - 1]).abs() < 180.0000001

@@ -17,10 +17,13 @@ pub table RotationOrder | first: Axis | middle: Axis | last: Axis {
 
 pub spec fn is_cyclic_order(order: RotationOrder) -> Bool { order is :xyz | :yzx | :zxy }
 
-// A middle angle that's this steep, or within 0.0002 degrees of a right angle, counts as gimbal
-// lock. Any closer, the other two angles would follow the rounding in a file with four decimals,
-// and swing at random.
-const lock_threshold = 89_999_800
+// How near a right angle a middle angle has to be to count as gimbal lock, and so to be written as
+// that right angle. Within the wide margin, of 0.0002 degrees, the other two angles would otherwise
+// follow the rounding in a file with four decimals, and swing at random.
+pub table LockMargin | millionths: Int {
+  wide               | 200
+  zero               | 0
+}
 
 pub data Matrix { rows: [[F64; 3]; 3] }
 
@@ -40,7 +43,7 @@ pub fn Matrix.turn(edit self, axis: Axis, degrees: F64) {
 }
 
 // Returns the angles that give this rotation in `order`.
-pub fn Matrix.solutions(self, order: RotationOrder) -> Solutions {
+pub fn Matrix.solutions(self, order: RotationOrder, margin: LockMargin) -> Solutions {
   claim is_complete(result, is_cyclic_order(order)) and result.is_in_range()
 
   (i, j, k) = (Int(order.first), Int(order.middle), Int(order.last))
@@ -50,7 +53,7 @@ pub fn Matrix.solutions(self, order: RotationOrder) -> Solutions {
   sin_middle = sign * @rows[i][k]
   cos_middle = (@rows[i][i] * @rows[i][i] + @rows[i][j] * @rows[i][j]).sqrt()
   middle = angle_of(sin_middle, cos_middle)
-  if middle.abs() >= lock_threshold {
+  if middle.abs() >= 90 * per_degree - margin.millionths {
     is_up = middle > 0
     total = angle_of(sign * @rows[k][j], @rows[j][j])
     return :locked(Lock { is_up, is_opposed: is_up != is_cyclic, total })

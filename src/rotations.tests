@@ -28,12 +28,13 @@ test "an order's name lists its axes" {
 test "the chosen angles give the same rotation" (
   source: RotationOrder,
   target: RotationOrder,
+  margin: LockMargin,
   values: [Value; 3],
   previous: [i32; 3],
 ) {
   matrix = matrix_of(source, [values[0].number(), values[1].number(), values[2].number()])
   before = Angles { first: previous[0], middle: previous[1], last: previous[2] }
-  chosen = nearest(matrix.solutions(target), before)
+  chosen = nearest(matrix.solutions(target, margin), before)
   expect is_near(matrix_of(target, degrees_of(chosen)), matrix, 4e-6)
 }
 
@@ -44,7 +45,7 @@ test "angles are found again at gimbal lock, and on either side of its margin" {
   original = [25.0, pole + miss, -140.0]
   previous = Angles { first: 25_000_000, middle: from_degrees(pole), last: -140_000_000 }
 
-  found = degrees_of(nearest(matrix_of(order, original).solutions(order), previous))
+  found = degrees_of(nearest(matrix_of(order, original).solutions(order, :wide), previous))
   middle = if miss.abs() <= 0.0002 { pole } else { (pole + miss).round_to(6) }
   expect found == [25.0, middle, -140.0]
 }
@@ -53,21 +54,22 @@ test "angles are found again at gimbal lock, and on either side of its margin" {
 test "any angles that a take can hold have solutions" (
   source: RotationOrder,
   target: RotationOrder,
+  margin: LockMargin,
   degrees: [Number; 3],
 ) {
   matrix = matrix_of(source, [degrees[0], degrees[1], degrees[2]])
-  chosen = nearest(matrix.solutions(target), Angles { first: 0, middle: 0, last: 0 })
+  chosen = nearest(matrix.solutions(target, margin), Angles { first: 0, middle: 0, last: 0 })
   expect is_near(matrix_of(target, degrees_of(chosen)), matrix, 4e-6)
 }
 
 test "the most extreme angles have solutions" {
   extremes = [0.0, -0.0, 5e-324, 90.0, -90.0, 180.0, -180.0, 179.99999999999997, 1e9, -1e9]
-  target = each(RotationOrder.all)
+  (target, margin) = (each(RotationOrder.all), each(LockMargin.all))
   for first in extremes {
     for middle in extremes {
       for last in extremes {
         matrix = matrix_of(:zxy, [first, middle, last])
-        chosen = nearest(matrix.solutions(target), Angles { first: 0, middle: 0, last: 0 })
+        chosen = nearest(matrix.solutions(target, margin), Angles { first: 0, middle: 0, last: 0 })
         expect is_near(matrix_of(target, degrees_of(chosen)), matrix, 4e-6)
       }
     }
