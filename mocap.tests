@@ -216,3 +216,15 @@ test "whatever a take holds, a message is short and safe to print" (bytes: List<
     expect message.size < 1000 and not message.char_list().any(c => c.is_unsafe_to_print())
   }
 }
+
+test "a name may have a brace in it" {
+  bone_in_shift_jis: List<u8> = [0x83, 0x7b, 0x81, 0x5b, 0x83, 0x93]
+  name = each(concat(["Left\{1}"]), bone_in_shift_jis)
+  renamed = leg.bytes.replace("Left Knee", name)
+
+  converted = convert(renamed, to_order(:xyz)).bvh
+  expect converted == convert(leg, to_order(:xyz)).bvh.replace("Left Knee", name)
+  expect convert(converted, to_order(:xyz)).bvh == converted
+  expect not convert(renamed, Options { ..to_order(:xyz), remove_joints: [name] }).bvh
+    .contains("JOINT")
+}
