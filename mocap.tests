@@ -210,7 +210,7 @@ test "each of those refusals does repeat the word" {
 
 test "whatever a take holds, a message is short and safe to print" (bytes: List<u8>, char: Char) {
   // The word is kept to one line, and has letters at its ends, so that it's a whole name.
-  middle = concat([bytes, "{char}"]).filter(byte => byte is not '\r' | '\n' | '\{')
+  middle = concat([bytes, "{char}"]).filter(byte => byte is not '\r' | '\n')
   word = concat(["w", middle, "w".repeat(each(1, 1000))])
   for message in messages_about(word) {
     expect message.size < 1000 and not message.char_list().any(c => c.is_unsafe_to_print())

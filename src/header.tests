@@ -51,6 +51,37 @@ test "there may be several roots, and joints with no channels" {
     == ["0 a:Hips [0, 0, 0]", "0 Pūkeko [1, 2, 3]"]
 }
 
+type NamePart = open | close | colon | space | keyword | byte(u8)
+
+fn NamePart.bytes(self) -> List<u8> {
+  match self {
+    :open => concat(["\{"])
+    :close => concat(["}"])
+    :colon => concat([":"])
+    :space => concat([" "])
+    :keyword => concat(["OFFSET"])
+    :byte(byte) => [byte]
+  }
+}
+
+test "a name may be anything on one line, if its brace begins the next" (parts: List<NamePart>) {
+  line = parts.flat_map(part => part.bytes()).filter(byte => byte is not '\r' | '\n')
+  name = line.trim()
+  if name.is_empty() { return }
+
+  for gap in ["\n", "\r", "\r\n", " \t\n\t", "\n\n \r\n\u{c} "] {
+    text = leg.bytes.replace("Left Knee\n  ", concat([name, gap]))
+      .replace_first("Hips\n", concat([name, gap]))
+    expect header_of(text).nodes.filter_map(node => node.name) == [copy name, copy name]
+  }
+}
+
+test "otherwise a name stops at its first brace" {
+  opening = each("Knee \{", "Knee\{", "Knee \{ \n\n")
+  expect summary(leg.replace("Knee\n  \{", opening)) == summary(leg)
+  expect complaint(leg.replace("Knee\n  \{", "\{1} \{")) == `6:15 expected "OFFSET", but found "1"`
+}
+
 fn complaint_after(before: Str, after: Str) -> Text { complaint(leg.replace_first(before, after)) }
 
 test complaint_after {
