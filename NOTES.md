@@ -12,9 +12,11 @@
 - **Where does the End Site go for a removed joint that has position channels?** Today it's at the
   joint's offset, so if a rig keeps its bone lengths in those channels, the last bone has no length.
   It could use the first frame's position instead.
-- **May a name have a `{` in it?** Today that's a bad header, which also refuses some Shift-JIS
-  names, where it's a character's second byte. A name could run to the end of its line whenever the
-  next line begins with a brace.
+- **Do any of your files mix the two styles of brace on one line?** In
+  `JOINT a { OFFSET 0 0 0 End Site`, with a `{` beginning the next line, all that follows `JOINT` is
+  the name. Such a file is refused, unless the line's braces balance and it has no channels, as in
+  `JOINT a { OFFSET 0 0 0 } JOINT b`, which is read as one joint. A name could stop at a `{` that's
+  followed by `OFFSET`, but then no name could have that in it.
 
 ## Rules that must always hold
 1. A converted take has as many frames as the original.
@@ -39,8 +41,9 @@ Reading
 - A number more than a billion from zero is refused, whether it's read or would be written. Beyond
   that, a float has too few decimals to keep a joint in place.
 - Keywords and channel names may be in either case. A byte order mark is dropped.
-- A joint's name runs to the end of its line or to a `{`. It may have spaces, and its bytes are kept
-  whatever their encoding.
+- A joint's name runs to the end of its line if the next line that isn't blank begins with `{`, after
+  any indentation. Otherwise it stops at a `{`. It may have spaces, and its bytes are kept whatever
+  their encoding.
 - There may be several roots. A joint may have any of the six channels in any order, but none twice.
 - A joint is moved by its position channels before it's rotated, wherever they're listed.
 - The frame time may be 0, but not negative. Its value never changes. It has to be on the line of

@@ -6,6 +6,7 @@ import ./problems { Place }
 
 const spaces = ascii_set(" \t\u{c}")
 const line_ends = ascii_set("\r\n")
+const blanks = ascii_set(" \t\u{c}\r\n")
 const word_ends = ascii_set(" \t\u{c}\r\n\{}:")
 const name_ends = ascii_set("\r\n\{")
 
@@ -14,6 +15,7 @@ pub type Scanner {
   pub readonly at: Size = 0,
   line: Int = 1,
   line_start: Size = 0,
+  line_of_last_name: Int? = none,
 } where at <= text.size
   // It only ever moves forward, through the same text.
   claim every method { @text == old @text and @at >= old @at }
@@ -80,12 +82,24 @@ pub fn Scanner.eat(edit self, keyword: Str) -> Bool {
   true
 }
 
-// Reads a joint's name, which may have spaces in it, and ends at a line end or an opening brace.
+// Reads a joint's name, which may have spaces in it. It runs to the end of its line if the joint's
+// brace begins the next one. Otherwise an opening brace ends it too.
 pub fn Scanner.read_name(edit self) -> List<u8> {
   @skip_blanks()
   start = @at
-  @at += @text[start..].find_in_or_end(name_ends)
+
+  // Only a line's first name has to look ahead, since it leaves no room for another if it finds the
+  // brace. If they all did, a tree on one line would take time with the square of its size.
+  fills_line = @line_of_last_name != @line and next_line_begins_with_brace(@text[start..])
+  @line_of_last_name = @line
+
+  @at += @text[start..].find_in_or_end(if fills_line { line_ends } else { name_ends })
   copy @text[start..@at].trim_end()
+}
+
+// Blank lines and indentation don't count.
+fn next_line_begins_with_brace(text: [u8]) -> Bool {
+  text.get(text.skip(text.find_in_or_end(line_ends), blanks)) is some('\{')
 }
 
 // A line that isn't blank, without its indent or its ending.
