@@ -228,3 +228,21 @@ test "a name may have a brace in it" {
   expect not convert(renamed, Options { ..to_order(:xyz), remove_joints: [name] }).bvh
     .contains("JOINT")
 }
+
+// Returns the End Site that Hips gets when its toe is removed.
+fn end_without_toe(offset: Str, rows: Str, options: Options) -> Text {
+  toe = "JOINT Toe \{ OFFSET {offset} CHANNELS 3 Xposition Yposition Zposition }"
+  converted = convert(hips(rows, toe), Options { ..options, remove_joints: [concat(["Toe"])] })
+  [_, end] = read_bvh(converted.bvh).nodes else panic("only Hips and an End Site are left")
+  "{end.label()} {end.offset}"
+}
+
+const toe_rows = "0 0 0 0 -6 14; 0 0 0 0 -7 15"
+
+test end_without_toe {
+  "0 0 0", toe_rows, to_order(:zxy)    => "End Site [0, -6, 14]"
+  "0 -0 0.0", toe_rows, to_order(:zxy) => "End Site [0, -6, 14]"
+  "0 0 0", toe_rows, to_z_up_metres    => "End Site [0, -0.14, -0.06]"
+  "0 0 2", toe_rows, to_order(:zxy)    => "End Site [0, 0, 2]"
+  "0 0 0", "", to_order(:zxy)          => "End Site [0, 0, 0]"
+}
