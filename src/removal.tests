@@ -1,3 +1,5 @@
+import ./animation { Number }
+import ./axes { Axis }
 import ./reader { read_bvh }
 import ./samples { Plan, leg }
 
@@ -79,6 +81,14 @@ fn parent_of(nodes: [Node], index: Int) -> Int? {
   nodes[..index].find_last_where(node => node.depth < nodes[index].depth)
 }
 
+// Where the bone above a removed joint ends, along one axis.
+fn model_end(joint: Node, axis: Axis) -> Number {
+  if joint.offset.any(length => length != 0.0) { return joint.offset[Int(axis)] }
+  channel =
+    joint.channels.first_where(it => it.motion is :position and it.axis == axis) else return 0.0
+  channel.values.first() else 0.0
+}
+
 fn model(nodes: [Node], names: [List<u8>]) -> List<Node>? {
   parents = List.filled_by(nodes.size, index => parent_of(nodes, index))
   var is_gone = List<Bool>()
@@ -96,15 +106,24 @@ fn model(nodes: [Node], names: [List<u8>]) -> List<Node>? {
     kept.push(node)
     children = List.filled_by(nodes.size, i => i).filter(i => parents[i] == index)
     if children.first() is some(first) and children.all(child => is_gone[child]) {
-      kept.push(Node { name: none, depth: node.depth + 1, offset: nodes[first].offset })
+      child = nodes[first]
+      offset = [model_end(child, :x), model_end(child, :y), model_end(child, :z)]
+      kept.push(Node { name: none, depth: node.depth + 1, offset })
     }
   }
 
   kept
 }
 
-test "every choice of joints is removed as a plain model would" (plan: Plan) {
-  animation = plan.animation()
+test "every choice of joints is removed as a plain model would" (
+  plan: Plan,
+  is_at_parent: [Bool; 8],
+) {
+  var animation = plan.animation()
+  for index, edit node in animation.nodes {
+    if is_at_parent[index % 8] { node.offset = [0.0, 0.0, 0.0] }
+  }
+
   all_names = animation.nodes.filter_map(node => node.name)
   for choice in 0..1 << all_names.size {
     var names = List<List<u8>>()
