@@ -9,9 +9,6 @@
   - Even with no change of order, ZXY rows that go smoothly from `0 90 0` to `120 90 0` and then
     `120 89 0` end as `60 90 60` and `120 89 0`. Keeping the source's angles would avoid that jump,
     but they aren't the nearest.
-- **Where does the End Site go for a removed joint that has position channels?** Today it's at the
-  joint's offset, so if a rig keeps its bone lengths in those channels, the last bone has no length.
-  It could use the first frame's position instead.
 - **Do any of your files mix the two styles of brace on one line?** In
   `JOINT a { OFFSET 0 0 0 End Site`, with a `{` beginning the next line, all that follows `JOINT` is
   the name. Such a file is refused, unless the line's braces balance and it has no channels, as in
@@ -67,4 +64,5 @@ Removing
   refused, since it's probably misspelled.
 - A root can't be removed, and nor can the last joints that have channels, if the take has frames.
 - A joint that loses all that was below it gets an End Site at its first child's offset, unless End
-  Sites are being left out.
+  Sites are being left out. If that offset is all zeros and the take has frames, the End Site is at
+  the child's position in the first frame, with 0 for any channel that it lacks.

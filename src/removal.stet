@@ -2,15 +2,17 @@
 
 part proofs/removal
 
-import ./animation { Animation, Node, has_frames, is_tree, joints, joints_except, next_depth_limit }
+import ./animation {
+  Animation, Node, Number, has_frames, is_tree, joints, joints_except, next_depth_limit,
+}
 import ./lineages { ancestors, joint_lineages, lineage, one_more }
 import ./problems { Problem, quoted }
 
 // Removes each joint that has one of these names, with its channels and its End Sites. All the
 // joints below it have to be named too, so none that remains loses its parent.
 //
-// A joint that's left with nothing below it gets an End Site at its first child's offset, so that
-// its bone keeps the length and direction that it has at rest.
+// A joint that's left with nothing below it gets an End Site in its first child's place, so that
+// its bone keeps its length and direction.
 pub fn remove_joints(take animation: Animation, names: [List<u8>]) -> Animation {
   spec before = old animation
 
@@ -155,7 +157,7 @@ fn prune(take nodes: List<Node>, names: [List<u8>]) -> List<Node> {
       if is_inside_removed { continue }
       removed_depth = node.depth
       if new_end is none and kept.last() is some(last) and last.depth < node.depth {
-        new_end = Node { name: none, depth: node.depth, offset: node.offset }
+        new_end = Node { name: none, depth: node.depth, offset: end_site_offset(node) }
       }
     } else if node.name is not none or not is_inside_removed {
       if new_end.take() is some(end) and node.depth < end.depth { kept.push(end) }
@@ -167,6 +169,21 @@ fn prune(take nodes: List<Node>, names: [List<u8>]) -> List<Node> {
   proof if new_end is some(end) { one_more(kept, end) }
   if new_end is some(end) { kept.push(end) }
   kept
+}
+
+// Returns the offset of the End Site that replaces a joint. Some rigs have offsets of zero, and
+// keep their bone lengths in position channels.
+fn end_site_offset(joint: Node) -> [Number; 3] {
+  var offset = joint.offset
+  if offset != [0.0, 0.0, 0.0] { return offset }
+
+  for channel in joint.channels {
+    if channel.motion is :position and channel.values.first() is some(length) {
+      offset[Int(channel.axis)] = length
+    }
+  }
+
+  offset
 }
 
 // The terms of the claims, which share nothing with the code above.
