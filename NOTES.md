@@ -1,14 +1,5 @@
 # Notes
 ## Open questions
-- **Is the nearest choice of angles enough near gimbal lock?** The spec asks for it, and for no
-  spin, and there the two can disagree. Today the nearest wins, with no warning. The poses are
-  right, but a client who edits or filters one curve will see it swing.
-  - A ZXY joint that's still at Y = 90, with 0.01 degrees of noise, is delivered in XYZ with X and Z
-    moving up to 90 degrees a frame, in ways that cancel. They can wind through several turns in ten
-    seconds. The library could warn or refuse, so that another order is chosen.
-  - Even with no change of order, ZXY rows that go smoothly from `0 90 0` to `120 90 0` and then
-    `120 89 0` end as `60 90 60` and `120 89 0`. Keeping the source's angles would avoid that jump,
-    but they aren't the nearest.
 - **Do any of your files mix the two styles of brace on one line?** In
   `JOINT a { OFFSET 0 0 0 End Site`, with a `{` beginning the next line, all that follows `JOINT` is
   the name. Such a file is refused, unless the line's braces balance and it has no channels, as in
@@ -20,9 +11,12 @@
 2. The joints that remain are in their original order, and only those that I named are gone.
 3. In every frame, each joint is within the tolerance, 0.1 mm, of where it was. Nothing is mirrored.
 4. No joint spins between frames: of the angles that give the same pose, the ones nearest the
-   previous frame's are written.
+   previous frame's are written, even near gimbal lock, where they can swing.
 5. A take with malformed frames is refused, and I'm told where each one is.
 6. No file, however damaged, crashes the exporter.
+7. Writing a nearly right angle as a right angle is never why a take is refused.
+8. Every delivered joint that swings is listed, and no other.
+9. Listing swings never changes the text or refuses a take.
 
 ## Other rules
 Reading
@@ -66,3 +60,15 @@ Removing
 - A joint that loses all that was below it gets an End Site at its first child's offset, unless End
   Sites are being left out. If that offset is all zeros and the take has frames, the End Site is at
   the child's position in the first frame, with 0 for any channel that it lacks.
+
+Swings
+- A joint's step in a frame is the largest change, up or down, of any of its three written angles
+  since the previous frame. Its turn is the angle, from 0 to 180 degrees, of the single rotation
+  between those two written poses, relative to its parent.
+- It swings in a frame when its step is over 10 degrees, and also over five times its turn. The
+  first frame never swings. A swing counts even if the source had it too.
+- A step that's within a billionth of a degree of five times the turn is a tie, and isn't a swing.
+- The list is in the tree's order, with one entry for each joint, even where two share a name. An
+  entry has the name, the first frame that swings, how many do, and the largest step in those.
+- The small caller prints each entry on standard error, after the line with the drift, and still
+  exits with 0. It shows the name as a refusal would, and the step with one decimal.
