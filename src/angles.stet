@@ -6,7 +6,7 @@ part proofs/angles
 pub const per_degree = 1_000_000
 const quarter_turn = 90 * per_degree
 const half_turn = 180 * per_degree
-const full_turn = 360 * per_degree
+pub const full_turn = 360 * per_degree
 
 // This is a billion degrees, the largest number that a take can hold.
 pub const max_angle = 1_000_000_000 * per_degree

@@ -42,6 +42,22 @@ pub fn Matrix.turn(edit self, axis: Axis, degrees: F64) {
   }
 }
 
+// Returns the angle, from 0 to 180 degrees, of the single rotation that takes this one to `other`.
+pub fn Matrix.degrees_to(self, other: Matrix) -> F64 {
+  var between = [[0.0; 3]; 3]
+  for i, a in other.rows {
+    for j, b in @rows { between[i][j] = a[0] * b[0] + a[1] * b[1] + a[2] * b[2] }
+  }
+
+  // The cosine alone would lose half of a small angle's digits.
+  x = between[2][1] - between[1][2]
+  y = between[0][2] - between[2][0]
+  z = between[1][0] - between[0][1]
+  twice_sin = (x * x + y * y + z * z).sqrt()
+  twice_cos = between[0][0] + between[1][1] + between[2][2] - 1.0
+  twice_sin.atan2(twice_cos).to_degrees()
+}
+
 // Returns the angles that give this rotation in `order`.
 pub fn Matrix.solutions(self, order: RotationOrder, margin: LockMargin) -> Solutions {
   claim is_complete(result, is_cyclic_order(order)) and result.is_in_range()

@@ -20,6 +20,18 @@ test "a positive turn about Z takes X to Y" {
   expect is_near(matrix_of(:zxy, [each(90.0, -270.0, 900_000_090.0), 0.0, 0.0]), quarter, 1e-15)
 }
 
+test "the angle between two rotations is that of the turn between them" (
+  values: [Value; 3],
+  axis: Axis,
+  turn: Value,
+) {
+  start = matrix_of(:zxy, [values[0].number(), values[1].number(), values[2].number()])
+  var end = copy start
+  end.turn(axis, turn.number())
+  short_way = ((turn.number() + 180.0).floor_mod(360.0) - 180.0).abs()
+  expect start.degrees_to(end).is_near(short_way, 1e-12)
+}
+
 test "an order's name lists its axes" {
   order = each(RotationOrder.all)
   expect order.name == "{order.first.name}{order.middle.name}{order.last.name}"
