@@ -12,6 +12,7 @@ import ./src/removal { remove_end_sites, remove_joints }
 import ./src/reorder { change_order, is_smooth }
 import ./src/rotations { LockMargin, RotationOrder, angle_of }
 import ./src/spaces { Space, change_space }
+import ./src/swings { Swing, find_swings, lists_swings }
 import ./src/writer { write_bvh }
 
 pub data Options {
@@ -33,6 +34,9 @@ pub data Converted {
   frame_count: Size,
   // The furthest that any joint or End Site moved, which is at most `tolerance_mm`.
   drift_mm: F64,
+  // The joints whose angles leap while they barely turn, in the tree's order. Their poses are
+  // right, but another rotation order may give smoother curves.
+  swings: List<Swing>,
 }
 
 // Returns the take in the conventions that `options` asks for. It fails with all that `check` would
@@ -65,6 +69,13 @@ export fn convert(bvh: [u8], options: Options) -> Converted fails Refusal {
     if deliver(original, options) fails problem { fails refusal and refusal.problems == [problem] }
   }
 
+  // Every delivered joint that swings is listed, and no other.
+  claim if read_bvh(bvh) returns original {
+    if deliver(original, options) returns delivery {
+      succeeds and lists_swings(result.swings, delivery.animation.nodes, original.frame_count)
+    }
+  }
+
   // The C++ wrapper relies on there being a first problem.
   claim if fails refusal { not refusal.problems.is_empty() }
 
@@ -73,7 +84,12 @@ export fn convert(bvh: [u8], options: Options) -> Converted fails Refusal {
     fail Refusal { problems: [problem] }
   }
 
-  Converted { bvh: write_bvh(animation), frame_count: animation.frame_count, drift_mm }
+  Converted {
+    bvh: write_bvh(animation),
+    frame_count: animation.frame_count,
+    drift_mm,
+    swings: find_swings(animation),
+  }
 }
 
 // Returns what's wrong with a take's text, which is nothing if it's sound. A fault in the header

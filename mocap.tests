@@ -17,6 +17,10 @@ fn rows_of(converted: Converted) -> Text {
   converted.bvh.utf8_lossy().lines().last_items(converted.frame_count).join("; ")
 }
 
+fn swings_of(converted: Converted) -> List<(Text, Int, Int, F64)> {
+  converted.swings.map(it => (it.label, it.first_frame, it.frame_count, it.largest_step))
+}
+
 test "a take is delivered as text" {
   converted = convert(leg, to_z_up_metres)
   expect converted.frame_count == 2 and converted.bvh.contains("OFFSET 0.015 -0.005 -0.4\n")
@@ -245,4 +249,51 @@ test end_without_toe {
   "0 0 0", toe_rows, to_z_up_metres    => "End Site [0, -0.14, -0.06]"
   "0 0 2", toe_rows, to_order(:zxy)    => "End Site [0, 0, 2]"
   "0 0 0", "", to_order(:zxy)          => "End Site [0, 0, 0]"
+}
+
+test "a take that swings is delivered, and another order may not swing" {
+  text = hips("0 0 89; 0 0 89; 1 0 90; 0 0 89")
+  converted = convert(text, to_order(:xyz))
+  expect rows_of(converted) == "0 89 0; 0 89 0; -90 89 90; 0 89 0"
+  expect swings_of(converted) == [("Hips", 3, 2, 90.0)]
+  expect convert(text, to_order(:zxy)).swings.is_empty()
+}
+
+test "leaving gimbal lock can be a swing that the source didn't have" {
+  converted = convert(hips("0 90 0; 60 90 0; 120 90 0; 120 89 0"), to_order(:zxy))
+  expect rows_of(converted) == "0 90 0; 30 90 30; 60 90 60; 120 89 0"
+  expect swings_of(converted) == [("Hips", 4, 1, 60.0)]
+}
+
+fn is_listed(rows: Str) -> Bool { not convert(hips(rows), to_order(:zxy)).swings.is_empty() }
+
+test is_listed {
+  "0 89 0; 10 89 -10"       => false
+  "0 89 0; 10.1 89 -10.1"   => true
+  "0 78 0; 20 78 -20"       => false
+  "0 79 0; 20 79 -20"       => true
+  "0 0 0; 0 0 170; 0 0 -20" => false
+
+  // This leap is only in the source.
+  "0 0 179; 0 0 -179"       => false
+}
+
+test "joints that share a name are listed apart, in the tree's order, unless they're removed" {
+  finger = "JOINT Finger \{ OFFSET 1 0 0 CHANNELS 3 Zrotation Xrotation Yrotation } "
+  rows = "0 0 0 0 0 89 0 0 89; 0 0 0 0 0 89 1 0 90; 0 0 0 1 0 90 1 0 90; 0 0 0 0 0 89 1 0 90"
+  text = hips(rows, finger.repeat(2))
+  expect swings_of(convert(text, to_order(:xyz)))
+    == [("Finger", 3, 2, 90.0), ("Finger", 2, 1, 90.0)]
+
+  options = Options { ..to_order(:xyz), remove_joints: [concat(["Finger"])] }
+  expect convert(text, options).swings.is_empty()
+}
+
+test "the swings of a take that's converted with no margin are those of its written angles" {
+  rows = "0 0 89.99981; 0.0001 0 90"
+  expect convert(hips(rows), to_order(:xyz)).swings.is_empty()
+
+  converted = convert(hips(rows, "End Site \{ OFFSET 3100 0 0 }"), to_order(:xyz))
+  expect rows_of(converted) == "0 89.99981 0; -90 89.9999 90"
+  expect swings_of(converted) == [("Hips", 2, 1, 90.0)]
 }
