@@ -1,5 +1,6 @@
 // A small caller, which converts the take on its standard input.
 #include <cstdio>
+#include <iomanip>
 #include <iostream>
 
 #include "mocap.hpp"
@@ -64,6 +65,12 @@ static std::string read_input() {
   return text;
 }
 
+static void print_swing(const mocap::Swing &swing) {
+  std::cerr << "swing: " << swing.label << ": first frame: " << swing.first_frame
+            << ", frames: " << swing.frame_count << ", largest step: " << std::fixed
+            << std::setprecision(1) << swing.largest_step << " degrees\n";
+}
+
 int main(int argc, char **argv) {
   try {
     mocap::Options options = parse_options({argv + 1, argv + argc});
@@ -71,6 +78,7 @@ int main(int argc, char **argv) {
     if (!(std::cout << take.bvh << std::flush)) throw std::runtime_error("can't write the take");
     std::cerr << "frames: " << take.frame_count << ", largest drift: " << std::fixed
               << take.drift_mm << " mm\n";
+    for (const mocap::Swing &swing : take.swings) print_swing(swing);
     return 0;
   } catch (const BadArgument &bad) {
     std::cerr << bad.message << "\n" << usage;

@@ -101,10 +101,21 @@ struct Refused : std::runtime_error {
 // No joint or End Site is delivered further than this from where it was.
 inline const double tolerance_mm = mocap_tolerance_mm;
 
+// A joint that swings. It does so in a frame when its step, the largest change of any of its
+// written angles, is over 10 degrees, and over five times the angle that the joint really turned.
+struct Swing {
+  std::string name;          // Byte for byte.
+  std::string label;         // The name as a refusal would show it, which is safe to print.
+  std::int64_t first_frame;  // The first frame in which it swings, counting from 1.
+  std::int64_t frame_count;  // The number of frames in which it swings.
+  double largest_step;       // Its largest step in those frames, in degrees.
+};
+
 struct Converted {
   std::string bvh;
   std::int64_t frame_count;
-  double drift_mm;  // The furthest that any joint or End Site moved.
+  double drift_mm;            // The furthest that any joint or End Site moved.
+  std::vector<Swing> swings;  // One for each joint that swings, in the tree's order.
 };
 
 namespace detail {
@@ -128,6 +139,20 @@ inline mocap_Bytes to_c(std::string_view text) {
 }
 
 inline mocap_Space to_c(Space space) { return {mocap_Unit(space.unit), mocap_Axis(space.up)}; }
+
+inline std::string from_c(const mocap_U8List &bytes) {
+  return {reinterpret_cast<const char *>(bytes.data), bytes.size};
+}
+
+inline std::vector<Swing> from_c(const mocap_SwingList &list) {
+  std::vector<Swing> swings;
+  for (std::size_t i = 0; i < list.size; i++) {
+    const mocap_Swing &raw = list.data[i];
+    swings.push_back({from_c(raw.name), {raw.label.data, raw.label.size}, raw.first_frame,
+                      raw.frame_count, raw.largest_step});
+  }
+  return swings;
+}
 
 inline std::vector<Problem> from_c(const mocap_ProblemList &list) {
   std::vector<Problem> problems;
@@ -166,8 +191,8 @@ inline Converted convert(std::string_view bvh, const Options &options) {
     throw Refused(detail::from_c(result.failed.problems));
   }
 
-  std::string text(reinterpret_cast<const char *>(result.ok.bvh.data), result.ok.bvh.size);
-  return {std::move(text), result.ok.frame_count, result.ok.drift_mm};
+  return {detail::from_c(result.ok.bvh), result.ok.frame_count, result.ok.drift_mm,
+          detail::from_c(result.ok.swings)};
 }
 
 // Returns what's wrong with a take's text, which is nothing if it's sound.

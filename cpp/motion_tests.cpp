@@ -151,6 +151,50 @@ static void expect_no_spin(const Take &take, const std::string &axes) {
   for (const auto &row : take.rows) EXPECT(row.size() == column);
 }
 
+// Works out from the text how a joint swings. Its angles begin at `column`.
+static mocap::Swing swing_at(const Take &take, std::size_t column, const std::string &axes) {
+  auto rotation = [&](const double *angles) {
+    return about(axes[0], angles[0]) * about(axes[1], angles[1]) * about(axes[2], angles[2]);
+  };
+
+  mocap::Swing swing{};
+  for (std::size_t frame = 1; frame < take.rows.size(); frame++) {
+    const double *was = &take.rows[frame - 1][column], *now = &take.rows[frame][column];
+    double step = 0;
+    for (int i = 0; i < 3; i++) step = std::max(step, std::abs(now[i] - was[i]));
+    step = std::round(step * 1e6) / 1e6;
+    if (step <= 10) continue;
+
+    Quaternion q = rotation(was).inverse() * rotation(now);
+    double turn = std::atan2(std::hypot(q.x, q.y, q.z), std::abs(q.w)) * 360 / M_PI;
+    if (step <= 5 * turn) continue;
+
+    if (swing.frame_count++ == 0) swing.first_frame = frame + 1;
+    swing.largest_step = std::max(swing.largest_step, step);
+  }
+  return swing;
+}
+
+static void expect_swings(const Take &take, const std::string &axes,
+                          const std::vector<mocap::Swing> &swings) {
+  std::size_t column = 0;
+  auto listed = swings.begin();
+  for (const reference::Node &node : take.nodes) {
+    column += node.channels.size();
+    if (node.channels.empty() || node.channels.back()[1] != 'r') continue;
+
+    mocap::Swing expected = swing_at(take, column - 3, axes);
+    if (expected.frame_count == 0) continue;
+
+    EXPECT(listed != swings.end() && listed->name == node.name);
+    EXPECT(listed->first_frame == expected.first_frame);
+    EXPECT(listed->frame_count == expected.frame_count);
+    EXPECT(listed->largest_step == expected.largest_step);
+    ++listed;
+  }
+  EXPECT(listed == swings.end());
+}
+
 static std::vector<std::string> joints_of(const Take &take,
                                           const std::vector<std::string> &except) {
   std::vector<std::string> names;
@@ -169,6 +213,7 @@ static void expect_faithful(const std::string &text, const mocap::Converted &con
   EXPECT(converted.drift_mm <= 0.1);
   expect_same_poses(before, after, options, converted.drift_mm);
   expect_no_spin(after, axes_of.at(options.rotation_order));
+  expect_swings(after, axes_of.at(options.rotation_order), converted.swings);
 }
 
 static void every_convention_keeps_the_performance() {
@@ -208,6 +253,7 @@ static void ten_minutes_at_120_frames_a_second() {
   std::printf("Converted %zu MB in %.2f s, with a drift of %f mm.\n", text.size() / 1000000,
               time.count(), converted.drift_mm);
   expect_faithful(text, converted, client);
+  EXPECT(!converted.swings.empty());
 }
 
 static void a_very_deep_tree_needs_no_stack() {

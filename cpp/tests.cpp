@@ -117,6 +117,15 @@ static void a_name_may_hold_any_byte() {
   EXPECT(mocap::convert(take, options).bvh.find("JOINT") == std::string::npos);
 }
 
+static void a_swing_has_the_name_and_a_safe_label() {
+  std::string name("a\0\x1b{", 4), take = replaced(sample("leg.bvh"), "Hips", name);
+  take = replaced(replaced(take, "0 0 0 0 0", "0 0 89 0 0"), "10 20 30", "30.5 89 -30");
+  auto swings = mocap::convert(take, {stage, stage, RotationOrder::zxy}).swings;
+  EXPECT(swings.size() == 1 && swings[0].name == name && swings[0].label == "a??{");
+  EXPECT(swings[0].first_frame == 2 && swings[0].frame_count == 1);
+  EXPECT(swings[0].largest_step == 30.5);
+}
+
 static void no_text_is_a_bad_header() {
   auto refused = thrown<mocap::Refused>(std::string_view(), client);
   EXPECT(refused && refused->problems[0].cause == Cause::bad_header && !refused->problems[0].frame);
@@ -150,6 +159,7 @@ int main() {
   each_axis_has_its_own_name();
   end_joints_are_removed();
   a_name_may_hold_any_byte();
+  a_swing_has_the_name_and_a_safe_label();
   no_text_is_a_bad_header();
   a_bad_enum_throws_and_the_next_call_works();
   threads_convert_at_once();

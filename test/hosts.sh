@@ -50,6 +50,22 @@ expect_run $out/twice.bvh 1 "line 19, column 4: frame 1: expected 5 values, but 
   cm y m z xyz
 [ "$(cut -d : -f 2 $out/errors.txt | tr -d '\n')" = " frame 1 frame 2" ]
 
+# Each swing is printed after the drift, with a name that's safe to print, and the take is delivered.
+zxy='OFFSET 0 0 0 CHANNELS 3 Zrotation Xrotation Yrotation'
+printf '%b\n' "HIERARCHY ROOT Hips { $zxy JOINT Fin\0033ger { $zxy } }" \
+  'MOTION Frames: 4 Frame Time: 1' \
+  '0 0 89 0 0 89' '0 0 89 1 0 90' '1 0 90 1 0 90' '0 0 89 1 0 90' > $out/swinging.bvh
+expect_run $out/swinging.bvh 0 'frames: 4, largest drift: 0.000000 mm' cm y cm y xyz
+grep -q '^-90 89 90 -90 89 90$' $out/take.bvh
+diff - $out/errors.txt <<END
+frames: 4, largest drift: 0.000000 mm
+swing: Hips: first frame: 3, frames: 2, largest step: 90.0 degrees
+swing: Fin?ger: first frame: 2, frames: 1, largest step: 90.0 degrees
+END
+
+expect_run $out/swinging.bvh 0 'frames: 4, largest drift: 0.000000 mm' cm y cm y zxy
+[ "$(wc -l < $out/errors.txt)" -eq 1 ]
+
 # Converts the leg, and expects the first line that has a keyword to be the one given.
 expect_line() {
   expected=$1
