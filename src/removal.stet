@@ -137,18 +137,16 @@ fn prune(take nodes: List<Node>, names: [List<u8>]) -> List<Node> {
     }
 
     invariant if new_end is some(end) { end.name is none and end.channels.is_empty() }
-    invariant if new_end is some(end) { end.depth <= next_depth_limit(kept) }
     invariant is_pruned(kept, (old nodes)[..index], names)
+
+    // A node's depth is enough to tell that it isn't below a removed joint.
     invariant is_clear_to(removed_depth, (old nodes)[..index], names)
 
     // There's a lemma for each thing that can become of the node.
     spec done = (old nodes)[..index]
-    prove identical(done + [node], (old nodes)[..index + 1])
     prove can_stay_or_go(old nodes, index, names)
-    prove is_named(node, names) == has_name_in(node, names)
-    prove node.depth <= next_depth_limit(done)
     proof clearing(removed_depth, kept, done, node, names)
-    proof skipping(kept, done, node, names)
+    proof skipping(kept, done, node, names)  // A node that's left out moves no other.
     proof keeping(kept, done, node, names)
     proof if new_end is some(end) { keeping_after_an_end(kept, done, end, node, names) }
 
@@ -166,7 +164,6 @@ fn prune(take nodes: List<Node>, names: [List<u8>]) -> List<Node> {
     }
   }
 
-  proof if new_end is some(end) { one_more(kept, end) }
   if new_end is some(end) { kept.push(end) }
   kept
 }

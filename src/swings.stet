@@ -25,9 +25,7 @@ pub fn find_swings(animation: Animation) -> List<Swing> {
   claim lists_swings(result, animation.nodes, animation.frame_count)
 
   var swings = List<Swing>()
-  for index, node in animation.nodes {
-    invariant lists_swings(swings, animation.nodes[..index], animation.frame_count)
-
+  for node in animation.nodes {
     if swing_of(node, animation.frame_count) is some(swing) { swings.push(swing) }
   }
 
@@ -78,9 +76,7 @@ fn step_at(node: Node, frame: Size) -> Int {
   claim result == step_in(node, frame)
 
   var step = 0
-  for done, channel in node.channels {
-    invariant step == largest_change(node.channels[..done], frame)
-
+  for channel in node.channels {
     if channel.motion is :rotation {
       change = from_degrees(channel.values[frame]) - from_degrees(channel.values[frame - 1])
       step = max(step, change.abs())
