@@ -1,10 +1,8 @@
 # Notes
 ## Open questions
-- **Do any of your files mix the two styles of brace on one line?** In
-  `JOINT a { OFFSET 0 0 0 End Site`, with a `{` beginning the next line, all that follows `JOINT` is
-  the name. Such a file is refused, unless the line's braces balance and it has no channels, as in
-  `JOINT a { OFFSET 0 0 0 } JOINT b`, which is read as one joint. A name could stop at a `{` that's
-  followed by `OFFSET`, but then no name could have that in it.
+- **Do any of your files mix the two styles of brace?** In `JOINT a { OFFSET 0 0 0 End Site`, with a
+  `{` beginning the next line, all that follows `JOINT` is the name, so the file is a bad header. A
+  name could stop at any `{` that's followed by `OFFSET`, but then no name could have that in it.
 
 ## Rules that must always hold
 1. A converted take has as many frames as the original.
@@ -35,6 +33,8 @@ Reading
 - A joint's name runs to the end of its line if the next line that isn't blank begins with `{`, after
   any indentation. Otherwise it stops at a `{`. It may have spaces, and its bytes are kept whatever
   their encoding.
+- A line that has a whole joint and then begins another node, as `JOINT a { OFFSET 0 0 0 } JOINT b`
+  does, is never one name, since that would lose a joint. Its names stop at a `{`.
 - There may be several roots. A joint may have any of the six channels in any order, but none twice.
 - A joint is moved by its position channels before it's rotated, wherever they're listed.
 - The frame time may be 0, but not negative. Its value never changes. It has to be on the line of

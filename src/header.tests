@@ -82,6 +82,18 @@ test "otherwise a name stops at its first brace" {
   expect complaint(leg.replace("Knee\n  \{", "\{1} \{")) == `6:15 expected "OFFSET", but found "1"`
 }
 
+test "a joint that's all on one line isn't lost in a name" {
+  next = each("JOINT b", "End Site", "} ROOT b")
+  closing = if next.contains("ROOT") { "" } else { "}" }
+  text = """
+    HIERARCHY ROOT r \{ OFFSET 0 0 0
+    JOINT a \{ OFFSET 1 0 0 } {next}
+    \{ OFFSET 2 0 0 } {closing} MOTION Frames: 0 Frame Time: 0
+    """
+
+  expect summary(text).size == 3 and summary(text) == summary(text.replace("\n", " "))
+}
+
 fn complaint_after(before: Str, after: Str) -> Text { complaint(leg.replace_first(before, after)) }
 
 test complaint_after {

@@ -88,18 +88,30 @@ pub fn Scanner.read_name(edit self) -> List<u8> {
   @skip_blanks()
   start = @at
 
-  // Only a line's first name has to look ahead, since it leaves no room for another if it finds the
-  // brace. If they all did, a tree on one line would take time with the square of its size.
-  fills_line = @line_of_last_name != @line and next_line_begins_with_brace(@text[start..])
+  // Only a line's first name looks ahead. If they all did, a tree on one line would take time with
+  // the square of its size.
+  fills_line = @line_of_last_name != @line and name_fills_line(@text[start..])
   @line_of_last_name = @line
 
   @at += @text[start..].find_in_or_end(if fills_line { line_ends } else { name_ends })
   copy @text[start..@at].trim_end()
 }
 
-// Blank lines and indentation don't count.
-fn next_line_begins_with_brace(text: [u8]) -> Bool {
-  text.get(text.skip(text.find_in_or_end(line_ends), blanks)) is some('\{')
+// Whether the name that begins `text` runs to the end of its line.
+fn name_fills_line(text: [u8]) -> Bool {
+  end = text.find_in_or_end(line_ends)
+  text.get(text.skip(end, blanks)) is some('\{') and not holds_whole_joint(text[..end])
+}
+
+// Whether a line is like `a { OFFSET 0 0 0 } JOINT b`. Reading that as a name would lose a joint.
+fn holds_whole_joint(line: [u8]) -> Bool {
+  body = line.cut('\{').1 else return false
+  begins_with_one_of(body, ["OFFSET"])
+    and body.split('}').any(part => begins_with_one_of(part, ["JOINT", "ROOT", "End"]))
+}
+
+fn begins_with_one_of(text: [u8], keywords: [Str]) -> Bool {
+  keywords.any(keyword => text.trim_start().starts_with_no_case_ascii(keyword))
 }
 
 // A line that isn't blank, without its indent or its ending.
