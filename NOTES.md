@@ -30,9 +30,9 @@ Reading
 - A number more than a billion from zero is refused, whether it's read or would be written. Beyond
   that, a float has too few decimals to keep a joint in place.
 - Keywords and channel names may be in either case. A byte order mark is dropped.
-- A joint's name runs to the end of its line if the next line that isn't blank begins with `{`, after
-  any indentation. Otherwise it stops at a `{`. It may have spaces, and its bytes are kept whatever
-  their encoding.
+- A joint's name runs to the end of its line if the next line that isn't blank begins with `{`,
+  after any indentation. Otherwise it stops at a `{`. It may have spaces, and its bytes are kept
+  whatever their encoding.
 - A line that has a whole joint and then begins another node, as `JOINT a { OFFSET 0 0 0 } JOINT b`
   does, is never one name, since that would lose a joint. Its names stop at a `{`.
 - There may be several roots. A joint may have any of the six channels in any order, but none twice.

@@ -50,7 +50,7 @@ expect_run $out/twice.bvh 1 "line 19, column 4: frame 1: expected 5 values, but 
   cm y m z xyz
 [ "$(cut -d : -f 2 $out/errors.txt | tr -d '\n')" = " frame 1 frame 2" ]
 
-# Each swing is printed after the drift, with a name that's safe to print, and the take is delivered.
+# Each swing is printed after the drift, with a safe name, and the take is delivered.
 zxy='OFFSET 0 0 0 CHANNELS 3 Zrotation Xrotation Yrotation'
 printf '%b\n' "HIERARCHY ROOT Hips { $zxy JOINT Fin\0033ger { $zxy } }" \
   'MOTION Frames: 4 Frame Time: 1' \
