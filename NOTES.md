@@ -1,8 +1,6 @@
 # Notes
 ## Open questions
-- **Do any of your files mix the two styles of brace?** In `JOINT a { OFFSET 0 0 0 End Site`, with a
-  `{` beginning the next line, all that follows `JOINT` is the name, so the file is a bad header. A
-  name could stop at any `{` that's followed by `OFFSET`, but then no name could have that in it.
+None.
 
 ## Rules that must always hold
 1. A converted take has as many frames as the original.
@@ -33,6 +31,8 @@ Reading
 - A joint's name runs to the end of its line if the next line that isn't blank begins with `{`,
   after any indentation. Otherwise it stops at a `{`. It may have spaces, and its bytes are kept
   whatever their encoding.
+- That holds where styles of brace are mixed. In `JOINT a { OFFSET 0 0 0 End Site`, with a `{`
+  beginning the next line, all that follows `JOINT` is the name, so the file is a bad header.
 - A line that has a whole joint and then begins another node, as `JOINT a { OFFSET 0 0 0 } JOINT b`
   does, is never one name, since that would lose a joint. Its names stop at a `{`.
 - There may be several roots. A joint may have any of the six channels in any order, but none twice.
