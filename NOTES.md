@@ -13,6 +13,9 @@ None.
 7. Writing a nearly right angle as a right angle is never why a take is refused.
 8. Every delivered joint that swings is listed, and no other.
 9. Listing swings never changes the text or refuses a take.
+10. Each joint gets an order from its own list. No other on that list would swing in fewer frames,
+    and no earlier one in as few. Rules 3 and 4 hold with any mix of orders.
+11. Asking for one order gives it to every joint, and no time is spent on choosing.
 
 ## Other rules
 Reading
@@ -51,6 +54,28 @@ Converting
 - If a joint's angles would pass a billion degrees, the first frame in which one does is reported.
 - Angles are rounded to six decimals, and lengths to about a nanometre. Numbers are written with no
   exponent and no trailing zeros, lines end with LF, and the tree is indented by up to 64 tabs.
+
+Choosing orders
+- A list of orders is best first, and repeats are harmless. An entry is one of the six orders, in
+  the target's axes, or `keep`, or `any`, which is short for `xyz,xzy,yxz,yzx,zxy,zyx`.
+- `keep` is the joint's order in the source, with each axis carried to where the new up axis puts
+  it. After only one or two rotation channels come the target's remaining axes, alphabetically.
+- A joint's own list replaces the general one for every joint with exactly that name, but not for
+  those below. If a name is given twice, the last wins. Naming a joint that's removed, or has no
+  rotation channels, does nothing.
+- If the text and the removals are sound, the first name that no joint in the source has is refused
+  as an unknown joint. That comes before a number that would be too large, and before drift.
+- An empty list or an unknown entry is a `std::logic_error`, and the small caller exits with 2, even
+  if no joint would use that list.
+- A joint that rotates gets one order for the whole take. The size of its steps never breaks a tie.
+- An order in which a joint's angles would pass a billion degrees is passed over. If all on its list
+  would, the take is refused with the first one's problem.
+- Swings are counted in the angles that would be written, so every joint chooses again if the take
+  is converted without the margin. Drift plays no other part in the choice.
+- A converted take lists each delivered joint that rotates, in the tree's order, with its name, its
+  order, and whether that was the first on its list, once `keep` and `any` are spelled out.
+- For each joint that didn't get its first, the small caller prints a line on standard error, after
+  the drift and before any swings. It shows the name as a refusal would.
 
 Removing
 - "End joints" means both joints, which are removed by name, and End Sites, which go all at once.
