@@ -1,0 +1,73 @@
+// The lists of rotation orders that a client accepts, and what they mean for each joint.
+
+import ./animation { Node }
+import ./axes { Axis }
+import ./rotations { RotationOrder }
+
+pub type OrderEntry =
+  // One order, in the target's axes.
+  | order(RotationOrder)
+  // The joint's order in the source, with each axis carried to where the new up axis puts it.
+  | keep
+  // All six orders, alphabetically.
+  | any
+
+// The orders that a client accepts, best first. Repeats are harmless.
+pub type OrderList = List<OrderEntry> where not it.is_empty()
+
+// Returns the orders that a list stands for. The node has to be in the target's axes already.
+pub fn orders_for(node: Node, list: OrderList) -> List<RotationOrder> {
+  claim result == spelled_out(list, node) and not result.is_empty()
+
+  var orders = List<RotationOrder>()
+  for entry in list {
+    match entry {
+      :order(order) => orders.push(order)
+      :keep => orders.push(own_order(node))
+      :any => orders.extend(RotationOrder.all)
+    }
+  }
+
+  orders
+}
+
+// Returns the order of a node's rotation channels, followed by any other axes, alphabetically.
+fn own_order(node: Node) -> RotationOrder {
+  claim comes_before(result.first, result.middle, node)
+  claim comes_before(result.middle, result.last, node)
+
+  (x, y, z) = (rank_of(:x, node), rank_of(:y, node), rank_of(:z, node))
+  if x < y and x < z {
+    return if y < z { :xyz } else { :xzy }
+  }
+
+  if y < z {
+    return if x < z { :yxz } else { :yzx }
+  }
+
+  if x < y { :zxy } else { :zyx }
+}
+
+fn rank_of(axis: Axis, node: Node) -> Int {
+  node.channels.find_where(channel => channel.motion is :rotation and channel.axis == axis)
+    else (node.channels.size + Int(axis))
+}
+
+// The terms of the claims. They share `own_order` with the code above, and it has its own claims.
+
+pub spec fn spelled_out(list: [OrderEntry], node: Node) -> [RotationOrder] {
+  last = list.last() else return []
+  earlier = spelled_out(list[..list.size - 1], node)
+  match last {
+    :order(order) => earlier + [order]
+    :keep => earlier + [own_order(node)]
+    :any => earlier + [:xyz, :xzy, :yxz, :yzx, :zxy, :zyx]
+  }
+}
+
+// Whether a node rotates about `a` before it ever does about `b`, or about neither and `a` is the
+// earlier letter.
+spec fn comes_before(a: Axis, b: Axis, node: Node) -> Bool {
+  first = node.channels.first_where(it => it.motion is :rotation and (it.axis == a or it.axis == b))
+  if first is some(channel) { channel.axis == a } else { a is :x or b is :z }
+}
