@@ -33,22 +33,35 @@ pub fn change_order(
     }
   }
 
-  var changed = animation
-  for edit node in changed.nodes { reorder(edit node, changed.frame_count, order, margin) }
-  changed
+  Animation { nodes, frame_count, frame_time } = take animation
+  var changed = List<Node>()
+  for node in take nodes { changed.push(reordered(node, frame_count, order, margin)) }
+  Animation { nodes: changed, frame_count, frame_time }
 }
 
-fn reorder(edit node: Node, frame_count: Size, order: RotationOrder, margin: LockMargin) {
+pub fn reordered(
+  take node: Node,
+  frame_count: Size,
+  order: RotationOrder,
+  margin: LockMargin,
+) -> Node {
   proved require has_frames([node], frame_count)
-  claim node.name == old node.name and node.depth == old node.depth
-  claim if succeeds { has_frames([node], frame_count) }
-  claim if succeeds { is_smooth(node, frame_count, order) }
-  claim if succeeds { has_rotation_of(node, old node, frame_count, order, margin) }
+  claim if succeeds {
+    result.name == old node.name and result.depth == old node.depth
+  }
+
+  claim if succeeds { has_frames([result], frame_count) }
+  claim if succeeds { is_smooth(result, frame_count, order) }
+  claim if succeeds {
+    has_rotation_of(result, old node, frame_count, order, margin)
+  }
 
   rotations = rotation_channels(node, frame_count, order, margin)
-  node.channels.retain(channel => channel.motion is :position)
-  node.channels.sort_by(channel => Int(channel.axis))
-  node.channels.append(rotations)
+  var changed = node
+  changed.channels.retain(channel => channel.motion is :position)
+  changed.channels.sort_by(channel => Int(channel.axis))
+  changed.channels.append(rotations)
+  changed
 }
 
 fn rotation_channels(

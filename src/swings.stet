@@ -32,6 +32,13 @@ pub fn find_swings(animation: Animation) -> List<Swing> {
   swings
 }
 
+// Returns the number of frames in which a joint swings.
+pub fn count_swings(node: Node, frame_count: Size) -> Size {
+  proved require has_frames([node], frame_count)
+
+  swing_of(node, frame_count)?.frame_count else 0
+}
+
 fn swing_of(node: Node, frame_count: Size) -> Swing? {
   proved require has_frames([node], frame_count)
   claim (result is not none) == is_swinging_joint(node, frame_count)
