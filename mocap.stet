@@ -4,13 +4,14 @@
 must only panic explicitly
 
 import ./src/animation { Animation, has_frames, is_tree, joints, joints_except, outline }
+import ./src/choice { are_reordered, change_orders }
 import ./src/drift { are_within, is_largest_drift, measure_drift }
 import ./src/lineages { joint_lineages }
+import ./src/orders { OrderList }
 import ./src/problems { Problem, Refusal }
 import ./src/reader { is_sound_take, read_bvh, read_layout, reports_take }
 import ./src/removal { remove_end_sites, remove_joints }
-import ./src/reorder { change_order, is_smooth }
-import ./src/rotations { LockMargin, RotationOrder, angle_of }
+import ./src/rotations { LockMargin, angle_of }
 import ./src/spaces { Space, change_space }
 import ./src/swings { Swing, find_swings, lists_swings }
 import ./src/writer { write_bvh }
@@ -20,8 +21,9 @@ pub data Options {
   source: Space,
   // The unit and the up axis to deliver.
   target: Space,
-  // The order of each joint's rotation channels, in the target's axes.
-  rotation_order: RotationOrder,
+  // The orders that a joint's rotation channels may have, best first. Each joint gets the earliest
+  // of those in which it swings in the fewest frames.
+  rotation_order: OrderList,
   // The names of end joints to remove. To remove a whole finger, name each of its joints.
   remove_joints: List<List<u8>> = [],
   // Whether to leave out every End Site. Many programs need them, to draw the last bones.
@@ -149,11 +151,13 @@ fn deliver(take original: Animation, options: Options) -> Delivery {
       )
   }
 
-  // The rotation channels are in the order that was asked for, and no joint spins.
+  // Each joint's rotation channels are in an order that was asked for, and no joint spins.
   claim if succeeds {
-    every node in result.animation.nodes {
-      is_smooth(node, before.frame_count, options.rotation_order)
-    }
+    without_unwanted(before, options) returns wanted
+      and change_space(wanted, options.source, options.target) returns moved
+      and any margin: LockMargin {
+        are_reordered(result.animation.nodes, moved, options.rotation_order, margin)
+      }
   }
 
   // Nearly right angles are written as right angles if that works, and are never why it fails.
@@ -179,7 +183,7 @@ fn rewrite(kept: Animation, options: Options, margin: LockMargin) -> Delivery {
   proved require is_tree(kept.nodes), has_frames(kept.nodes, kept.frame_count)
 
   moved = change_space(kept, options.source, options.target)
-  animation = change_order(moved, options.rotation_order, margin)
+  animation = change_orders(moved, options.rotation_order, margin)
   drift_mm = measure_drift(kept, options.source, animation, options.target)
   Delivery { animation, drift_mm }
 }

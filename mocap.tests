@@ -1,17 +1,20 @@
 import ./src/axes { Axis }
+import ./src/rotations { RotationOrder }
 import ./src/samples { Plan, Value, hips, leg }
 
 const to_z_up_metres = Options {
   source: Space { unit: :centimetres, up: :y },
   target: Space { unit: :metres, up: :z },
-  rotation_order: :xyz,
+  rotation_order: [:order(:xyz)],
 }
 
 const stage = Space { unit: :centimetres, up: :y }
 
-fn to_order(rotation_order: RotationOrder) -> Options {
-  Options { source: stage, target: stage, rotation_order }
+fn to_list(list: OrderList) -> Options {
+  Options { source: stage, target: stage, rotation_order: list }
 }
+
+fn to_order(order: RotationOrder) -> Options { to_list([:order(order)]) }
 
 fn rows_of(converted: Converted) -> Text {
   converted.bvh.utf8_lossy().lines().last_items(converted.frame_count).join("; ")
@@ -65,8 +68,8 @@ test "a joint that's nearly in gimbal lock is converted, with a bone of up to a 
   rows = "{a} {steep} {b}; {a} 0 {steep}; 0 {a} {steep}; {steep} {a} 0; {steep} 0 {b}; 0 {steep} 0"
   for size in [1, 3100, 57_000] {
     text = hips(rows, "End Site \{ OFFSET {size} {size} {size} }")
-    for rotation_order in RotationOrder.all {
-      expect convert(text, Options { source: stage, target, rotation_order }).drift_mm <= 0.1
+    for order in RotationOrder.all {
+      expect convert(text, Options { ..to_order(order), target }).drift_mm <= 0.1
     }
   }
 }
@@ -87,7 +90,7 @@ test "every small skeleton is converted, with its frames and its joints" (
   plan: Plan,
   source_up: Axis,
   target: Space,
-  rotation_order: RotationOrder,
+  rotation_order: OrderList,
 ) {
   original = plan.animation()
   source = Space { unit: :millimetres, up: source_up }
@@ -113,7 +116,7 @@ test "End Sites are only left out on request, whatever else is removed" (
     options = Options {
       source: space,
       target: space,
-      rotation_order: :xyz,
+      rotation_order: [:order(:xyz)],
       remove_joints: names,
       remove_end_sites,
     }
@@ -296,4 +299,68 @@ test "the swings of a take that's converted with no margin are those of its writ
   converted = convert(hips(rows, "End Site \{ OFFSET 3100 0 0 }"), to_order(:xyz))
   expect rows_of(converted) == "0 89.99981 0; -90 89.9999 90"
   expect swings_of(converted) == [("Hips", 2, 1, 90.0)]
+}
+
+// Returns the axes of each joint's rotation channels, as the text has them.
+fn orders_of(converted: Converted) -> Text {
+  read_bvh(converted.bvh).nodes
+    .map(
+      node => node.channels.filter(it => it.motion is :rotation).map(it => it.axis.name).join("")
+    )
+    .filter(axes => not axes.is_empty())
+    .join(" ")
+}
+
+// Returns the orders and the rows that are delivered.
+fn outcome(text: Str, options: Options) -> Text {
+  converted = convert(text, options)
+  "{orders_of(converted)}: {rows_of(converted)}"
+}
+
+const xyz_or_zxy: OrderList = [:order(:xyz), :order(:zxy)]
+
+test "`keep` carries each joint's own order to the new up axis" {
+  expect outcome(leg, to_list([:keep])) == "zxy xyz: 0 0 0 0 0 0 0; 2.5 10 20 30 -45 0 0"
+
+  z_up = Options { ..to_list([:keep]), target: Space { ..stage, up: :z } }
+  expect outcome(leg, z_up) == "yxz xyz: 0 0 0 0 0 0 0; 2.5 -10 20 30 -45 0 0"
+
+  // A lone Y becomes Z, and it's the target's other axes that follow alphabetically.
+  expect orders_of(convert(leg.replace("1 Xrotation", "1 Yrotation"), z_up)) == "yxz zxy"
+}
+
+test "a joint gets the first order on its list in which it doesn't swing" {
+  rows = "0 0 89; 0 0 89; 1 0 90; 0 0 89"
+  expect outcome(hips(rows), to_list(xyz_or_zxy)) == "zxy: {rows}"
+  expect convert(hips(rows), to_list(xyz_or_zxy)).swings.is_empty()
+  expect outcome(hips(rows), to_list([:any])) == "xzy: 0 0 89; 0 0 89; 0 1 90; 0 0 89"
+  expect outcome(hips(rows), to_list([:keep, :any])) == "zxy: {rows}"
+  expect orders_of(convert(hips(each("0 0 89", "")), to_list([:any]))) == "xyz"
+}
+
+test "a joint that swings in every order gets the earliest with the fewest frames" {
+  fewer = convert(hips("0 0 89; 1 0 90; 0 0 89; 0 0 0; 0 89 0; 20 89 -20"), to_list(xyz_or_zxy))
+  expect orders_of(fewer) == "zxy" and swings_of(fewer) == [("Hips", 6, 1, 20.0)]
+
+  tied = convert(hips("0 0 89; 1 0 90; 0 0 0; 0 89 0; 20 89 -20"), to_list(xyz_or_zxy))
+  expect orders_of(tied) == "xyz" and swings_of(tied) == [("Hips", 2, 1, 90.0)]
+}
+
+test "a joint chooses again when the take is converted with no margin" {
+  rows = "0 0 89.99981; 0.00019 0 90"
+  expect outcome(hips(rows), to_list(xyz_or_zxy)) == "xyz: 0 90 0; 0 90 0"
+
+  long = hips(rows, "End Site \{ OFFSET 100000 0 0 }")
+  expect outcome(long, to_list(xyz_or_zxy)) == "zxy: {rows}"
+  expect convert(long, to_list(xyz_or_zxy)).swings.is_empty()
+}
+
+test "an order that would pass a billion degrees is passed over, unless they all would" {
+  rows = "1000000000 0 0; 1000000000 10 10"
+  expect outcome(hips(rows), to_list([:any])) == "zxy: {rows}"
+
+  expect convert(hips(rows), to_order(:xyz)) fails refusal
+    and refusal.problems is [Problem { cause: :too_large, frame: some(2), .. }]
+    and convert(hips(rows), to_list([:order(:xyz), :order(:zyx)])) fails same
+    and same == refusal
 }

@@ -2,6 +2,7 @@
 #include <cstdio>
 #include <iomanip>
 #include <iostream>
+#include <sstream>
 
 #include "mocap.hpp"
 
@@ -11,7 +12,8 @@ using mocap::Unit;
 
 static const char usage[] =
     "usage: convert_take UNIT UP NEW_UNIT NEW_UP ORDER [--remove JOINT]... [--remove-end-sites]\n"
-    "  UNIT is mm, cm, dm, m, in or ft, UP is x, y or z, and ORDER is such as zxy.\n"
+    "  UNIT is mm, cm, dm, m, in or ft, and UP is x, y or z.\n"
+    "  ORDER is an order such as zxy, keep or any, or a list of those, best first, as zxy,any.\n"
     "  It reads BVH from standard input, and writes BVH to standard output.\n";
 
 struct BadArgument {
@@ -33,16 +35,24 @@ static mocap::Space parse_space(const std::string &unit, const std::string &up) 
           choose<Axis>(up, {{"x", Axis::x}, {"y", Axis::y}, {"z", Axis::z}})};
 }
 
-static RotationOrder parse_order(const std::string &order) {
-  return choose<RotationOrder>(order, {{"xyz", RotationOrder::xyz}, {"xzy", RotationOrder::xzy},
-                                       {"yxz", RotationOrder::yxz}, {"yzx", RotationOrder::yzx},
-                                       {"zxy", RotationOrder::zxy}, {"zyx", RotationOrder::zyx}});
+static const std::vector<std::pair<std::string, mocap::OrderEntry>> order_entries = {
+    {"xyz", RotationOrder::xyz}, {"xzy", RotationOrder::xzy}, {"yxz", RotationOrder::yxz},
+    {"yzx", RotationOrder::yzx}, {"zxy", RotationOrder::zxy}, {"zyx", RotationOrder::zyx},
+    {"keep", mocap::keep},       {"any", mocap::any}};
+
+static mocap::OrderList parse_orders(const std::string &text) {
+  mocap::OrderList list;
+  std::istringstream entries(text + ",");  // Without this comma, an empty last entry would be lost.
+  for (std::string entry; std::getline(entries, entry, ',');) {
+    list.entries.push_back(choose(entry, order_entries));
+  }
+  return list;
 }
 
 static mocap::Options parse_options(const std::vector<std::string> &args) {
   if (args.size() < 5) throw BadArgument{"too few arguments"};
   mocap::Options options{parse_space(args[0], args[1]), parse_space(args[2], args[3]),
-                         parse_order(args[4])};
+                         parse_orders(args[4])};
 
   for (std::size_t i = 5; i < args.size(); i++) {
     if (args[i] == "--remove-end-sites") {

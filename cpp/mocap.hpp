@@ -3,12 +3,14 @@
 #pragma once
 
 #include <cstdint>
+#include <initializer_list>
 #include <new>
 #include <optional>
 #include <stdexcept>
 #include <string>
 #include <string_view>
 #include <utility>
+#include <variant>
 #include <vector>
 
 #include "mocap.h"
@@ -43,12 +45,39 @@ enum class RotationOrder : mocap_RotationOrder {
   zyx = mocap_RotationOrder_zyx,
 };
 
+// The joint's order in the source, with each axis carried to where the new up axis puts it.
+inline constexpr struct Keep {} keep;
+
+// All six orders, alphabetically.
+inline constexpr struct Any {} any;
+
+// An order is in the target's axes.
+using OrderEntry = std::variant<RotationOrder, Keep, Any>;
+
+// The orders that a client accepts, best first, such as {RotationOrder::zxy, keep, any}. It needs
+// at least one entry, and repeats are harmless.
+struct OrderList {
+  OrderList() = default;
+  OrderList(RotationOrder order) : entries{order} {}
+  OrderList(std::initializer_list<OrderEntry> entries) : entries(entries) {}
+
+  // A program that asks for one order can read it back. Any other list throws std::logic_error.
+  operator RotationOrder() const {
+    auto order = entries.size() == 1 ? std::get_if<RotationOrder>(&entries[0]) : nullptr;
+    if (!order) throw std::logic_error("the list isn't one rotation order");
+    return *order;
+  }
+
+  std::vector<OrderEntry> entries;
+};
+
 struct Options {
-  Options(Space source, Space target, RotationOrder rotation_order)
-      : source(source), target(target), rotation_order(rotation_order) {}
+  Options(Space source, Space target, OrderList rotation_order)
+      : source(source), target(target), rotation_order(std::move(rotation_order)) {}
   Space source;
   Space target;
-  RotationOrder rotation_order;  // This is in the target's axes.
+  // One order or a list. Each joint gets the earliest in which it swings in the fewest frames.
+  OrderList rotation_order;
   // The names of end joints to remove. To remove a whole finger, name each of its joints.
   std::vector<std::string> remove_joints;
   // Whether to leave out every End Site. Many programs need them, to draw the last bones.
@@ -140,6 +169,21 @@ inline mocap_Bytes to_c(std::string_view text) {
 
 inline mocap_Space to_c(Space space) { return {mocap_Unit(space.unit), mocap_Axis(space.up)}; }
 
+inline std::vector<mocap_OrderEntry> to_c(const OrderList &list) {
+  std::vector<mocap_OrderEntry> entries;
+  for (const OrderEntry &entry : list.entries) {
+    mocap_OrderEntry raw{};
+    if (auto order = std::get_if<RotationOrder>(&entry)) {
+      raw.kind = mocap_OrderEntry_order;
+      raw.order = mocap_RotationOrder(*order);
+    } else {
+      raw.kind = std::holds_alternative<Keep>(entry) ? mocap_OrderEntry_keep : mocap_OrderEntry_any;
+    }
+    entries.push_back(raw);
+  }
+  return entries;
+}
+
 inline std::string from_c(const mocap_U8List &bytes) {
   return {reinterpret_cast<const char *>(bytes.data), bytes.size};
 }
@@ -169,7 +213,7 @@ inline std::vector<Problem> from_c(const mocap_ProblemList &list) {
 }  // namespace detail
 
 // Returns the take in the conventions that `options` asks for, or throws Refused. It may also throw
-// std::bad_alloc, or std::logic_error for an enum that's out of range.
+// std::bad_alloc, or std::logic_error for an enum that's out of range or an empty list of orders.
 inline Converted convert(std::string_view bvh, const Options &options) {
   // A list whose capacity is 0 is only borrowed, so the library never writes to the names.
   std::vector<mocap_U8List> names;
@@ -177,10 +221,12 @@ inline Converted convert(std::string_view bvh, const Options &options) {
     names.push_back({const_cast<std::uint8_t *>(detail::to_c(name).data), name.size(), 0});
   }
 
+  std::vector<mocap_OrderEntry> orders = detail::to_c(options.rotation_order);
+
   mocap_Options raw{};
   raw.source = detail::to_c(options.source);
   raw.target = detail::to_c(options.target);
-  raw.rotation_order = mocap_RotationOrder(options.rotation_order);
+  raw.rotation_order = {orders.data(), orders.size(), 0};
   raw.remove_joints = {names.data(), names.size(), 0};
   raw.remove_end_sites = options.remove_end_sites;
 

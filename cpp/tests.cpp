@@ -138,6 +138,21 @@ static void a_bad_enum_throws_and_the_next_call_works() {
   EXPECT(mocap::convert(sample("leg.bvh"), client).frame_count == 2);
 }
 
+static void one_order_is_set_and_read_as_an_order() {
+  mocap::Options options = client;
+  options.rotation_order = RotationOrder::yzx;
+  EXPECT(options.rotation_order == RotationOrder::yzx);
+  std::string text = mocap::convert(sample("leg.bvh"), options).bvh;
+  EXPECT(text.find("CHANNELS 3 Yrotation Zrotation Xrotation\n") != std::string::npos);
+}
+
+static void a_bad_list_of_orders_throws() {
+  for (const mocap::OrderList &list :
+       {mocap::OrderList{}, {RotationOrder(6)}, {mocap::any, RotationOrder(99)}}) {
+    EXPECT(thrown<std::logic_error>(sample("leg.bvh"), {stage, stage, list}));
+  }
+}
+
 static void threads_convert_at_once() {
   std::string leg = sample("leg.bvh"), expected = mocap::convert(leg, client).bvh;
   std::vector<std::future<bool>> threads;
@@ -162,6 +177,8 @@ int main() {
   a_swing_has_the_name_and_a_safe_label();
   no_text_is_a_bad_header();
   a_bad_enum_throws_and_the_next_call_works();
+  one_order_is_set_and_read_as_an_order();
+  a_bad_list_of_orders_throws();
   threads_convert_at_once();
   std::puts("The C++ tests passed.");
 }

@@ -1,9 +1,31 @@
 // Gives each joint the rotation order, of those on its list, in which it swings least.
 
-import ./animation { Node, has_frames }
-import ./reorder { reordered }
+import ./animation { Animation, Node, has_frames, outline }
+import ./orders { OrderList, orders_for, spelled_out }
+import ./reorder { has_rotation_of, is_smooth, reordered }
 import ./rotations { LockMargin, RotationOrder }
 import ./swings { count_swings }
+
+// Rewrites every joint in its calmest order. The take has to be in the target's axes already.
+pub fn change_orders(take animation: Animation, list: OrderList, margin: LockMargin) -> Animation {
+  spec before = old animation
+
+  proved require has_frames(before.nodes, before.frame_count)
+  claim if succeeds { outline(result.nodes) == outline(before.nodes) }
+  claim if succeeds { result.frame_count == before.frame_count }
+  claim if succeeds { identical(result.frame_time, before.frame_time) }
+  claim if succeeds { has_frames(result.nodes, result.frame_count) }
+  claim if succeeds { are_reordered(result.nodes, before, list, margin) }
+
+  Animation { nodes, frame_count, frame_time } = take animation
+  var changed = List<Node>()
+  for node in take nodes {
+    orders = orders_for(node, list)
+    changed.push(choose(node, frame_count, orders, margin).node)
+  }
+
+  Animation { nodes: changed, frame_count, frame_time }
+}
 
 // A joint, as it would be written in one order.
 data Candidate { node: Node, order: RotationOrder }
@@ -51,4 +73,22 @@ fn calmest(
   }
 
   best
+}
+
+// The terms of the claims.
+
+// Whether each joint is in an order from its list, doesn't spin, and has its own rotation's angles.
+pub spec fn are_reordered(
+  nodes: [Node],
+  before: Animation,
+  list: OrderList,
+  margin: LockMargin,
+) -> Bool {
+  nodes.size == before.nodes.size and every index, node in nodes {
+    was = before.nodes[index]
+    any order in spelled_out(list, was) {
+      is_smooth(node, before.frame_count, order)
+        and has_rotation_of(node, was, before.frame_count, order, margin)
+    }
+  }
 }

@@ -1,44 +1,16 @@
-// Rewrites each joint's rotation in another order.
+// Rewrites a joint's rotation in another order.
 
 import ./angles {
   Angles, max_angle, is_shortest_move, is_solution, nearest, nearest_is_shortest_move,
   none_is_nearer,
 }
-import ./animation { Animation, Channel, Node, Number, has_frame, has_frames, outline }
+import ./animation { Channel, Node, Number, has_frame, has_frames }
 import ./axes { Axis }
 import ./problems { Problem }
 import ./rotations { LockMargin, Matrix, RotationOrder, from_degrees, is_cyclic_order, to_degrees }
 
-// Each joint gets its position channels as X, Y and Z, and then, if it rotates at all, three
+// Returns the joint with its position channels as X, Y and Z, and then, if it rotates at all, three
 // rotation channels in `order`.
-pub fn change_order(
-  take animation: Animation,
-  order: RotationOrder,
-  margin: LockMargin,
-) -> Animation {
-  proved require has_frames(animation.nodes, animation.frame_count)
-  claim if succeeds { outline(result.nodes) == outline((old animation).nodes) }
-  claim if succeeds { result.frame_count == (old animation).frame_count }
-  claim if succeeds { identical(result.frame_time, (old animation).frame_time) }
-  claim if succeeds { has_frames(result.nodes, result.frame_count) }
-
-  // No joint spins, and each frame's angles are those of its own rotation.
-  claim if succeeds {
-    every node in result.nodes { is_smooth(node, result.frame_count, order) }
-  }
-
-  claim if succeeds {
-    every index, node in result.nodes {
-      has_rotation_of(node, (old animation).nodes[index], result.frame_count, order, margin)
-    }
-  }
-
-  Animation { nodes, frame_count, frame_time } = take animation
-  var changed = List<Node>()
-  for node in take nodes { changed.push(reordered(node, frame_count, order, margin)) }
-  Animation { nodes: changed, frame_count, frame_time }
-}
-
 pub fn reordered(
   take node: Node,
   frame_count: Size,
@@ -51,6 +23,8 @@ pub fn reordered(
   }
 
   claim if succeeds { has_frames([result], frame_count) }
+
+  // It doesn't spin, and each frame's angles are those of its own rotation.
   claim if succeeds { is_smooth(result, frame_count, order) }
   claim if succeeds {
     has_rotation_of(result, old node, frame_count, order, margin)
@@ -252,7 +226,7 @@ pub spec fn is_smooth(node: Node, frame_count: Int, order: RotationOrder) -> Boo
     and never_spins(last_three(node.channels), frame_count, order)
 }
 
-spec fn has_rotation_of(
+pub spec fn has_rotation_of(
   node: Node,
   was: Node,
   frame_count: Size,

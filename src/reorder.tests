@@ -1,3 +1,4 @@
+import ./animation { Animation }
 import ./reader { read_bvh }
 import ./samples { Plan }
 import ./writer { write_bvh }
@@ -7,6 +8,11 @@ fn one_joint(channels: Str, rows: Str) -> Animation {
   names = channels.replace("r", "rotation").replace("p", "position")
   tree = "HIERARCHY ROOT a \{ OFFSET 0 0 0 CHANNELS {channels.words().count()} {names} }"
   read_bvh("{tree} MOTION Frames: {rows.count(";") + 1} Frame Time: 1\n{rows.replace(";", "\n")}")
+}
+
+fn change_order(animation: Animation, order: RotationOrder, margin: LockMargin) -> Animation {
+  nodes = animation.nodes.map(node => reordered(node, animation.frame_count, order, margin))
+  Animation { ..animation, nodes }
 }
 
 fn rows_in(order: RotationOrder, channels: Str, rows: Str) -> Text {

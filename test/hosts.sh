@@ -98,6 +98,13 @@ for order in xyz xzy yxz yzx zxy zyx; do
   expect_line "CHANNELS 4 Xposition$channels" cm y cm y $order
 done
 
+expect_line 'CHANNELS 4 Xposition Yrotation Xrotation Zrotation' cm y cm z keep,any
+expect_line 'CHANNELS 4 Xposition Xrotation Yrotation Zrotation' cm y cm z any,keep
+expect_run samples/leg.bvh 2 "didn't expect \"xxy\"" cm y cm y xyz,xxy
+for list in '' xyz, ,xyz xyz,,zxy; do
+  expect_run samples/leg.bvh 2 "didn't expect \"\"" cm y cm y "$list"
+done
+
 # Converts the leg with some flags, and expects the nodes that are left.
 expect_nodes() {
   expected=$1
