@@ -7,7 +7,7 @@ import ./src/animation { Animation, has_frames, is_tree, joints, joints_except, 
 import ./src/choice { are_reordered, change_orders }
 import ./src/drift { are_within, is_largest_drift, measure_drift }
 import ./src/lineages { joint_lineages }
-import ./src/orders { OrderList }
+import ./src/orders { JointOrders, OrderList, names_only_joints, unknown_joint }
 import ./src/problems { Problem, Refusal }
 import ./src/reader { is_sound_take, read_bvh, read_layout, reports_take }
 import ./src/removal { remove_end_sites, remove_joints }
@@ -24,6 +24,8 @@ pub data Options {
   // The orders that a joint's rotation channels may have, best first. Each joint gets the earliest
   // of those in which it swings in the fewest frames.
   rotation_order: OrderList,
+  // Lists for joints by name, which don't apply to those below. The last one for a name wins.
+  joint_orders: List<JointOrders> = [],
   // The names of end joints to remove. To remove a whole finger, name each of its joints.
   remove_joints: List<List<u8>> = [],
   // Whether to leave out every End Site. Many programs need them, to draw the last bones.
@@ -113,6 +115,7 @@ data Delivery { animation: Animation, drift_mm: F64 }
 
 fn deliver(take original: Animation, options: Options) -> Delivery {
   spec before = old original
+  spec knows_names = names_only_joints(options.joint_orders, before.nodes)
 
   proved require is_tree(before.nodes), has_frames(before.nodes, before.frame_count)
 
@@ -156,22 +159,33 @@ fn deliver(take original: Animation, options: Options) -> Delivery {
     without_unwanted(before, options) returns wanted
       and change_space(wanted, options.source, options.target) returns moved
       and any margin: LockMargin {
-        are_reordered(result.animation.nodes, moved, options.rotation_order, margin)
+        are_reordered(
+          result.animation.nodes, moved, options.rotation_order, options.joint_orders, margin,
+        )
       }
   }
 
+  // A list for a joint that the source doesn't have is refused, but a bad removal comes first.
+  claim if without_unwanted(before, options) fails reason { fails problem and problem == reason }
+  claim if not knows_names and without_unwanted(before, options) returns _ {
+    fails problem and problem.cause is :unknown_joint
+  }
+
   // Nearly right angles are written as right angles if that works, and are never why it fails.
-  claim if without_unwanted(before, options) returns wanted {
+  claim if knows_names and without_unwanted(before, options) returns wanted {
     if rewrite(wanted, options, :wide) returns delivery { succeeds and identical(result, delivery) }
   }
 
-  claim if without_unwanted(before, options) returns wanted {
+  claim if knows_names and without_unwanted(before, options) returns wanted {
     if fails problem {
       rewrite(wanted, options, :zero) fails reason and problem == reason
     }
   }
 
+  // A joint that's about to be removed may have a list, so the names are looked up first.
+  unknown = unknown_joint(original.nodes, options.joint_orders)
   kept = without_unwanted(original, options)
+  if unknown is some(problem) { fail problem }
 
   // The wide margin steadies the angles, but it can push a distant joint beyond the tolerance, or
   // an angle past a billion degrees.
@@ -183,7 +197,7 @@ fn rewrite(kept: Animation, options: Options, margin: LockMargin) -> Delivery {
   proved require is_tree(kept.nodes), has_frames(kept.nodes, kept.frame_count)
 
   moved = change_space(kept, options.source, options.target)
-  animation = change_orders(moved, options.rotation_order, margin)
+  animation = change_orders(moved, options.rotation_order, options.joint_orders, margin)
   drift_mm = measure_drift(kept, options.source, animation, options.target)
   Delivery { animation, drift_mm }
 }

@@ -1,4 +1,5 @@
 import ./src/axes { Axis }
+import ./src/orders { OrderEntry }
 import ./src/rotations { RotationOrder }
 import ./src/samples { Plan, Value, hips, leg }
 
@@ -363,4 +364,69 @@ test "an order that would pass a billion degrees is passed over, unless they all
     and refusal.problems is [Problem { cause: :too_large, frame: some(2), .. }]
     and convert(hips(rows), to_list([:order(:xyz), :order(:zyx)])) fails same
     and same == refusal
+}
+
+// Returns the options for one general order, and for joints that have their own lists.
+fn with_own(order: RotationOrder, lists: [(Str, OrderList)]) -> Options {
+  joint_orders = lists.map(((name, orders)) => JointOrders { name: concat([name]), orders })
+  Options { ..to_order(order), joint_orders }
+}
+
+fn leg_with(lists: [(Str, OrderList)]) -> Text { outcome(leg, with_own(:xyz, lists)) }
+
+test "a joint's own list is for it alone, and the last one wins" {
+  (zyx, yxz) = (OrderEntry.order(:zyx), OrderEntry.order(:yxz))
+  hips_rows = "0 0 0 0 0 0 0; 2.5 14.130611 32.945302 11.212275"
+  expect leg_with([("Left Knee", [zyx])]) == "xyz zyx: {hips_rows} 0 0 -45"
+  expect leg_with([("Left Knee", [zyx]), ("Left Knee", [yxz])]) == "xyz yxz: {hips_rows} 0 -45 0"
+  expect leg_with([("Hips", [:order(:zxy)])]) == "zxy xyz: 0 0 0 0 0 0 0; 2.5 10 20 30 -45 0 0"
+}
+
+fn two_fingers() -> Text {
+  finger = "JOINT Finger \{ OFFSET 1 0 0 CHANNELS 3 Zrotation Xrotation Yrotation } "
+  hips("0 0 0 0 0 89 0 89 0; 0 0 0 1 0 90 20 89 -20", finger.repeat(2))
+}
+
+test "joints that share a name share a list, and choose separately" {
+  converted = convert(two_fingers(), with_own(:zyx, [("Finger", xyz_or_zxy)]))
+  expect orders_of(converted) == "zyx zxy xyz" and converted.swings.is_empty()
+}
+
+test "a list for a joint that's removed, or doesn't rotate, does nothing" {
+  options = Options {
+    ..with_own(:zyx, [("Finger", xyz_or_zxy)]),
+    remove_joints: [concat(["Finger"])],
+  }
+
+  expect outcome(two_fingers(), options) == "zyx: 0 0 0; 0 0 0"
+
+  sliding = leg.replace("1 Xrotation", "1 Xposition")
+  expect convert(sliding, with_own(:xyz, [("Left Knee", [:order(:zyx)])]))
+    == convert(sliding, to_order(:xyz))
+}
+
+// Returns why a take is refused, when it's given lists for a joint that it has and two that it
+// lacks.
+fn misspelled(text: Str, removed: [Str]) -> Text {
+  lists = with_own(:xyz, [("Hips", [:any]), ("Left knee", [:order(:zxy)]), ("Tail", [:keep])])
+  options = Options { ..lists, remove_joints: removed.map(name => concat([name])) }
+  _ = convert(text, options) catch refusal {
+    return refusal.problems.map(it => it.message).join("; ")
+  }
+
+  "delivered"
+}
+
+test misspelled {
+  leg, []                          => `there's no joint named "Left knee"`
+  leg.replace("-4e1", "-4e7"), []  => `there's no joint named "Left knee"`
+  leg.replace(" 30 ", " nan "), [] => `value 4, "nan", isn't a number`
+  leg, ["Hips"]                    => "Hips can't be removed, since it's a root"
+  leg, ["Toe"]                     => `there's no joint named "Toe"`
+}
+
+test "an End Site can't be given a list" {
+  expect convert(leg, with_own(:xyz, [(each("", "End Site"), [:any])])) fails Refusal {
+    problems: [Problem { cause: :unknown_joint, .. }],
+  }
 }

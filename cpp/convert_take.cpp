@@ -11,9 +11,10 @@ using mocap::RotationOrder;
 using mocap::Unit;
 
 static const char usage[] =
-    "usage: convert_take UNIT UP NEW_UNIT NEW_UP ORDER [--remove JOINT]... [--remove-end-sites]\n"
+    "usage: convert_take UNIT UP NEW_UNIT NEW_UP LIST [--order JOINT LIST]...\n"
+    "                    [--remove JOINT]... [--remove-end-sites]\n"
     "  UNIT is mm, cm, dm, m, in or ft, and UP is x, y or z.\n"
-    "  ORDER is an order such as zxy, keep or any, or a list of those, best first, as zxy,any.\n"
+    "  LIST is one or more of xyz, xzy, yxz, yzx, zxy, zyx, keep and any, best first, as zxy,any.\n"
     "  It reads BVH from standard input, and writes BVH to standard output.\n";
 
 struct BadArgument {
@@ -60,6 +61,9 @@ static mocap::Options parse_options(const std::vector<std::string> &args) {
     } else if (args[i] == "--remove") {
       if (++i == args.size()) throw BadArgument{"--remove needs a joint's name"};
       options.remove_joints.push_back(args[i]);
+    } else if (args[i] == "--order") {
+      if ((i += 2) >= args.size()) throw BadArgument{"--order needs a joint's name and a list"};
+      options.joint_orders.push_back({args[i - 1], parse_orders(args[i])});
     } else {
       throw BadArgument{"didn't expect \"" + args[i] + "\""};
     }

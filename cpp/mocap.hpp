@@ -3,6 +3,7 @@
 #pragma once
 
 #include <cstdint>
+#include <deque>
 #include <initializer_list>
 #include <new>
 #include <optional>
@@ -71,6 +72,12 @@ struct OrderList {
   std::vector<OrderEntry> entries;
 };
 
+// A list that replaces the general one for every joint with exactly this name.
+struct JointOrders {
+  std::string name;
+  OrderList orders;
+};
+
 struct Options {
   Options(Space source, Space target, OrderList rotation_order)
       : source(source), target(target), rotation_order(std::move(rotation_order)) {}
@@ -82,6 +89,8 @@ struct Options {
   std::vector<std::string> remove_joints;
   // Whether to leave out every End Site. Many programs need them, to draw the last bones.
   bool remove_end_sites = false;
+  // Lists for joints by name, which don't apply to those below. The last one for a name wins.
+  std::vector<JointOrders> joint_orders;
 };
 
 // mocap.h explains each cause.
@@ -167,6 +176,11 @@ inline mocap_Bytes to_c(std::string_view text) {
   return {reinterpret_cast<const std::uint8_t *>(text.data()), text.size()};
 }
 
+// A list whose capacity is 0 is only borrowed, so the library never writes to it.
+inline mocap_U8List lend(const std::string &name) {
+  return {const_cast<std::uint8_t *>(to_c(name).data), name.size(), 0};
+}
+
 inline mocap_Space to_c(Space space) { return {mocap_Unit(space.unit), mocap_Axis(space.up)}; }
 
 inline std::vector<mocap_OrderEntry> to_c(const OrderList &list) {
@@ -215,18 +229,23 @@ inline std::vector<Problem> from_c(const mocap_ProblemList &list) {
 // Returns the take in the conventions that `options` asks for, or throws Refused. It may also throw
 // std::bad_alloc, or std::logic_error for an enum that's out of range or an empty list of orders.
 inline Converted convert(std::string_view bvh, const Options &options) {
-  // A list whose capacity is 0 is only borrowed, so the library never writes to the names.
   std::vector<mocap_U8List> names;
-  for (const std::string &name : options.remove_joints) {
-    names.push_back({const_cast<std::uint8_t *>(detail::to_c(name).data), name.size(), 0});
-  }
+  for (const std::string &name : options.remove_joints) names.push_back(detail::lend(name));
 
-  std::vector<mocap_OrderEntry> orders = detail::to_c(options.rotation_order);
+  // These own the entries that `raw` points to. Growing a deque doesn't move what it holds.
+  std::vector<mocap_OrderEntry> general = detail::to_c(options.rotation_order);
+  std::deque<std::vector<mocap_OrderEntry>> own_entries;
+  std::vector<mocap_JointOrders> own;
+  for (const JointOrders &joint : options.joint_orders) {
+    std::vector<mocap_OrderEntry> &entries = own_entries.emplace_back(detail::to_c(joint.orders));
+    own.push_back({detail::lend(joint.name), {entries.data(), entries.size(), 0}});
+  }
 
   mocap_Options raw{};
   raw.source = detail::to_c(options.source);
   raw.target = detail::to_c(options.target);
-  raw.rotation_order = {orders.data(), orders.size(), 0};
+  raw.rotation_order = {general.data(), general.size(), 0};
+  raw.joint_orders = {own.data(), own.size(), 0};
   raw.remove_joints = {names.data(), names.size(), 0};
   raw.remove_end_sites = options.remove_end_sites;
 

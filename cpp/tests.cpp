@@ -113,6 +113,9 @@ static void a_name_may_hold_any_byte() {
   EXPECT(mocap::convert(take, client).bvh.find("JOINT " + name + "\n") != std::string::npos);
 
   mocap::Options options = client;
+  options.joint_orders = {{name, RotationOrder::zyx}};
+  EXPECT(mocap::convert(take, options).bvh.find("3 Zrotation Yrotation") != std::string::npos);
+
   options.remove_joints = {name};
   EXPECT(mocap::convert(take, options).bvh.find("JOINT") == std::string::npos);
 }
@@ -150,6 +153,11 @@ static void a_bad_list_of_orders_throws() {
   for (const mocap::OrderList &list :
        {mocap::OrderList{}, {RotationOrder(6)}, {mocap::any, RotationOrder(99)}}) {
     EXPECT(thrown<std::logic_error>(sample("leg.bvh"), {stage, stage, list}));
+
+    // It's refused even if a later list replaces it.
+    mocap::Options options = client;
+    options.joint_orders = {{"Hips", list}, {"Hips", {mocap::keep}}};
+    EXPECT(thrown<std::logic_error>(sample("leg.bvh"), options));
   }
 }
 

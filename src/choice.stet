@@ -1,13 +1,18 @@
 // Gives each joint the rotation order, of those on its list, in which it swings least.
 
 import ./animation { Animation, Node, has_frames, outline }
-import ./orders { OrderList, orders_for, spelled_out }
+import ./orders { JointOrders, OrderList, list_for, orders_for, spelled_out }
 import ./reorder { has_rotation_of, is_smooth, reordered }
 import ./rotations { LockMargin, RotationOrder }
 import ./swings { count_swings }
 
 // Rewrites every joint in its calmest order. The take has to be in the target's axes already.
-pub fn change_orders(take animation: Animation, list: OrderList, margin: LockMargin) -> Animation {
+pub fn change_orders(
+  take animation: Animation,
+  general: OrderList,
+  own: [JointOrders],
+  margin: LockMargin,
+) -> Animation {
   spec before = old animation
 
   proved require has_frames(before.nodes, before.frame_count)
@@ -15,12 +20,12 @@ pub fn change_orders(take animation: Animation, list: OrderList, margin: LockMar
   claim if succeeds { result.frame_count == before.frame_count }
   claim if succeeds { identical(result.frame_time, before.frame_time) }
   claim if succeeds { has_frames(result.nodes, result.frame_count) }
-  claim if succeeds { are_reordered(result.nodes, before, list, margin) }
+  claim if succeeds { are_reordered(result.nodes, before, general, own, margin) }
 
   Animation { nodes, frame_count, frame_time } = take animation
   var changed = List<Node>()
   for node in take nodes {
-    orders = orders_for(node, list)
+    orders = orders_for(node, list_for(node, general, own))
     changed.push(choose(node, frame_count, orders, margin).node)
   }
 
@@ -81,12 +86,13 @@ fn calmest(
 pub spec fn are_reordered(
   nodes: [Node],
   before: Animation,
-  list: OrderList,
+  general: OrderList,
+  own: [JointOrders],
   margin: LockMargin,
 ) -> Bool {
   nodes.size == before.nodes.size and every index, node in nodes {
     was = before.nodes[index]
-    any order in spelled_out(list, was) {
+    any order in spelled_out(list_for(was, general, own), was) {
       is_smooth(node, before.frame_count, order)
         and has_rotation_of(node, was, before.frame_count, order, margin)
     }

@@ -2,6 +2,7 @@
 
 import ./animation { Node }
 import ./axes { Axis }
+import ./problems { Problem, no_joint_named }
 import ./rotations { RotationOrder }
 
 pub type OrderEntry =
@@ -14,6 +15,31 @@ pub type OrderEntry =
 
 // The orders that a client accepts, best first. Repeats are harmless.
 pub type OrderList = List<OrderEntry> where not it.is_empty()
+
+// A list that replaces the general one for every joint with exactly this name.
+pub data JointOrders { name: List<u8>, orders: OrderList }
+
+// Returns the problem with the first name that no joint has, if there is one. A misspelled name
+// would otherwise deliver that joint in an order that the client may not accept.
+pub fn unknown_joint(nodes: [Node], own: [JointOrders]) -> Problem? {
+  claim (result is none) == names_only_joints(own, nodes)
+  claim if result is some(problem) { problem.cause is :unknown_joint }
+
+  unknown = try own.first_where(entry => not nodes.any(node => node.name == entry.name))
+  no_joint_named(unknown.name)
+}
+
+// Returns the last list that was given for a joint's name, or else the general one.
+pub fn list_for(node: Node, general: OrderList, own: [JointOrders]) -> read OrderList {
+  claim if every entry in own { node.name != entry.name } { result == general }
+  claim every at, entry in own {
+    if node.name == entry.name and every later in own[at + 1..] { node.name != later.name } {
+      result == entry.orders
+    }
+  }
+
+  if own.last_where(entry => node.name == entry.name) is some(last) { last.orders } else { general }
+}
 
 // Returns the orders that a list stands for. The node has to be in the target's axes already.
 pub fn orders_for(node: Node, list: OrderList) -> List<RotationOrder> {
@@ -54,6 +80,12 @@ fn rank_of(axis: Axis, node: Node) -> Int {
 }
 
 // The terms of the claims. They share `own_order` with the code above, and it has its own claims.
+
+pub spec fn names_only_joints(own: [JointOrders], nodes: [Node]) -> Bool {
+  every entry in own {
+    any node in nodes { node.name == entry.name }
+  }
+}
 
 pub spec fn spelled_out(list: [OrderEntry], node: Node) -> [RotationOrder] {
   last = list.last() else return []

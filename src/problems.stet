@@ -13,7 +13,7 @@ pub type Cause =
   | not_a_number
   // A number is more than a billion from zero, or would be after the conversion.
   | too_large
-  // The take has no joint with a name that the caller asked to remove.
+  // The take has no joint with a name that the caller asked to remove, or gave a list of orders.
   | unknown_joint
   // A joint can't be removed, because it's a root, has a joint below it that would stay, or has the
   // take's last channels.
@@ -37,6 +37,10 @@ pub data Problem {
 
 // There's at least one problem, and those in the text are in its order.
 pub data Refusal { problems: List<Problem> }
+
+pub fn no_joint_named(name: [u8]) -> Problem {
+  Problem { cause: :unknown_joint, message: "there's no joint named {quoted(name)}" }
+}
 
 // Returns a part of the input for a message. A damaged file's words and names can be of any length,
 // and can hold a terminal's control codes.

@@ -6,7 +6,7 @@ import ./animation {
   Animation, Node, Number, has_frames, is_tree, joints, joints_except, next_depth_limit,
 }
 import ./lineages { ancestors, joint_lineages, lineage, one_more }
-import ./problems { Problem, quoted }
+import ./problems { Problem, no_joint_named }
 
 // Removes each joint that has one of these names, with its channels and its End Sites. All the
 // joints below it have to be named too, so none that remains loses its parent.
@@ -75,9 +75,7 @@ fn check_removable(nodes: [Node], names: [List<u8>]) {
 
   // A misspelled name would otherwise deliver a joint that the client didn't want.
   for name in names {
-    if not nodes.any(node => node.name == name) {
-      fail Problem { cause: :unknown_joint, message: "there's no joint named {quoted(name)}" }
-    }
+    if not nodes.any(node => node.name == name) { fail no_joint_named(name) }
   }
 
   var chain = List<Size>()

@@ -105,6 +105,15 @@ for list in '' xyz, ,xyz xyz,,zxy; do
   expect_run samples/leg.bvh 2 "didn't expect \"\"" cm y cm y "$list"
 done
 
+expect_line 'CHANNELS 4 Xposition Zrotation Xrotation Yrotation' \
+  cm y cm y xyz --order Hips zyx --order 'Left Knee' yxz --order Hips keep,any
+grep -q '^2.5 10 20 30 0 -45 0$' $out/take.bvh
+expect_run samples/leg.bvh 1 "there's no joint named \"Left knee\"" \
+  cm y cm y xyz --order 'Left knee' zxy
+expect_run samples/leg.bvh 2 "--order needs a joint's name and a list" cm y cm y xyz --order Hips
+expect_run samples/leg.bvh 2 "--order needs a joint's name and a list" cm y cm y xyz --order
+expect_run samples/leg.bvh 2 "didn't expect \"\"" cm y cm y xyz --order Hips ''
+
 # Converts the leg with some flags, and expects the nodes that are left.
 expect_nodes() {
   expected=$1
