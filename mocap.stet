@@ -4,7 +4,7 @@
 must only panic explicitly
 
 import ./src/animation { Animation, has_frames, is_tree, joints, joints_except, outline }
-import ./src/choice { are_reordered, change_orders }
+import ./src/choice { ChosenOrder, Reordered, are_reordered, change_orders }
 import ./src/drift { are_within, is_largest_drift, measure_drift }
 import ./src/lineages { joint_lineages }
 import ./src/orders { JointOrders, OrderList, names_only_joints, unknown_joint }
@@ -41,6 +41,8 @@ pub data Converted {
   // The joints whose angles leap while they barely turn, in the tree's order. Their poses are
   // right, but another rotation order may give smoother curves.
   swings: List<Swing>,
+  // The order of each delivered joint that rotates, in the tree's order.
+  orders: List<ChosenOrder>,
 }
 
 // Returns the take in the conventions that `options` asks for. It fails with all that `check` would
@@ -66,6 +68,7 @@ export fn convert(bvh: [u8], options: Options) -> Converted fails Refusal {
       succeeds
         and result.bvh == write_bvh(delivery.animation)
         and identical(result.drift_mm, delivery.drift_mm)
+        and result.orders == delivery.orders
     }
   }
 
@@ -84,7 +87,7 @@ export fn convert(bvh: [u8], options: Options) -> Converted fails Refusal {
   claim if fails refusal { not refusal.problems.is_empty() }
 
   original = read_bvh(bvh)
-  Delivery { animation, drift_mm } = deliver(original, options) catch problem {
+  Delivery { animation, drift_mm, orders } = deliver(original, options) catch problem {
     fail Refusal { problems: [problem] }
   }
 
@@ -93,6 +96,7 @@ export fn convert(bvh: [u8], options: Options) -> Converted fails Refusal {
     frame_count: animation.frame_count,
     drift_mm,
     swings: find_swings(animation),
+    orders,
   }
 }
 
@@ -111,7 +115,7 @@ export fn check(bvh: [u8]) -> List<Problem> {
   []
 }
 
-data Delivery { animation: Animation, drift_mm: F64 }
+data Delivery { animation: Animation, drift_mm: F64, orders: List<ChosenOrder> }
 
 fn deliver(take original: Animation, options: Options) -> Delivery {
   spec before = old original
@@ -197,9 +201,10 @@ fn rewrite(kept: Animation, options: Options, margin: LockMargin) -> Delivery {
   proved require is_tree(kept.nodes), has_frames(kept.nodes, kept.frame_count)
 
   moved = change_space(kept, options.source, options.target)
-  animation = change_orders(moved, options.rotation_order, options.joint_orders, margin)
+  Reordered { animation, orders } =
+    change_orders(moved, options.rotation_order, options.joint_orders, margin)
   drift_mm = measure_drift(kept, options.source, animation, options.target)
-  Delivery { animation, drift_mm }
+  Delivery { animation, drift_mm, orders }
 }
 
 fn without_unwanted(take animation: Animation, options: Options) -> Animation {

@@ -430,3 +430,41 @@ test "an End Site can't be given a list" {
     problems: [Problem { cause: :unknown_joint, .. }],
   }
 }
+
+// Returns each joint's listed order, with a star if it wasn't the first on its list.
+fn listed(text: Str, options: Options) -> Text {
+  convert(text, options).orders
+    .map(it => "{it.label} {it.order.name}{if it.is_first { "" } else { "*" }}")
+    .join(", ")
+}
+
+test "each joint that rotates is listed with its order, and whether that was its first" {
+  expect listed(leg, with_own(:xyz, [("Left Knee", [:order(:zyx)])])) == "Hips xyz, Left Knee zyx"
+  expect listed(leg.replace("1 Xrotation", "1 Xposition"), to_order(:yzx)) == "Hips yzx"
+
+  swinging = hips("0 0 89; 0 0 89; 1 0 90; 0 0 89")
+  expect listed(swinging, to_list([:any])) == "Hips xzy*"
+  expect listed(swinging, to_list([:keep, :any])) == "Hips zxy"
+  expect listed(hips(""), to_list([:any])) == "Hips xyz"
+
+  fingers = with_own(:zyx, [("Finger", xyz_or_zxy)])
+  expect listed(two_fingers(), fingers) == "Hips zyx, Finger zxy*, Finger xyz"
+  expect listed(two_fingers(), Options { ..fingers, remove_joints: [concat(["Finger"])] })
+    == "Hips zyx"
+}
+
+test "asking for the orders that were listed gives the same take" (
+  plan: Plan,
+  target: Space,
+  list: OrderList,
+) {
+  text = write_bvh(plan.animation())
+  options = Options { ..to_list(list), target }
+  converted = convert(text, options)
+  expect converted.orders.map(it => it.order.name).join(" ") == orders_of(converted)
+
+  joint_orders =
+    converted.orders.map(it => JointOrders { name: it.name, orders: [:order(it.order)] })
+  again = convert(text, Options { ..options, joint_orders })
+  expect again.bvh == converted.bvh and again.orders.all(it => it.is_first)
+}

@@ -79,6 +79,15 @@ static std::string read_input() {
   return text;
 }
 
+static void print_order(const mocap::ChosenOrder &chosen) {
+  for (const auto &[name, entry] : order_entries) {
+    auto order = std::get_if<RotationOrder>(&entry);
+    if (order && *order == chosen.order) {
+      std::cerr << "order: " << chosen.label << ": " << name << "\n";
+    }
+  }
+}
+
 static void print_swing(const mocap::Swing &swing) {
   std::cerr << "swing: " << swing.label << ": first frame: " << swing.first_frame
             << ", frames: " << swing.frame_count << ", largest step: " << std::fixed
@@ -92,6 +101,9 @@ int main(int argc, char **argv) {
     if (!(std::cout << take.bvh << std::flush)) throw std::runtime_error("can't write the take");
     std::cerr << "frames: " << take.frame_count << ", largest drift: " << std::fixed
               << take.drift_mm << " mm\n";
+    for (const mocap::ChosenOrder &chosen : take.orders) {
+      if (!chosen.is_first) print_order(chosen);
+    }
     for (const mocap::Swing &swing : take.swings) print_swing(swing);
     return 0;
   } catch (const BadArgument &bad) {

@@ -149,11 +149,20 @@ struct Swing {
   double largest_step;       // Its largest step in those frames, in degrees.
 };
 
+// The order that a joint got.
+struct ChosenOrder {
+  std::string name;   // Byte for byte.
+  std::string label;  // The name as a refusal would show it, which is safe to print.
+  RotationOrder order;
+  bool is_first;  // Whether that was the first on its list, once keep and any are spelled out.
+};
+
 struct Converted {
   std::string bvh;
   std::int64_t frame_count;
-  double drift_mm;            // The furthest that any joint or End Site moved.
-  std::vector<Swing> swings;  // One for each joint that swings, in the tree's order.
+  double drift_mm;                  // The furthest that any joint or End Site moved.
+  std::vector<Swing> swings;        // One for each joint that swings, in the tree's order.
+  std::vector<ChosenOrder> orders;  // One for each joint that rotates, in the tree's order.
 };
 
 namespace detail {
@@ -212,6 +221,16 @@ inline std::vector<Swing> from_c(const mocap_SwingList &list) {
   return swings;
 }
 
+inline std::vector<ChosenOrder> from_c(const mocap_ChosenOrderList &list) {
+  std::vector<ChosenOrder> orders;
+  for (std::size_t i = 0; i < list.size; i++) {
+    const mocap_ChosenOrder &raw = list.data[i];
+    orders.push_back({from_c(raw.name), {raw.label.data, raw.label.size}, RotationOrder(raw.order),
+                      raw.is_first});
+  }
+  return orders;
+}
+
 inline std::vector<Problem> from_c(const mocap_ProblemList &list) {
   std::vector<Problem> problems;
   for (std::size_t i = 0; i < list.size; i++) {
@@ -257,7 +276,7 @@ inline Converted convert(std::string_view bvh, const Options &options) {
   }
 
   return {detail::from_c(result.ok.bvh), result.ok.frame_count, result.ok.drift_mm,
-          detail::from_c(result.ok.swings)};
+          detail::from_c(result.ok.swings), detail::from_c(result.ok.orders)};
 }
 
 // Returns what's wrong with a take's text, which is nothing if it's sound.

@@ -129,6 +129,16 @@ static void a_swing_has_the_name_and_a_safe_label() {
   EXPECT(swings[0].largest_step == 30.5);
 }
 
+static void a_chosen_order_has_the_name_and_a_safe_label() {
+  std::string name("a\0\x1b{", 4), take = replaced(sample("leg.bvh"), "Hips", name);
+  take = replaced(replaced(take, "0 0 0 0 0", "0 0 89 0 0"), "10 20 30", "30.5 89 -30");
+  auto orders = mocap::convert(take, {stage, stage, {mocap::keep, RotationOrder::yzx}}).orders;
+  EXPECT(orders.size() == 2 && orders[0].name == name && orders[0].label == "a??{");
+  EXPECT(orders[0].order == RotationOrder::yzx && !orders[0].is_first);
+  EXPECT(orders[1].name == "Left Knee" && orders[1].order == RotationOrder::xyz);
+  EXPECT(orders[1].is_first);
+}
+
 static void no_text_is_a_bad_header() {
   auto refused = thrown<mocap::Refused>(std::string_view(), client);
   EXPECT(refused && refused->problems[0].cause == Cause::bad_header && !refused->problems[0].frame);
@@ -183,6 +193,7 @@ int main() {
   end_joints_are_removed();
   a_name_may_hold_any_byte();
   a_swing_has_the_name_and_a_safe_label();
+  a_chosen_order_has_the_name_and_a_safe_label();
   no_text_is_a_bad_header();
   a_bad_enum_throws_and_the_next_call_works();
   one_order_is_set_and_read_as_an_order();

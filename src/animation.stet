@@ -37,6 +37,8 @@ pub data Node {
 
 pub fn Node.offset_vector(self) -> [F64; 3] { [@offset[0], @offset[1], @offset[2]] }
 
+pub fn Node.has_rotation(self) -> Bool { @channels.any(channel => channel.motion is :rotation) }
+
 // Returns what to call the node in a message. A rig's names often share a long prefix, so it has
 // room for any real one.
 pub fn Node.label(self) -> Text {

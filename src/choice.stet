@@ -6,30 +6,51 @@ import ./reorder { has_rotation_of, is_smooth, reordered }
 import ./rotations { LockMargin, RotationOrder }
 import ./swings { count_swings }
 
+// The order that a joint got.
+pub data ChosenOrder {
+  // The joint's name, byte for byte.
+  name: List<u8>,
+  // The name as a refusal would show it, which is short and safe to print.
+  label: Text,
+  order: RotationOrder,
+  // Whether that was the first on its list, once `keep` and `any` are spelled out.
+  is_first: Bool,
+}
+
+// A take, and the order of each of its joints that rotates.
+pub data Reordered { animation: Animation, orders: List<ChosenOrder> }
+
 // Rewrites every joint in its calmest order. The take has to be in the target's axes already.
 pub fn change_orders(
   take animation: Animation,
   general: OrderList,
   own: [JointOrders],
   margin: LockMargin,
-) -> Animation {
+) -> Reordered {
   spec before = old animation
 
   proved require has_frames(before.nodes, before.frame_count)
-  claim if succeeds { outline(result.nodes) == outline(before.nodes) }
-  claim if succeeds { result.frame_count == before.frame_count }
-  claim if succeeds { identical(result.frame_time, before.frame_time) }
-  claim if succeeds { has_frames(result.nodes, result.frame_count) }
-  claim if succeeds { are_reordered(result.nodes, before, general, own, margin) }
-
-  Animation { nodes, frame_count, frame_time } = take animation
-  var changed = List<Node>()
-  for node in take nodes {
-    orders = orders_for(node, list_for(node, general, own))
-    changed.push(choose(node, frame_count, orders, margin).node)
+  claim if succeeds { outline(result.animation.nodes) == outline(before.nodes) }
+  claim if succeeds { result.animation.frame_count == before.frame_count }
+  claim if succeeds { identical(result.animation.frame_time, before.frame_time) }
+  claim if succeeds { has_frames(result.animation.nodes, before.frame_count) }
+  claim if succeeds {
+    are_reordered(result.animation.nodes, before, general, own, margin)
   }
 
-  Animation { nodes: changed, frame_count, frame_time }
+  Animation { nodes, frame_count, frame_time } = take animation
+  var changed = List<Node>(), chosen = List<ChosenOrder>()
+  for was in take nodes {
+    orders = orders_for(was, list_for(was, general, own))
+    Candidate { node, order } = choose(was, frame_count, orders, margin)
+    if node.name is some(name) and node.has_rotation() {
+      chosen.push(ChosenOrder { name, label: node.label(), order, is_first: order == orders[0] })
+    }
+
+    changed.push(node)
+  }
+
+  Reordered { animation: Animation { nodes: changed, frame_count, frame_time }, orders: chosen }
 }
 
 // A joint, as it would be written in one order.

@@ -52,7 +52,7 @@ fn rotation_channels(
       and follows(result, node, frame_count, order, margin)
   }
 
-  if not node.channels.any(channel => channel.motion is :rotation) { return [] }
+  if not node.has_rotation() { return [] }
 
   track = angle_track(node, frame_count, order, margin)
   [

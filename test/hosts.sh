@@ -66,6 +66,28 @@ END
 expect_run $out/swinging.bvh 0 'frames: 4, largest drift: 0.000000 mm' cm y cm y zxy
 [ "$(wc -l < $out/errors.txt)" -eq 1 ]
 
+# A joint that doesn't get its first order is printed between the drift and the swings.
+expect_run $out/swinging.bvh 0 'frames: 4, largest drift: 0.000000 mm' \
+  cm y cm y any --order Hips xyz
+diff - $out/errors.txt <<END
+frames: 4, largest drift: 0.000000 mm
+order: Fin?ger: xzy
+swing: Hips: first frame: 3, frames: 2, largest step: 90.0 degrees
+END
+
+printf '%s\n' "HIERARCHY ROOT Hips { $zxy End Site { OFFSET 10 0 0 } }" \
+  'MOTION Frames: 6 Frame Time: 1' \
+  '0 0 89' '1 0 90' '0 0 89' '0 0 0' '0 89 0' '20 89 -20' > $out/restless.bvh
+expect_run $out/restless.bvh 0 'frames: 6, largest drift: 0.000000 mm' cm y cm y xyz,zxy
+diff - $out/errors.txt <<END
+frames: 6, largest drift: 0.000000 mm
+order: Hips: zxy
+swing: Hips: first frame: 6, frames: 1, largest step: 20.0 degrees
+END
+
+expect_run $out/swinging.bvh 0 'frames: 4, largest drift: 0.000000 mm' cm y cm y keep,any
+[ "$(wc -l < $out/errors.txt)" -eq 1 ]
+
 # Converts the leg, and expects the first line that has a keyword to be the one given.
 expect_line() {
   expected=$1
