@@ -468,3 +468,16 @@ test "asking for the orders that were listed gives the same take" (
   again = convert(text, Options { ..options, joint_orders })
   expect again.bvh == converted.bvh and again.orders.all(it => it.is_first)
 }
+
+test "`keep` changes only the axes' names and the angles' signs, whatever the up axes" {
+  (order, source_up, target_up) = (each(RotationOrder.all), each(Axis.all), each(Axis.all))
+  channels = [order.first, order.middle, order.last].map(axis => "{axis.name}rotation").join(" ")
+  text = hips("10 20 30").replace("Zrotation Xrotation Yrotation", channels)
+  options = Options {
+    ..to_list([:keep]),
+    source: Space { ..stage, up: source_up },
+    target: Space { ..stage, up: target_up },
+  }
+
+  expect rows_of(convert(text, options)).replace("-", "") == "10 20 30"
+}

@@ -135,20 +135,52 @@ static void expect_nearest(const double *previous, const double *now, const std:
   }
 }
 
-static void expect_no_spin(const Take &take, const std::string &axes) {
+// A delivered joint that rotates, as the text has it. Its three angles begin at `column`.
+struct Joint {
+  std::string name, axes;
+  std::size_t column;
+};
+
+static std::vector<Joint> rotating_joints(const Take &take) {
+  std::vector<Joint> joints;
   std::size_t column = 0;
   for (const reference::Node &node : take.nodes) {
     column += node.channels.size();
     if (node.channels.empty() || node.channels.back()[1] != 'r') continue;
 
+    std::string axes;
     for (int i = 0; i < 3; i++) {
-      EXPECT(node.channels.at(node.channels.size() - 3 + i) == axes.substr(i, 1) + "rotation");
+      const std::string &channel = node.channels.at(node.channels.size() - 3 + i);
+      EXPECT(channel.substr(1) == "rotation");
+      axes += channel[0];
     }
-    for (std::size_t frame = 1; frame < take.rows.size(); frame++) {
-      expect_nearest(&take.rows[frame - 1][column - 3], &take.rows[frame][column - 3], axes);
-    }
+    joints.push_back({node.name, axes, column - 3});
   }
   for (const auto &row : take.rows) EXPECT(row.size() == column);
+  return joints;
+}
+
+static void expect_no_spin(const Take &take) {
+  for (const auto &[name, axes, column] : rotating_joints(take)) {
+    for (std::size_t frame = 1; frame < take.rows.size(); frame++) {
+      expect_nearest(&take.rows[frame - 1][column], &take.rows[frame][column], axes);
+    }
+  }
+}
+
+// The list agrees with the text. If one order was asked for, every joint has it.
+static void expect_orders(const Take &take, const std::vector<mocap::ChosenOrder> &orders,
+                          const mocap::Options &options) {
+  const auto &entries = options.rotation_order.entries;
+  bool is_one_order = entries.size() == 1 && std::holds_alternative<RotationOrder>(entries[0]) &&
+                      options.joint_orders.empty();
+
+  std::vector<Joint> joints = rotating_joints(take);
+  EXPECT(orders.size() == joints.size());
+  for (std::size_t i = 0; i < joints.size(); i++) {
+    EXPECT(orders[i].name == joints[i].name && axes_of.at(orders[i].order) == joints[i].axes);
+    EXPECT(!is_one_order || (orders[i].order == options.rotation_order && orders[i].is_first));
+  }
 }
 
 // Works out from the text how a joint swings. Its angles begin at `column`.
@@ -175,18 +207,13 @@ static mocap::Swing swing_at(const Take &take, std::size_t column, const std::st
   return swing;
 }
 
-static void expect_swings(const Take &take, const std::string &axes,
-                          const std::vector<mocap::Swing> &swings) {
-  std::size_t column = 0;
+static void expect_swings(const Take &take, const std::vector<mocap::Swing> &swings) {
   auto listed = swings.begin();
-  for (const reference::Node &node : take.nodes) {
-    column += node.channels.size();
-    if (node.channels.empty() || node.channels.back()[1] != 'r') continue;
-
-    mocap::Swing expected = swing_at(take, column - 3, axes);
+  for (const Joint &joint : rotating_joints(take)) {
+    mocap::Swing expected = swing_at(take, joint.column, joint.axes);
     if (expected.frame_count == 0) continue;
 
-    EXPECT(listed != swings.end() && listed->name == node.name);
+    EXPECT(listed != swings.end() && listed->name == joint.name);
     EXPECT(listed->first_frame == expected.first_frame);
     EXPECT(listed->frame_count == expected.frame_count);
     EXPECT(listed->largest_step == expected.largest_step);
@@ -212,8 +239,9 @@ static void expect_faithful(const std::string &text, const mocap::Converted &con
   EXPECT(joints_of(after, {}) == joints_of(before, options.remove_joints));
   EXPECT(converted.drift_mm <= 0.1);
   expect_same_poses(before, after, options, converted.drift_mm);
-  expect_no_spin(after, axes_of.at(options.rotation_order));
-  expect_swings(after, axes_of.at(options.rotation_order), converted.swings);
+  expect_orders(after, converted.orders, options);
+  expect_no_spin(after);
+  expect_swings(after, converted.swings);
 }
 
 static void every_convention_keeps_the_performance() {
@@ -244,15 +272,66 @@ static void a_distant_joint_stays_in_place_near_gimbal_lock() {
   }
 }
 
-static void ten_minutes_at_120_frames_a_second() {
+// Returns the number of frames in which each joint swings, if they're all given one order.
+static std::vector<std::int64_t> swing_counts(const std::string &text, mocap::Space target,
+                                              RotationOrder order) {
+  Take take(mocap::convert(text, {client.source, target, order}).bvh);
+  std::vector<std::int64_t> counts;
+  for (const Joint &joint : rotating_joints(take)) {
+    counts.push_back(swing_at(take, joint.column, joint.axes).frame_count);
+  }
+  return counts;
+}
+
+// Gives each joint a random list, and compares its choice with the takes that have one order.
+static void each_joint_gets_its_calmest_order() {
+  std::mt19937 random(2);
+  std::string text = performance(Unit::centimetres, 300);
+  std::vector<Joint> joints = rotating_joints(Take(mocap::convert(text, client).bvh));
+  for (Axis up : {Axis::x, Axis::y, Axis::z}) {
+    mocap::Options options{client.source, {Unit::inches, up}, {mocap::any}};
+    std::map<RotationOrder, std::vector<std::int64_t>> counts;
+    for (const auto &[order, axes] : axes_of) {
+      counts[order] = swing_counts(text, options.target, order);
+    }
+
+    // Every fifth joint is left with the general list.
+    std::vector<std::vector<RotationOrder>> lists(joints.size());
+    for (std::size_t i = 0; i < joints.size(); i++) {
+      std::size_t size = i % 5 == 0 ? 6 : i % 5;
+      for (std::size_t n = 0; n < size; n++) {
+        lists[i].push_back(RotationOrder(size == 6 ? n : random() % 6));
+      }
+      if (size == 6) continue;
+      options.joint_orders.push_back({joints[i].name, {}});
+      options.joint_orders.back().orders.entries.assign(lists[i].begin(), lists[i].end());
+    }
+
+    mocap::Converted converted = mocap::convert(text, options);
+    expect_faithful(text, converted, options);
+
+    int not_first = 0;
+    for (std::size_t i = 0; i < joints.size(); i++) {
+      auto calmest = std::min_element(lists[i].begin(), lists[i].end(),
+                                      [&](auto a, auto b) { return counts[a][i] < counts[b][i]; });
+      EXPECT(converted.orders[i].order == *calmest);
+      EXPECT(converted.orders[i].is_first == (calmest == lists[i].begin()));
+      not_first += !converted.orders[i].is_first;
+    }
+    EXPECT(not_first >= 10 && !converted.swings.empty());
+  }
+}
+
+static void ten_minutes_at_120_frames_a_second(const mocap::OrderList &orders) {
+  mocap::Options options{client.source, client.target, orders};
   std::string text = performance(Unit::centimetres, 10 * 60 * 120);
   auto start = std::chrono::steady_clock::now();
-  mocap::Converted converted = mocap::convert(text, client);
+  mocap::Converted converted = mocap::convert(text, options);
   std::chrono::duration<double> time = std::chrono::steady_clock::now() - start;
 
   std::printf("Converted %zu MB in %.2f s, with a drift of %f mm.\n", text.size() / 1000000,
               time.count(), converted.drift_mm);
-  expect_faithful(text, converted, client);
+  expect_faithful(text, converted, options);
   EXPECT(!converted.swings.empty());
 }
 
@@ -274,7 +353,9 @@ static void a_million_malformed_frames_are_all_located() {
 int main() {
   every_convention_keeps_the_performance();
   a_distant_joint_stays_in_place_near_gimbal_lock();
-  ten_minutes_at_120_frames_a_second();
+  each_joint_gets_its_calmest_order();
+  ten_minutes_at_120_frames_a_second(RotationOrder::xyz);
+  ten_minutes_at_120_frames_a_second({mocap::keep, mocap::any});
   a_very_deep_tree_needs_no_stack();
   a_million_malformed_frames_are_all_located();
   std::puts("The motion tests passed.");
