@@ -4,13 +4,14 @@
 must only panic explicitly
 
 import ./src/animation { Animation, has_frames, is_tree, joints, joints_except, outline }
-import ./src/choice { ChosenOrder, Reordered, are_reordered, change_orders }
+import ./src/choice { ChosenOrder, Reordered, are_calmest, change_orders, lists_orders }
 import ./src/drift { are_within, is_largest_drift, measure_drift }
 import ./src/lineages { joint_lineages }
 import ./src/orders { JointOrders, OrderList, names_only_joints, unknown_joint }
 import ./src/problems { Problem, Refusal }
 import ./src/reader { is_sound_take, read_bvh, read_layout, reports_take }
 import ./src/removal { remove_end_sites, remove_joints }
+import ./src/reorder { is_smooth }
 import ./src/rotations { LockMargin, angle_of }
 import ./src/spaces { Space, change_space }
 import ./src/swings { Swing, find_swings, lists_swings }
@@ -158,15 +159,31 @@ fn deliver(take original: Animation, options: Options) -> Delivery {
       )
   }
 
-  // Each joint's rotation channels are in an order that was asked for, and no joint spins.
+  // Each joint is in the calmest order on its list, with the margin that's used, and none spins.
   claim if succeeds {
-    without_unwanted(before, options) returns wanted
-      and change_space(wanted, options.source, options.target) returns moved
-      and any margin: LockMargin {
-        are_reordered(
-          result.animation.nodes, moved, options.rotation_order, options.joint_orders, margin,
-        )
-      }
+    wanted = without_unwanted(before, options)
+    if rewrite(wanted, options, :wide) returns wide {
+      identical(result, wide) and is_well_chosen(wide.animation, wanted, options, :wide)
+    } else {
+      rewrite(wanted, options, :zero) returns exact
+        and identical(result, exact)
+        and is_well_chosen(exact.animation, wanted, options, :zero)
+    }
+  }
+
+  // A client who accepts one order never gets another.
+  claim if succeeds
+      and options.joint_orders.is_empty()
+      and options.rotation_order is [:order(only)] {
+    every node in result.animation.nodes { is_smooth(node, before.frame_count, only) }
+  }
+
+  // Each joint that rotates is listed, with the order that it's in.
+  claim if succeeds {
+    moved = change_space(without_unwanted(before, options), options.source, options.target)
+    lists_orders(
+      result.orders, result.animation.nodes, moved, options.rotation_order, options.joint_orders,
+    )
   }
 
   // A list for a joint that the source doesn't have is refused, but a bad removal comes first.
@@ -199,6 +216,7 @@ fn deliver(take original: Animation, options: Options) -> Delivery {
 // Changes the unit, the up axis and the rotation order, and checks that the joints stay in place.
 fn rewrite(kept: Animation, options: Options, margin: LockMargin) -> Delivery {
   proved require is_tree(kept.nodes), has_frames(kept.nodes, kept.frame_count)
+  claim if succeeds { is_well_chosen(result.animation, kept, options, margin) }
 
   moved = change_space(kept, options.source, options.target)
   Reordered { animation, orders } =
@@ -213,4 +231,17 @@ fn without_unwanted(take animation: Animation, options: Options) -> Animation {
   var kept = remove_joints(animation, options.remove_joints)
   if options.remove_end_sites { remove_end_sites(edit kept) }
   kept
+}
+
+// Whether each joint of `kept`, once it's in the target's axes, is written in its calmest order.
+spec fn is_well_chosen(
+  written: Animation,
+  kept: Animation,
+  options: Options,
+  margin: LockMargin,
+) -> Bool {
+  opaque
+
+  change_space(kept, options.source, options.target) returns moved
+    and are_calmest(written.nodes, moved, options.rotation_order, options.joint_orders, margin)
 }

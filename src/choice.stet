@@ -2,9 +2,10 @@
 
 import ./animation { Animation, Node, has_frames, outline }
 import ./orders { JointOrders, OrderList, list_for, orders_for, spelled_out }
-import ./reorder { has_rotation_of, is_smooth, reordered }
+import ./problems { Problem }
+import ./reorder { has_rotation_of, is_smooth, reordered, rotates, written_order }
 import ./rotations { LockMargin, RotationOrder }
-import ./swings { count_swings }
+import ./swings { count_swings, swing_count }
 
 // The order that a joint got.
 pub data ChosenOrder {
@@ -35,12 +36,40 @@ pub fn change_orders(
   claim if succeeds { identical(result.animation.frame_time, before.frame_time) }
   claim if succeeds { has_frames(result.animation.nodes, before.frame_count) }
   claim if succeeds {
-    are_reordered(result.animation.nodes, before, general, own, margin)
+    are_calmest(result.animation.nodes, before, general, own, margin)
+  }
+
+  claim if succeeds {
+    lists_orders(result.orders, result.animation.nodes, before, general, own)
+  }
+
+  claim if succeeds and own.is_empty() and general is [:order(only)] {
+    every node in result.animation.nodes { is_smooth(node, before.frame_count, only) }
+  }
+
+  // A take is only refused for a joint that can't be written in any order on its list.
+  claim if fails problem {
+    any was in before.nodes {
+      is_refused(problem, accepted(was, general, own), was, before.frame_count, margin)
+    }
   }
 
   Animation { nodes, frame_count, frame_time } = take animation
   var changed = List<Node>(), chosen = List<ChosenOrder>()
-  for was in take nodes {
+  for index, was in take nodes {
+    invariant changed.size == index and has_frames(changed, frame_count)
+    invariant outline(changed) == outline(before.nodes[..index])
+    invariant every i, node in changed {
+      source = before.nodes[i]
+      is_in_calmest(node, accepted(source, general, own), source, frame_count, margin)
+    }
+
+    invariant if own.is_empty() and general is [:order(only)] {
+      every node in changed { is_smooth(node, frame_count, only) }
+    }
+
+    invariant lists_orders(chosen, changed, before, general, own)
+
     orders = orders_for(was, list_for(was, general, own))
     Candidate { node, order } = choose(was, frame_count, orders, margin)
     if node.name is some(name) and node.has_rotation() {
@@ -65,6 +94,19 @@ fn choose(
   margin: LockMargin,
 ) -> Candidate {
   proved require has_frames([node], frame_count), not orders.is_empty()
+  claim if succeeds {
+    is_written(result.node, result.order, old node, frame_count, margin)
+  }
+
+  claim if succeeds {
+    is_calmest(result.order, orders, old node, frame_count, margin)
+  }
+
+  claim if succeeds {
+    is_in_calmest(result.node, orders, old node, frame_count, margin)
+  }
+
+  claim if fails problem { is_refused(problem, orders, old node, frame_count, margin) }
 
   if orders.size > 1 and calmest(node, frame_count, orders, margin) is some(best) { return best }
 
@@ -81,10 +123,30 @@ fn calmest(
   margin: LockMargin,
 ) -> Candidate? {
   proved require has_frames([node], frame_count)
+  claim if result is some(it) { is_written(it.node, it.order, node, frame_count, margin) }
+  claim if result is some(it) { is_calmest(it.order, orders, node, frame_count, margin) }
+  claim if result is none {
+    every order in orders { swings_with(node, frame_count, order, margin) is none }
+  }
 
   var best: Candidate? = none
   var fewest = 0, tried = List<RotationOrder>()
-  for order in orders {
+  spec var best_at = 0
+  for index, order in orders {
+    invariant every done in tried { orders[..index].has(done) }
+    invariant if best is some(it) {
+      is_written(it.node, it.order, node, frame_count, margin)
+        and fewest == swing_count(it.node, frame_count)
+        and 0 <= best_at < index
+        and orders.find(it.order) == best_at
+    }
+
+    invariant every i in 0..index {
+      if swings_with(node, frame_count, orders[i], margin) is some(count) {
+        best is not none and if i < best_at { count > fewest } else { count >= fewest }
+      }
+    }
+
     if tried.has(order) { continue }
     tried.push(order)
 
@@ -93,6 +155,7 @@ fn calmest(
     if best is none or count < fewest {
       best = Candidate { node: written, order }
       fewest = count
+      spec best_at = index
     }
 
     if fewest == 0 { break }
@@ -101,21 +164,146 @@ fn calmest(
   best
 }
 
-// The terms of the claims.
+// The terms of the claims. They share `reordered` and `list_for` with the code above, and those
+// have their own claims.
 
-// Whether each joint is in an order from its list, doesn't spin, and has its own rotation's angles.
-pub spec fn are_reordered(
+// The orders on a joint's list.
+spec fn accepted(was: Node, general: OrderList, own: [JointOrders]) -> [RotationOrder] {
+  spelled_out(list_for(was, general, own), was)
+}
+
+// The number of frames in which a joint would swing in an order, or none if it can't be written.
+spec fn swings_with(
+  was: Node,
+  frame_count: Size,
+  order: RotationOrder,
+  margin: LockMargin,
+) -> Int? {
+  opaque
+
+  claim if result is some(count) { count >= 0 }
+
+  if has_frames([was], frame_count) and reordered(was, frame_count, order, margin) returns node {
+    swing_count(node, frame_count)
+  } else {
+    none
+  }
+}
+
+// Whether an order is on the list, no other there swings in fewer frames, and no earlier in as few.
+spec fn is_calmest(
+  order: RotationOrder,
+  orders: [RotationOrder],
+  was: Node,
+  frame_count: Size,
+  margin: LockMargin,
+) -> Bool {
+  at = orders.find(order) else return false
+  swings_with(was, frame_count, order, margin) is some(fewest) and every index, other in orders {
+    if swings_with(was, frame_count, other, margin) is some(count) {
+      if index < at { count > fewest } else { count >= fewest }
+    }
+  }
+}
+
+// Whether a joint is written in this order, with its own rotation's angles and without spinning.
+spec fn is_written(
+  node: Node,
+  order: RotationOrder,
+  was: Node,
+  frame_count: Size,
+  margin: LockMargin,
+) -> Bool {
+  node.name == was.name
+    and node.depth == was.depth
+    and has_frames([node], frame_count)
+    and is_smooth(node, frame_count, order)
+    and (not rotates(node) or written_order(node) == order)
+    and has_rotation_of(node, was, frame_count, order, margin)
+    and swings_with(was, frame_count, order, margin) == swing_count(node, frame_count)
+}
+
+spec fn is_in_calmest(
+  node: Node,
+  orders: [RotationOrder],
+  was: Node,
+  frame_count: Size,
+  margin: LockMargin,
+) -> Bool {
+  opaque
+
+  if not rotates(was) { return not rotates(node) }
+
+  written_order(node) is some(order)
+    and is_written(node, order, was, frame_count, margin)
+    and is_calmest(order, orders, was, frame_count, margin)
+}
+
+// Whether each joint is written in the calmest order on its own list.
+pub spec fn are_calmest(
   nodes: [Node],
   before: Animation,
   general: OrderList,
   own: [JointOrders],
   margin: LockMargin,
 ) -> Bool {
+  opaque
+
   nodes.size == before.nodes.size and every index, node in nodes {
     was = before.nodes[index]
-    any order in spelled_out(list_for(was, general, own), was) {
-      is_smooth(node, before.frame_count, order)
-        and has_rotation_of(node, was, before.frame_count, order, margin)
-    }
+    is_in_calmest(node, accepted(was, general, own), was, before.frame_count, margin)
+  }
+}
+
+// Whether no order on the list can be written, and this is the first one's problem.
+spec fn is_refused(
+  problem: Problem,
+  orders: [RotationOrder],
+  was: Node,
+  frame_count: Size,
+  margin: LockMargin,
+) -> Bool {
+  (every order in orders { swings_with(was, frame_count, order, margin) is none })
+    and has_frames([was], frame_count)
+    and orders.first() is some(first)
+    and reordered(was, frame_count, first, margin) fails reason
+    and problem == reason
+}
+
+// The index of each joint that rotates.
+spec fn rotating_joints(nodes: [Node]) -> [Int] {
+  claim every index in result { 0 <= index < nodes.size }
+
+  last = nodes.last() else return []
+  earlier = rotating_joints(nodes[..nodes.size - 1])
+  if last.name is not none and rotates(last) { earlier + [nodes.size - 1] } else { earlier }
+}
+
+spec fn describes(
+  entry: ChosenOrder,
+  node: Node,
+  orders: [RotationOrder],
+  frame_count: Size,
+) -> Bool {
+  opaque
+
+  node.name == entry.name
+    and rotates(node)
+    and is_smooth(node, frame_count, entry.order)
+    and entry.is_first == (orders.first() == entry.order)
+}
+
+// Whether there's one entry for each joint that rotates, in order, and nothing else.
+pub spec fn lists_orders(
+  entries: [ChosenOrder],
+  nodes: [Node],
+  before: Animation,
+  general: OrderList,
+  own: [JointOrders],
+) -> Bool {
+  joints = rotating_joints(nodes)
+  nodes.size <= before.nodes.size and entries.size == joints.size and every i, entry in entries {
+    was = before.nodes[joints[i]]
+    describes(entry, nodes[joints[i]], accepted(was, general, own), before.frame_count)
   }
 }

@@ -26,6 +26,7 @@ pub fn reordered(
 
   // It doesn't spin, and each frame's angles are those of its own rotation.
   claim if succeeds { is_smooth(result, frame_count, order) }
+  claim if succeeds and rotates(result) { written_order(result) == order }
   claim if succeeds {
     has_rotation_of(result, old node, frame_count, order, margin)
   }
@@ -182,7 +183,7 @@ spec fn angles_in(channels: [Channel], frame: Int) -> Angles? {
   }
 }
 
-spec fn rotates(node: Node) -> Bool {
+pub spec fn rotates(node: Node) -> Bool {
   any channel in node.channels { channel.motion is :rotation }
 }
 
@@ -216,6 +217,12 @@ spec fn follows(
 }
 
 spec fn last_three(channels: [Channel]) -> [Channel] { channels[max(channels.size - 3, 0)..] }
+
+// The order that a node's last three channels are in.
+pub spec fn written_order(node: Node) -> RotationOrder? {
+  [a, b, c] = last_three(node.channels) else return none
+  RotationOrder.all.first_where(it => (it.first, it.middle, it.last) == (a.axis, b.axis, c.axis))
+}
 
 // If a node rotates, that's by just its last three channels, which are in `order` and never spin.
 pub spec fn is_smooth(node: Node, frame_count: Int, order: RotationOrder) -> Bool {

@@ -35,6 +35,7 @@ pub fn find_swings(animation: Animation) -> List<Swing> {
 // Returns the number of frames in which a joint swings.
 pub fn count_swings(node: Node, frame_count: Size) -> Size {
   proved require has_frames([node], frame_count)
+  claim result == swing_count(node, frame_count)
 
   swing_of(node, frame_count)?.frame_count else 0
 }
@@ -145,6 +146,10 @@ spec fn swinging_frames(node: Node, count: Size) -> [Size] {
 
 spec fn is_swinging_joint(node: Node, frame_count: Size) -> Bool {
   node.name is not none and not swinging_frames(node, frame_count).is_empty()
+}
+
+pub spec fn swing_count(node: Node, frame_count: Size) -> Int {
+  if node.name is none { 0 } else { swinging_frames(node, frame_count).size }
 }
 
 spec fn describes(swing: Swing, node: Node, frame_count: Size) -> Bool {
