@@ -1,6 +1,8 @@
 # Notes
 ## Open questions
-None.
+- Is it right to refuse a take when the decimals that you asked for would move a joint more than
+  0.1 mm? The ticket doesn't mention rule 3, so it stands. For a person, that rules out two decimals
+  or fewer, and three in metres or feet. Delivering those would need a wider tolerance.
 
 ## Rules that must always hold
 1. A converted take has as many frames as the original.
@@ -16,6 +18,8 @@ None.
 10. Each joint gets an order from its own list. No other on that list would swing in fewer frames,
     and no earlier one in as few. Rules 3 and 4 hold with any mix of orders.
 11. Asking for one order gives it to every joint, and no time is spent on choosing.
+12. When I ask for N decimals, no delivered offset, position or angle has more than N.
+13. If I don't ask, no time is spent on rounding to fewer.
 
 ## Other rules
 Reading
@@ -52,8 +56,24 @@ Converting
   two then share their change equally. If the take would then be refused, the whole take is
   converted without that margin, and only a problem that's still there is reported.
 - If a joint's angles would pass a billion degrees, the first frame in which one does is reported.
-- Angles are rounded to six decimals, and lengths to about a nanometre. Numbers are written with no
-  exponent and no trailing zeros, lines end with LF, and the tree is indented by up to 64 tabs.
+- Unless I ask for fewer, angles are rounded to six decimals, and lengths to about a nanometre.
+  Numbers are written with no exponent, no trailing zeros and no `-0`, lines end with LF, and the
+  tree is indented by up to 64 tabs.
+
+Fewer decimals
+- The setting is a whole number from 0 to 6. Any other is a `std::logic_error`. The small caller
+  exits with 2 unless each `--decimals` has one such digit after it, and the last one wins.
+- It covers every offset, position and angle, and an End Site that a removal adds, but not the frame
+  time. Each is the number that would be written without it, rounded from those digits to the
+  nearest, with an exact half going away from zero. The next four lines are the only exceptions.
+- Rule 3: drift is measured on the rounded take, which is refused if it's beyond the tolerance. A
+  take with no frames has no drift, however much its offsets are rounded.
+- Rule 4: if other angles with N decimals give the same pose as the rounded ones, and are nearer the
+  previous frame's, they're written instead. That mostly happens where a middle angle rounds to a
+  right angle, and it can leave later frames flipped, or whole turns away.
+- Rule 7: if the rounded take would be refused, it's tried without the 0.0002 degree margin. The
+  rule is about that margin: rounding treats a nearly right angle like any other number.
+- Rules 8 and 10: swings are found in the rounded angles, so a joint can get another order.
 
 Choosing orders
 - A list of orders is best first, and repeats are harmless. An entry is one of the six orders, in
