@@ -66,3 +66,18 @@ pub fn Plan.animation(self) -> Animation {
 fn point(values: [Value; 3]) -> [Number; 3] {
   [values[0].number(), values[1].number(), values[2].number()]
 }
+
+// Rounds a written number as a person would, by looking at the first digit that's dropped.
+pub fn rounded_text(number: Str, decimals: Int) -> Text {
+  (whole, fraction) = number.trim_prefix("-").cut('.')
+  padded = (fraction else "").pad_end(decimals + 1, '0')
+  kept = "{whole}{padded[..decimals]}".to_int() else panic("those are digits")
+  count = kept + Int(padded[decimals] >= '5')
+  if count == 0 { return "0" }
+
+  sign = if number.starts_with("-") { "-" } else { "" }
+  digits = count.zero_pad(decimals + 1)
+  var text = "{sign}{digits[..digits.size - decimals]}.{digits.last_bytes(decimals)}"
+  while text.ends_with("0") { _ = text.pop() }
+  text.trim_suffix(".")
+}

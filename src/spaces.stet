@@ -2,6 +2,7 @@
 
 import ./animation { Animation, Channel, Node, Number, has_frames, outline }
 import ./axes { Axis, Tilt }
+import ./decimals { Decimals, round_length }
 import ./problems { Problem }
 
 // A unit of length. Lengths are written with `places` decimals, which is about a nanometre.
@@ -18,8 +19,14 @@ pub table Unit | micrometres: Int | places: Int {
 pub data Space { unit: Unit, up: Axis }
 
 // The whole scene is turned, and each joint's own axes with it. So an angle about one axis becomes
-// the same angle about that axis's new direction, and needs no trigonometry.
-pub fn change_space(animation: Animation, source: Space, target: Space) -> Animation {
+// the same angle about that axis's new direction, and needs no trigonometry. Only lengths are
+// rounded to `decimals`, since the angles have yet to be put in their new order.
+pub fn change_space(
+  animation: Animation,
+  source: Space,
+  target: Space,
+  decimals: Decimals? = none,
+) -> Animation {
   claim if succeeds { outline(result.nodes) == outline(animation.nodes) }
   claim if succeeds { result.frame_count == animation.frame_count }
   claim if succeeds { identical(result.frame_time, animation.frame_time) }
@@ -31,12 +38,13 @@ pub fn change_space(animation: Animation, source: Space, target: Space) -> Anima
     tilt: Tilt { old_up: source.up, new_up: target.up },
     scale: F64(source.unit.micrometres) / F64(target.unit.micrometres),
     unit: target.unit,
+    decimals,
   }
 
   Animation { ..animation, nodes: animation.nodes.map(node => change.node(node)) }
 }
 
-type Change { tilt: Tilt, scale: F64, unit: Unit }
+type Change { tilt: Tilt, scale: F64, unit: Unit, decimals: Decimals? }
 
 fn Change.node(self, node: Node) -> Node {
   claim if succeeds { result.name == node.name and result.depth == node.depth }
@@ -68,7 +76,9 @@ fn Change.channel(self, channel: Channel, node: Node) -> Channel {
 
 // `node` and `frame` are only for the message.
 fn Change.length(self, value: F64, node: Node, frame: Int?) -> Number {
-  Number.of((value * @scale).round_to(@unit.places)) else fail Problem {
+  full = (value * @scale).round_to(@unit.places)
+  length = if @decimals is some(decimals) { round_length(full, decimals) } else { Number.of(full) }
+  length else fail Problem {
     cause: :too_large,
     frame,
     message: "a length of {node.label()} would be over a billion {@unit.name}",

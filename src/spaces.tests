@@ -48,3 +48,17 @@ test "a length that outgrows its new unit is refused" {
     ..,
   }
 }
+
+test "fewer decimals round the offsets and the positions, in the new unit" {
+  fine = read_bvh(leg.replace("10 20", "10.123456 20"))
+  nodes = change_space(fine, y_up, Space { ..y_up, unit: :inches }, 4).nodes
+  expect nodes.map(node => "{node.offset}")
+    == ["[0, 35.4331, 0]", "[0.5906, -15.748, 0.1969]", "[0, -17.7165, 0]"]
+  expect nodes[0].channels.map(it => F64(it.values[1])) == [0.9843, 10.123456, 20.0, 30.0]
+}
+
+test "it's the length that would have been written that's rounded, and not the exact one" {
+  fine = read_bvh(leg.replace("90", "1.00499996"))
+  expect change_space(fine, y_up, y_up).nodes[0].offset[1] == 1.005
+  expect change_space(fine, y_up, y_up, 2).nodes[0].offset[1] == 1.01
+}
