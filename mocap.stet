@@ -12,7 +12,7 @@ import ./src/problems { Problem, Refusal }
 import ./src/reader { is_sound_take, read_bvh, read_layout, reports_take }
 import ./src/removal { remove_end_sites, remove_joints }
 import ./src/reorder { is_smooth }
-import ./src/rotations { LockMargin, angle_of }
+import ./src/rotations { LockMargin, Precision, angle_of }
 import ./src/spaces { Space, change_space }
 import ./src/swings { Swing, find_swings, lists_swings }
 import ./src/writer { write_bvh }
@@ -220,7 +220,7 @@ fn rewrite(kept: Animation, options: Options, margin: LockMargin) -> Delivery {
 
   moved = change_space(kept, options.source, options.target)
   Reordered { animation, orders } =
-    change_orders(moved, options.rotation_order, options.joint_orders, margin)
+    change_orders(moved, options.rotation_order, options.joint_orders, Precision { margin })
   drift_mm = measure_drift(kept, options.source, animation, options.target)
   Delivery { animation, drift_mm, orders }
 }
@@ -243,5 +243,7 @@ spec fn is_well_chosen(
   opaque
 
   change_space(kept, options.source, options.target) returns moved
-    and are_calmest(written.nodes, moved, options.rotation_order, options.joint_orders, margin)
+    and are_calmest(written.nodes, moved, options.rotation_order, options.joint_orders, Precision {
+      margin,
+    })
 }

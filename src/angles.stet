@@ -3,6 +3,8 @@
 
 part proofs/angles
 
+import ./decimals { Decimals }
+
 pub const per_degree = 1_000_000
 const quarter_turn = 90 * per_degree
 const half_turn = 180 * per_degree
@@ -10,6 +12,17 @@ pub const full_turn = 360 * per_degree
 
 // This is a billion degrees, the largest number that a take can hold.
 pub const max_angle = 1_000_000_000 * per_degree
+
+// The smallest change in an angle that has this many decimals.
+table last_place(decimals: Decimals) -> Int {
+  0    => 1_000_000
+  1    => 100_000
+  2    => 10_000
+  3    => 1_000
+  4    => 100
+  5    => 10
+  else => 1
+}
 
 // Three angles about different axes, in the order of their channels.
 pub data Angles { first: Int, middle: Int, last: Int }
@@ -39,7 +52,8 @@ pub spec fn Solutions.is_in_range(self) -> Bool {
 pub data Lock { is_up: Bool, is_opposed: Bool, total: Int }
 
 // Returns the solution that's nearest `previous`, by the sum of the squares of the three changes.
-pub fn nearest(solutions: Solutions, previous: Angles) -> Angles {
+// If what it's given has fewer decimals, it's the nearest that has no more.
+pub fn nearest(solutions: Solutions, previous: Angles, decimals: Decimals = 6) -> Angles {
   proved require solutions.is_in_range(), previous.is_in_range()
   claim is_solution(result, solutions) and none_is_nearer(result, solutions, previous)
 
@@ -49,7 +63,7 @@ pub fn nearest(solutions: Solutions, previous: Angles) -> Angles {
 
   match solutions {
     :regular(angles) => nearest_regular(angles, previous)
-    :locked(lock) => nearest_locked(lock, previous)
+    :locked(lock) => nearest_locked(lock, previous, decimals)
   }
 }
 
@@ -76,8 +90,8 @@ fn nearest_regular(angles: Angles, previous: Angles) -> Angles {
   chosen
 }
 
-// The first and the last angles share the change in their total equally.
-fn nearest_locked(lock: Lock, previous: Angles) -> Angles {
+// The first and the last angles share the change in their total as equally as the decimals allow.
+fn nearest_locked(lock: Lock, previous: Angles, decimals: Decimals) -> Angles {
   proved require lock.total.abs() <= max_angle, previous.is_in_range()
   claim none_is_nearer(result, :locked(lock), previous)
 
@@ -85,10 +99,11 @@ fn nearest_locked(lock: Lock, previous: Angles) -> Angles {
   gap = short_way(lock.total - (previous.first + sign * previous.last))
   middle = if lock.is_up { quarter_turn } else { -quarter_turn }
 
+  share = gap / (2 * last_place(decimals)) * last_place(decimals)
   step = Angles {
-    first: gap / 2,
+    first: share,
     middle: short_way(middle - previous.middle),
-    last: sign * (gap - gap / 2),
+    last: sign * (gap - share),
   }
 
   chosen = after(previous, step)
@@ -99,6 +114,67 @@ fn nearest_locked(lock: Lock, previous: Angles) -> Angles {
   }
 
   chosen
+}
+
+// Rounds each angle to the nearest with this many decimals. An exact half goes away from zero.
+pub fn Angles.rounded(self, decimals: Decimals) -> Angles {
+  proved require @is_in_range()
+
+  Angles {
+    first: round_angle(@first, decimals),
+    middle: round_angle(@middle, decimals),
+    last: round_angle(@last, decimals),
+  }
+}
+
+fn round_angle(angle: Int, decimals: Decimals) -> Int {
+  proved require angle.abs() <= max_angle
+
+  place = last_place(decimals)
+  size = (angle.abs() + place / 2) / place * place
+  if angle < 0 { -size } else { size }
+}
+
+// Returns the rounded angles, unless others that give their rotation are nearer `previous`. A
+// middle angle that's rounded to a right angle would otherwise leave the other two to spin.
+pub fn steadied(rounded: Angles, previous: Angles, is_cyclic: Bool, decimals: Decimals) -> Angles {
+  proved require rounded.is_in_range(), previous.is_in_range()
+
+  best = nearest(equivalents(rounded, is_cyclic), previous, decimals)
+  if is_as_near(rounded, best, previous) { rounded } else { best }
+}
+
+// Returns all the angles that give the same rotation as these.
+fn equivalents(angles: Angles, is_cyclic: Bool) -> Solutions {
+  proved require angles.is_in_range()
+
+  middle = short_way(angles.middle)
+  if middle.abs() != quarter_turn { return :regular(angles) }
+
+  is_up = middle > 0
+  is_opposed = is_up != is_cyclic
+  total = if is_opposed { angles.first - angles.last } else { angles.first + angles.last }
+  :locked(Lock { is_up, is_opposed, total: short_way(total) })
+}
+
+fn is_as_near(angles: Angles, best: Angles, previous: Angles) -> Bool {
+  proved require angles.is_in_range(), previous.is_in_range(), is_within_half_a_turn(best, previous)
+
+  step = change_between(previous, angles)
+  step.first.abs() <= half_turn
+    and step.middle.abs() <= half_turn
+    and step.last.abs() <= half_turn
+    and squared_size(step) <= squared_size(change_between(previous, best))
+}
+
+fn change_between(start: Angles, end: Angles) -> Angles {
+  proved require start.is_in_range(), is_at_most(end, 2 * max_angle)
+
+  Angles {
+    first: end.first - start.first,
+    middle: end.middle - start.middle,
+    last: end.last - start.last,
+  }
 }
 
 // Returns the other three angles that give the same rotation, by going over the top.

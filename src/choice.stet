@@ -4,7 +4,7 @@ import ./animation { Animation, Node, has_frames, outline }
 import ./orders { JointOrders, OrderList, list_for, orders_for, spelled_out }
 import ./problems { Problem }
 import ./reorder { has_rotation_of, is_smooth, reordered, rotates, written_order }
-import ./rotations { LockMargin, RotationOrder }
+import ./rotations { Precision, RotationOrder }
 import ./swings { count_swings, swing_count }
 
 // The order that a joint got.
@@ -26,7 +26,7 @@ pub fn change_orders(
   take animation: Animation,
   general: OrderList,
   own: [JointOrders],
-  margin: LockMargin,
+  precision: Precision,
 ) -> Reordered {
   spec before = old animation
 
@@ -36,7 +36,7 @@ pub fn change_orders(
   claim if succeeds { identical(result.animation.frame_time, before.frame_time) }
   claim if succeeds { has_frames(result.animation.nodes, before.frame_count) }
   claim if succeeds {
-    are_calmest(result.animation.nodes, before, general, own, margin)
+    are_calmest(result.animation.nodes, before, general, own, precision)
   }
 
   claim if succeeds {
@@ -50,7 +50,7 @@ pub fn change_orders(
   // A take is only refused for a joint that can't be written in any order on its list.
   claim if fails problem {
     any was in before.nodes {
-      is_refused(problem, accepted(was, general, own), was, before.frame_count, margin)
+      is_refused(problem, accepted(was, general, own), was, before.frame_count, precision)
     }
   }
 
@@ -61,7 +61,7 @@ pub fn change_orders(
     invariant outline(changed) == outline(before.nodes[..index])
     invariant every i, node in changed {
       source = before.nodes[i]
-      is_in_calmest(node, accepted(source, general, own), source, frame_count, margin)
+      is_in_calmest(node, accepted(source, general, own), source, frame_count, precision)
     }
 
     invariant if own.is_empty() and general is [:order(only)] {
@@ -71,7 +71,7 @@ pub fn change_orders(
     invariant lists_orders(chosen, changed, before, general, own)
 
     orders = orders_for(was, list_for(was, general, own))
-    Candidate { node, order } = choose(was, frame_count, orders, margin)
+    Candidate { node, order } = choose(was, frame_count, orders, precision)
     if node.name is some(name) and node.has_rotation() {
       chosen.push(ChosenOrder { name, label: node.label(), order, is_first: order == orders[0] })
     }
@@ -91,27 +91,29 @@ fn choose(
   take node: Node,
   frame_count: Size,
   orders: [RotationOrder],
-  margin: LockMargin,
+  precision: Precision,
 ) -> Candidate {
   proved require has_frames([node], frame_count), not orders.is_empty()
   claim if succeeds {
-    is_written(result.node, result.order, old node, frame_count, margin)
+    is_written(result.node, result.order, old node, frame_count, precision)
   }
 
   claim if succeeds {
-    is_calmest(result.order, orders, old node, frame_count, margin)
+    is_calmest(result.order, orders, old node, frame_count, precision)
   }
 
   claim if succeeds {
-    is_in_calmest(result.node, orders, old node, frame_count, margin)
+    is_in_calmest(result.node, orders, old node, frame_count, precision)
   }
 
-  claim if fails problem { is_refused(problem, orders, old node, frame_count, margin) }
+  claim if fails problem {
+    is_refused(problem, orders, old node, frame_count, precision)
+  }
 
-  if orders.size > 1 and calmest(node, frame_count, orders, margin) is some(best) { return best }
+  if orders.size > 1 and calmest(node, frame_count, orders, precision) is some(best) { return best }
 
   // Either there's nothing to choose between, or no order works and this fails.
-  Candidate { node: reordered(node, frame_count, orders[0], margin), order: orders[0] }
+  Candidate { node: reordered(node, frame_count, orders[0], precision), order: orders[0] }
 }
 
 // Returns the earliest candidate that swings in the fewest frames. An order in which the angles
@@ -120,13 +122,13 @@ fn calmest(
   node: Node,
   frame_count: Size,
   orders: [RotationOrder],
-  margin: LockMargin,
+  precision: Precision,
 ) -> Candidate? {
   proved require has_frames([node], frame_count)
-  claim if result is some(it) { is_written(it.node, it.order, node, frame_count, margin) }
-  claim if result is some(it) { is_calmest(it.order, orders, node, frame_count, margin) }
+  claim if result is some(it) { is_written(it.node, it.order, node, frame_count, precision) }
+  claim if result is some(it) { is_calmest(it.order, orders, node, frame_count, precision) }
   claim if result is none {
-    every order in orders { swings_with(node, frame_count, order, margin) is none }
+    every order in orders { swings_with(node, frame_count, order, precision) is none }
   }
 
   var best: Candidate? = none
@@ -135,14 +137,14 @@ fn calmest(
   for index, order in orders {
     invariant every done in tried { orders[..index].has(done) }
     invariant if best is some(it) {
-      is_written(it.node, it.order, node, frame_count, margin)
+      is_written(it.node, it.order, node, frame_count, precision)
         and fewest == swing_count(it.node, frame_count)
         and 0 <= best_at < index
         and orders.find(it.order) == best_at
     }
 
     invariant every i in 0..index {
-      if swings_with(node, frame_count, orders[i], margin) is some(count) {
+      if swings_with(node, frame_count, orders[i], precision) is some(count) {
         best is not none and if i < best_at { count > fewest } else { count >= fewest }
       }
     }
@@ -150,7 +152,7 @@ fn calmest(
     if tried.has(order) { continue }
     tried.push(order)
 
-    written = reordered(node, frame_count, order, margin) catch _ { continue }
+    written = reordered(node, frame_count, order, precision) catch _ { continue }
     count = count_swings(written, frame_count)
     if best is none or count < fewest {
       best = Candidate { node: written, order }
@@ -177,13 +179,13 @@ spec fn swings_with(
   was: Node,
   frame_count: Size,
   order: RotationOrder,
-  margin: LockMargin,
+  precision: Precision,
 ) -> Int? {
   opaque
 
   claim if result is some(count) { count >= 0 }
 
-  if has_frames([was], frame_count) and reordered(was, frame_count, order, margin) returns node {
+  if has_frames([was], frame_count) and reordered(was, frame_count, order, precision) returns node {
     swing_count(node, frame_count)
   } else {
     none
@@ -196,11 +198,11 @@ spec fn is_calmest(
   orders: [RotationOrder],
   was: Node,
   frame_count: Size,
-  margin: LockMargin,
+  precision: Precision,
 ) -> Bool {
   at = orders.find(order) else return false
-  swings_with(was, frame_count, order, margin) is some(fewest) and every index, other in orders {
-    if swings_with(was, frame_count, other, margin) is some(count) {
+  swings_with(was, frame_count, order, precision) is some(fewest) and every index, other in orders {
+    if swings_with(was, frame_count, other, precision) is some(count) {
       if index < at { count > fewest } else { count >= fewest }
     }
   }
@@ -212,15 +214,15 @@ spec fn is_written(
   order: RotationOrder,
   was: Node,
   frame_count: Size,
-  margin: LockMargin,
+  precision: Precision,
 ) -> Bool {
   node.name == was.name
     and node.depth == was.depth
     and has_frames([node], frame_count)
     and is_smooth(node, frame_count, order)
     and (not rotates(node) or written_order(node) == order)
-    and has_rotation_of(node, was, frame_count, order, margin)
-    and swings_with(was, frame_count, order, margin) == swing_count(node, frame_count)
+    and has_rotation_of(node, was, frame_count, order, precision)
+    and swings_with(was, frame_count, order, precision) == swing_count(node, frame_count)
 }
 
 spec fn is_in_calmest(
@@ -228,15 +230,15 @@ spec fn is_in_calmest(
   orders: [RotationOrder],
   was: Node,
   frame_count: Size,
-  margin: LockMargin,
+  precision: Precision,
 ) -> Bool {
   opaque
 
   if not rotates(was) { return not rotates(node) }
 
   written_order(node) is some(order)
-    and is_written(node, order, was, frame_count, margin)
-    and is_calmest(order, orders, was, frame_count, margin)
+    and is_written(node, order, was, frame_count, precision)
+    and is_calmest(order, orders, was, frame_count, precision)
 }
 
 // Whether each joint is written in the calmest order on its own list.
@@ -245,13 +247,13 @@ pub spec fn are_calmest(
   before: Animation,
   general: OrderList,
   own: [JointOrders],
-  margin: LockMargin,
+  precision: Precision,
 ) -> Bool {
   opaque
 
   nodes.size == before.nodes.size and every index, node in nodes {
     was = before.nodes[index]
-    is_in_calmest(node, accepted(was, general, own), was, before.frame_count, margin)
+    is_in_calmest(node, accepted(was, general, own), was, before.frame_count, precision)
   }
 }
 
@@ -261,12 +263,12 @@ spec fn is_refused(
   orders: [RotationOrder],
   was: Node,
   frame_count: Size,
-  margin: LockMargin,
+  precision: Precision,
 ) -> Bool {
-  (every order in orders { swings_with(was, frame_count, order, margin) is none })
+  (every order in orders { swings_with(was, frame_count, order, precision) is none })
     and has_frames([was], frame_count)
     and orders.first() is some(first)
-    and reordered(was, frame_count, first, margin) fails reason
+    and reordered(was, frame_count, first, precision) fails reason
     and problem == reason
 }
 

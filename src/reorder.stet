@@ -2,12 +2,15 @@
 
 import ./angles {
   Angles, max_angle, is_shortest_move, is_solution, nearest, nearest_is_shortest_move,
-  none_is_nearer,
+  none_is_nearer, steadied,
 }
 import ./animation { Channel, Node, Number, has_frame, has_frames }
 import ./axes { Axis }
+import ./decimals { Decimals }
 import ./problems { Problem }
-import ./rotations { LockMargin, Matrix, RotationOrder, from_degrees, is_cyclic_order, to_degrees }
+import ./rotations {
+  LockMargin, Matrix, Precision, RotationOrder, from_degrees, is_cyclic_order, to_degrees,
+}
 
 // Returns the joint with its position channels as X, Y and Z, and then, if it rotates at all, three
 // rotation channels in `order`.
@@ -15,7 +18,7 @@ pub fn reordered(
   take node: Node,
   frame_count: Size,
   order: RotationOrder,
-  margin: LockMargin,
+  precision: Precision,
 ) -> Node {
   proved require has_frames([node], frame_count)
   claim if succeeds {
@@ -28,10 +31,10 @@ pub fn reordered(
   claim if succeeds { is_smooth(result, frame_count, order) }
   claim if succeeds and rotates(result) { written_order(result) == order }
   claim if succeeds {
-    has_rotation_of(result, old node, frame_count, order, margin)
+    has_rotation_of(result, old node, frame_count, order, precision)
   }
 
-  rotations = rotation_channels(node, frame_count, order, margin)
+  rotations = rotation_channels(node, frame_count, order, precision)
   var changed = node
   changed.channels.retain(channel => channel.motion is :position)
   changed.channels.sort_by(channel => Int(channel.axis))
@@ -43,19 +46,23 @@ fn rotation_channels(
   node: Node,
   frame_count: Size,
   order: RotationOrder,
-  margin: LockMargin,
+  precision: Precision,
 ) -> List<Channel> {
   proved require has_frames([node], frame_count)
   claim if succeeds and not rotates(node) { result.is_empty() }
   claim if succeeds and rotates(node) {
     is_rotation(result, frame_count, order)
       and never_spins(result, frame_count, order)
-      and follows(result, node, frame_count, order, margin)
+      and follows(result, node, frame_count, order, precision)
   }
 
   if not node.has_rotation() { return [] }
 
-  track = angle_track(node, frame_count, order, margin)
+  var track = angle_track(node, frame_count, order, precision.margin)
+  if precision.decimals < 6 {
+    track = rounded_track(track, node, order, precision.decimals)
+  }
+
   [
     channel_of(order.first, track.map(angles => angles.first)),
     channel_of(order.middle, track.map(angles => angles.middle)),
@@ -100,18 +107,42 @@ fn angle_track(
     solutions = rotation_at(node, frame).solutions(order, margin)
     angles = nearest(solutions, previous)
     proof nearest_is_shortest_move(previous, angles, solutions, is_cyclic_order(order))
-    if not angles.is_in_range() {
-      fail Problem {
-        cause: :too_large,
-        frame: frame + 1,
-        message: "an angle of {node.label()} would be over a billion degrees",
-      }
-    }
-
+    if not angles.is_in_range() { fail angle_too_large(node, frame) }
     track.push(angles)
   }
 
   track
+}
+
+// Returns a joint's angles with fewer decimals. `node` is only for the message.
+fn rounded_track(
+  full: [Angles],
+  node: Node,
+  order: RotationOrder,
+  decimals: Decimals,
+) -> List<Angles> {
+  proved require every angles in full { angles.is_in_range() }
+
+  var track = List<Angles>()
+  for frame, exact in full {
+    var angles = exact.rounded(decimals)
+    if track.last() is some(previous) {
+      angles = steadied(angles, previous, order.is_cyclic(), decimals)
+    }
+
+    if not angles.is_in_range() { fail angle_too_large(node, frame) }
+    track.push(angles)
+  }
+
+  track
+}
+
+fn angle_too_large(node: Node, frame: Size) -> Problem {
+  Problem {
+    cause: :too_large,
+    frame: frame + 1,
+    message: "an angle of {node.label()} would be over a billion degrees",
+  }
 }
 
 // The first frame has no previous one, so it stays near its own angles about the same axes. A
@@ -208,11 +239,11 @@ spec fn follows(
   node: Node,
   frame_count: Size,
   order: RotationOrder,
-  margin: LockMargin,
+  precision: Precision,
 ) -> Bool {
   has_frames([node], frame_count) and every frame in 0..frame_count {
     angles_in(channels, frame) is some(angles)
-      and is_solution(angles, rotation_at(node, frame).solutions(order, margin))
+      and is_solution(angles, rotation_at(node, frame).solutions(order, precision.margin))
   }
 }
 
@@ -238,8 +269,8 @@ pub spec fn has_rotation_of(
   was: Node,
   frame_count: Size,
   order: RotationOrder,
-  margin: LockMargin,
+  precision: Precision,
 ) -> Bool {
   rotates(node) == rotates(was)
-    and (not rotates(was) or follows(last_three(node.channels), was, frame_count, order, margin))
+    and (not rotates(was) or follows(last_three(node.channels), was, frame_count, order, precision))
 }

@@ -10,13 +10,19 @@ fn one_joint(channels: Str, rows: Str) -> Animation {
   read_bvh("{tree} MOTION Frames: {rows.count(";") + 1} Frame Time: 1\n{rows.replace(";", "\n")}")
 }
 
-fn change_order(animation: Animation, order: RotationOrder, margin: LockMargin) -> Animation {
-  nodes = animation.nodes.map(node => reordered(node, animation.frame_count, order, margin))
+fn change_order(
+  animation: Animation,
+  order: RotationOrder,
+  margin: LockMargin,
+  decimals: Decimals = 6,
+) -> Animation {
+  precision = Precision { margin, decimals }
+  nodes = animation.nodes.map(node => reordered(node, animation.frame_count, order, precision))
   Animation { ..animation, nodes }
 }
 
-fn rows_in(order: RotationOrder, channels: Str, rows: Str) -> Text {
-  text = write_bvh(change_order(one_joint(channels, rows), order, :wide)).utf8_lossy()
+fn rows_in(order: RotationOrder, channels: Str, rows: Str, decimals: Decimals = 6) -> Text {
+  text = write_bvh(change_order(one_joint(channels, rows), order, :wide, decimals)).utf8_lossy()
   text.lines().last_items(rows.count(";") + 1).join("; ")
 }
 
@@ -95,5 +101,39 @@ test "no angle changes by more than half a turn" (plan: Plan, order: RotationOrd
     for frame in 1..3 {
       expect (channel.values[frame] - channel.values[frame - 1]).abs() < 180.0000001
     }
+  }
+}
+
+fn rounded_rows(rows: Str, decimals: Decimals) -> Text { rows_in(:zxy, "Zr Xr Yr", rows, decimals) }
+
+test rounded_rows {
+  "1.005 -1.005 0.004; -0.004 9.996 2.5", 2     => "1.01 -1.01 0; 0 10 2.5"
+  "1.0049996 0 0", 2                            => "1.01 0 0"
+  "999999999.5 0 -999999999.5", 0               => "1000000000 0 -1000000000"
+
+  // Rounding puts this joint in gimbal lock, where it's at rest, and then turns by 20 degrees.
+  "0 89.996 0; 40 89.996 -40; 60 89.996 -40", 3 => "0 89.996 0; 40 89.996 -40; 60 89.996 -40"
+  "0 89.996 0; 40 89.996 -40; 60 89.996 -40", 2 => "0 90 0; 0 90 0; 10 90 10"
+  "0 -89.996 0; 40 -89.996 40", 2               => "0 -90 0; 0 -90 0"
+
+  // It doesn't have to unwind the turn that it never made.
+  "0 89.6 0; 80 89.6 -80; 160 89.6 -160; 240 89.6 -240; 320 89.6 -320; 360 80 -360", 0 => "0 90 0; 0 90 0; 0 90 0; 0 90 0; 0 90 0; 0 80 0"
+
+  // An odd degree can't be shared, and then the rounded angles are as near as any.
+  "0 90 0.4; 0.2 90 0.6", 0                     => "0 90 0; 0 90 1"
+  "0.4 90 0; 0.6 90 0.2", 0                     => "0 90 0; 1 90 0"
+  "0 89.6 0; 40 89.6 -37", 0                    => "0 90 0; 1 90 2"
+
+  // Half a turn is as near either way, but 181 degrees isn't.
+  "0 0 0; 179.6 0 0", 0                         => "0 0 0; 180 0 0"
+  "0.5 0 0; -179.5 0 0", 0                      => "1 0 0; 180 0 0"
+}
+
+test "an angle that passes a billion degrees once it's steadied is refused" {
+  near_lock = one_joint("Zr Xr Yr", "1e9 89.6 0; 1e9 89.6 10")
+  expect change_order(near_lock, :zxy, :wide, 0) fails Problem {
+    cause: :too_large,
+    frame: some(2),
+    ..,
   }
 }

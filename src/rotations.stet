@@ -4,6 +4,7 @@
 import ./angles { Angles, Lock, Solutions, is_complete, max_angle, per_degree }
 import ./animation { Number }
 import ./axes { Axis }
+import ./decimals { Decimals }
 
 // The order of a joint's rotation channels, so `zxy` is "Zrotation Xrotation Yrotation".
 pub table RotationOrder | first: Axis | middle: Axis | last: Axis {
@@ -15,6 +16,8 @@ pub table RotationOrder | first: Axis | middle: Axis | last: Axis {
   zyx                   | :z          | :y           | :x
 }
 
+pub fn RotationOrder.is_cyclic(self) -> Bool { Int(@middle) == (Int(@first) + 1) % 3 }
+
 pub spec fn is_cyclic_order(order: RotationOrder) -> Bool { order is :xyz | :yzx | :zxy }
 
 // How near a right angle a middle angle has to be to count as gimbal lock, and so to be written as
@@ -24,6 +27,9 @@ pub table LockMargin | millionths: Int {
   wide               | 200
   zero               | 0
 }
+
+// How finely angles are written. They're found in millionths, and then rounded to `decimals`.
+pub data Precision { margin: LockMargin, decimals: Decimals = 6 }
 
 pub data Matrix { rows: [[F64; 3]; 3] }
 
@@ -63,7 +69,7 @@ pub fn Matrix.solutions(self, order: RotationOrder, margin: LockMargin) -> Solut
   claim is_complete(result, is_cyclic_order(order)) and result.is_in_range()
 
   (i, j, k) = (Int(order.first), Int(order.middle), Int(order.last))
-  is_cyclic = j == (i + 1) % 3
+  is_cyclic = order.is_cyclic()
   sign = if is_cyclic { 1.0 } else { -1.0 }
 
   sin_middle = sign * @rows[i][k]
