@@ -5,6 +5,7 @@ must only panic explicitly
 
 import ./src/animation { Animation, has_frames, is_tree, joints, joints_except, outline }
 import ./src/choice { ChosenOrder, Reordered, are_calmest, change_orders, lists_orders }
+import ./src/decimals { Decimals }
 import ./src/drift { are_within, is_largest_drift, measure_drift }
 import ./src/lineages { joint_lineages }
 import ./src/orders { JointOrders, OrderList, names_only_joints, unknown_joint }
@@ -31,6 +32,9 @@ pub data Options {
   remove_joints: List<List<u8>> = [],
   // Whether to leave out every End Site. Many programs need them, to draw the last bones.
   remove_end_sites: Bool = false,
+  // The most decimals that an offset, a position or an angle is written with. The tolerance still
+  // holds, so a take is refused if these are too few to keep its joints in place.
+  decimals: Decimals? = none,
 }
 
 pub data Converted {
@@ -180,7 +184,12 @@ fn deliver(take original: Animation, options: Options) -> Delivery {
 
   // Each joint that rotates is listed, with the order that it's in.
   claim if succeeds {
-    moved = change_space(without_unwanted(before, options), options.source, options.target)
+    moved = change_space(
+      without_unwanted(before, options),
+      options.source,
+      options.target,
+      options.decimals,
+    )
     lists_orders(
       result.orders, result.animation.nodes, moved, options.rotation_order, options.joint_orders,
     )
@@ -210,19 +219,37 @@ fn deliver(take original: Animation, options: Options) -> Delivery {
 
   // The wide margin steadies the angles, but it can push a distant joint beyond the tolerance, or
   // an angle past a billion degrees.
-  rewrite(kept, options, :wide) catch _ { rewrite(kept, options, :zero) }
+  rewrite_with_margin(kept, options) catch _ { rewrite(kept, options, :zero) }
 }
 
-// Changes the unit, the up axis and the rotation order, and checks that the joints stay in place.
+// It's the numbers of the unrounded take that are rounded. So if that one can't have the margin,
+// nor can the rounded one, even where the rounding would make up for it.
+fn rewrite_with_margin(kept: Animation, options: Options) -> Delivery {
+  proved require is_tree(kept.nodes), has_frames(kept.nodes, kept.frame_count)
+
+  if options.decimals is not none {
+    _ = rewrite(kept, Options { ..options, decimals: none }, :wide)
+  }
+
+  rewrite(kept, options, :wide)
+}
+
+// Changes the unit, the up axis, the rotation order and the decimals, and checks that the joints
+// stay in place.
 fn rewrite(kept: Animation, options: Options, margin: LockMargin) -> Delivery {
   proved require is_tree(kept.nodes), has_frames(kept.nodes, kept.frame_count)
   claim if succeeds { is_well_chosen(result.animation, kept, options, margin) }
 
-  moved = change_space(kept, options.source, options.target)
+  moved = change_space(kept, options.source, options.target, options.decimals)
   Reordered { animation, orders } =
-    change_orders(moved, options.rotation_order, options.joint_orders, Precision { margin })
+    change_orders(moved, options.rotation_order, options.joint_orders, options.precision(margin))
   drift_mm = measure_drift(kept, options.source, animation, options.target)
   Delivery { animation, drift_mm, orders }
+}
+
+// Angles have six decimals unless the caller asks for fewer.
+fn Options.precision(self, margin: LockMargin) -> Precision {
+  Precision { margin, decimals: @decimals else 6 }
 }
 
 fn without_unwanted(take animation: Animation, options: Options) -> Animation {
@@ -242,8 +269,12 @@ spec fn is_well_chosen(
 ) -> Bool {
   opaque
 
-  change_space(kept, options.source, options.target) returns moved
-    and are_calmest(written.nodes, moved, options.rotation_order, options.joint_orders, Precision {
-      margin,
-    })
+  change_space(kept, options.source, options.target, options.decimals) returns moved
+    and are_calmest(
+      written.nodes,
+      moved,
+      options.rotation_order,
+      options.joint_orders,
+      options.precision(margin),
+    )
 }

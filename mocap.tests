@@ -1,7 +1,8 @@
+import arrays
 import ./src/axes { Axis }
 import ./src/orders { OrderEntry }
 import ./src/rotations { RotationOrder }
-import ./src/samples { Plan, Value, hips, leg }
+import ./src/samples { Plan, Value, hips, leg, rounded_text }
 
 const to_z_up_metres = Options {
   source: Space { unit: :centimetres, up: :y },
@@ -480,4 +481,145 @@ test "`keep` changes only the axes' names and the angles' signs, whatever the up
   }
 
   expect rows_of(convert(text, options)).replace("-", "") == "10 20 30"
+}
+
+// Returns the options for `keep`, with this many decimals.
+fn to_decimals(decimals: Decimals, target: Space = stage) -> Options {
+  Options { ..to_list([:keep]), target, decimals }
+}
+
+fn offsets_of(converted: Converted) -> Text {
+  converted.bvh.utf8_lossy().lines().filter_map(it => it.trim().strip_prefix("OFFSET ")).join("; ")
+}
+
+test "angles are rounded to the decimals that are asked for" {
+  xyz = to_order(:xyz)
+  expect rows_of(convert(leg, Options { ..xyz, decimals: 4 }))
+    == "0 0 0 0 0 0 0; 2.5 14.1306 32.9453 11.2123 -45 0 0"
+  expect rows_of(convert(leg, Options { ..xyz, decimals: 3 }))
+    == "0 0 0 0 0 0 0; 2.5 14.131 32.945 11.212 -45 0 0"
+  expect convert(leg, Options { ..xyz, decimals: 6 }) == convert(leg, xyz)
+}
+
+const inches = Space { unit: :inches, up: :y }
+
+test "lengths are rounded in the target's unit" {
+  converted = convert(leg, to_decimals(4, inches))
+  expect offsets_of(converted) == "0 35.4331 0; 0.5906 -15.748 0.1969; 0 -17.7165 0"
+  expect rows_of(converted) == "0 0 0 0 0 0 0; 0.9843 10 20 30 -45 0 0"
+  expect offsets_of(convert(leg, to_decimals(6, inches))).contains("; 0.590551 -15.748032 0.19685;")
+}
+
+test "an End Site that a removal adds is rounded too" {
+  z_up = to_decimals(3, Space { ..inches, up: :z })
+  converted = convert(leg, Options { ..z_up, remove_joints: [concat(["Left Knee"])] })
+  expect offsets_of(converted) == "0 0 35.433; 0.591 -0.197 -15.748"
+  expect rows_of(converted) == "0 0 0 0; 0.984 -10 20 30"
+}
+
+// Returns the frame time and the rows that are delivered.
+fn rounded_motion(rows: Str, decimals: Decimals) -> Text {
+  converted = convert(hips(rows).replace("Time: 1", "Time: 0.008333"), to_decimals(decimals))
+  converted.bvh.utf8_lossy().lines().last_items(converted.frame_count + 1).join("; ")
+}
+
+test rounded_motion {
+  "1.005 -1.005 0.004; -0.004 9.996 2.5", 2 => "Frame Time: 0.008333; 1.01 -1.01 0; 0 10 2.5"
+  "10.02 -19.98 100", 0                     => "Frame Time: 0.008333; 10 -20 100"
+}
+
+test "a take with no frames is rounded, and has no drift" {
+  text = hips("", "End Site \{ OFFSET 10.123456 0 -0.00001 }")
+  expect offsets_of(convert(text, to_decimals(4))) == "0 0 0; 10.1235 0 0"
+  expect offsets_of(convert(text, to_decimals(0))) == "0 0 0; 10 0 0"
+  expect convert(text, to_decimals(0)).drift_mm == 0.0
+}
+
+test "the drift includes the rounding, and too few decimals get a take refused" {
+  longer = hips("0 0 0", "End Site \{ OFFSET 10.009 0 0 }")
+  expect convert(longer, to_decimals(0)).drift_mm.is_near(0.09, 1e-9)
+  expect convert(hips("0.05 0 0"), to_decimals(0)).drift_mm.is_near(0.0873, 1e-4)
+
+  expect convert(hips("0 0 0; 0.06 0 0"), to_decimals(0)) fails Refusal {
+    problems: [Problem { cause: :beyond_tolerance, frame: some(2), .. }],
+  }
+
+  expect convert(leg, to_decimals(0)) fails refusal
+    and refusal.problems[0].message == "Left Knee would move 7.071 mm, which is over 0.1"
+}
+
+test "swings are those of the rounded angles, and so is the choice of order" {
+  text = hips("0 89 0; 10.04 89 -10.04")
+  expect swings_of(convert(text, to_decimals(2))) == [("Hips", 2, 1, 10.04)]
+  expect convert(text, to_decimals(1)).swings.is_empty()
+
+  either = to_list([:keep, :order(:yzx)])
+  expect listed(text, Options { ..either, decimals: 2 }) == "Hips yzx*"
+  expect outcome(text, Options { ..either, decimals: 1 }) == "zxy: 0 89 0; 10 89 -10"
+}
+
+test "a joint that's rounded into gimbal lock doesn't spin" {
+  converted = convert(hips("0 89.996 0; 40 89.996 -40"), to_decimals(2))
+  expect rows_of(converted) == "0 90 0; 0 90 0" and converted.swings.is_empty()
+}
+
+// Returns a row whose middle angle is within the margin, for a bone of some metres.
+fn near_right_angle(root_x: Str, bone: Int, decimals: Decimals?) -> Text {
+  text = hips("0 0 89.99981", "End Site \{ OFFSET {bone} 0 0 }")
+    .replace("OFFSET 0 0 0", "OFFSET {root_x} 0 0")
+  metres = Space { unit: :metres, up: :y }
+  rows_of(convert(text, Options { ..to_order(:xyz), source: metres, target: metres, decimals }))
+}
+
+test near_right_angle {
+  "0", 20, 4           => "0 90 0"
+
+  // The margin and the rounded offset would be too much together.
+  "0.00004", 20, none  => "0 90 0"
+  "0.00004", 20, 4     => "0 89.9998 0"
+
+  // The rounded offset would make up for the margin, but it's 89.99981 that has to be rounded.
+  "-0.00004", 31, none => "0 89.99981 0"
+  "-0.00004", 31, 4    => "0 89.9998 0"
+}
+
+// Returns each offset and each row's values, as they're written.
+fn numbers_of(converted: Converted) -> List<Text> {
+  "{offsets_of(converted)} {rows_of(converted)}".replace(";", "").words().map(word => copy word)
+}
+
+// This skeleton is so small that even whole degrees and millimetres keep its joints in place.
+test "away from gimbal lock, each number is the unrounded take's, rounded" (
+  angles: [i16; 3],
+  lengths: [i8; 3],
+  order: RotationOrder,
+  up: Axis,
+  decimals: Decimals,
+) {
+  [a, b, c] = arrays.map(angles, it => F64(it) / 2000.0)
+  [x, y, z] = arrays.map(lengths, it => F64(it) / 4000.0)
+  toe = "JOINT Toe \{ OFFSET {x} {y} {z} CHANNELS 1 Xposition }"
+  text = hips("{a} {b} {c} {y / 2.0}; {c} {a} {b} {z / 2.0}", toe)
+
+  source = Space { unit: :millimetres, up: :y }
+  options = Options { ..to_order(order), source, target: Space { ..source, up } }
+  expect numbers_of(convert(text, Options { ..options, decimals }))
+    == numbers_of(convert(text, options)).map(number => rounded_text(number, decimals))
+}
+
+test "any skeleton is delivered with no more decimals, or is refused for its drift" (
+  plan: Plan,
+  target: Space,
+  rotation_order: OrderList,
+) {
+  source = Space { unit: :millimetres, up: :y }
+  for decimals in 0..=6 {
+    options = Options { source, target, rotation_order, decimals }
+    converted = convert(write_bvh(plan.animation()), options) catch refusal {
+      expect decimals < 6 and refusal.problems is [Problem { cause: :beyond_tolerance, .. }]
+      continue
+    }
+
+    expect numbers_of(converted).all(number => number == rounded_text(number, decimals))
+  }
 }

@@ -18,8 +18,8 @@ pub type Cause =
   // A joint can't be removed, because it's a root, has a joint below it that would stay, or has the
   // take's last channels.
   | not_removable
-  // Rounding would move a joint further than the tolerance, which takes one that's a kilometre or
-  // so from the joints above it. The source's unit may be wrong.
+  // Rounding would move a joint further than the tolerance. Either too few decimals were asked for,
+  // or it's a kilometre or so from the joints above it, and the source's unit may be wrong.
   | beyond_tolerance
 
 // A place in the text. Both count from 1, and a column counts bytes.
