@@ -12,9 +12,10 @@ using mocap::Unit;
 
 static const char usage[] =
     "usage: convert_take UNIT UP NEW_UNIT NEW_UP LIST [--order JOINT LIST]...\n"
-    "                    [--remove JOINT]... [--remove-end-sites]\n"
+    "                    [--remove JOINT]... [--remove-end-sites] [--decimals N]\n"
     "  UNIT is mm, cm, dm, m, in or ft, and UP is x, y or z.\n"
     "  LIST is one or more of xyz, xzy, yxz, yzx, zxy, zyx, keep and any, best first, as zxy,any.\n"
+    "  N is from 0 to 6, and is the most decimals that an offset, a position or an angle gets.\n"
     "  It reads BVH from standard input, and writes BVH to standard output.\n";
 
 struct BadArgument {
@@ -50,6 +51,11 @@ static mocap::OrderList parse_orders(const std::string &text) {
   return list;
 }
 
+static int parse_decimals(const std::string &word) {
+  if (word.size() == 1 && '0' <= word[0] && word[0] <= '6') return word[0] - '0';
+  throw BadArgument{"didn't expect \"" + word + "\""};
+}
+
 static mocap::Options parse_options(const std::vector<std::string> &args) {
   if (args.size() < 5) throw BadArgument{"too few arguments"};
   mocap::Options options{parse_space(args[0], args[1]), parse_space(args[2], args[3]),
@@ -64,6 +70,9 @@ static mocap::Options parse_options(const std::vector<std::string> &args) {
     } else if (args[i] == "--order") {
       if ((i += 2) >= args.size()) throw BadArgument{"--order needs a joint's name and a list"};
       options.joint_orders.push_back({args[i - 1], parse_orders(args[i])});
+    } else if (args[i] == "--decimals") {
+      if (++i == args.size()) throw BadArgument{"--decimals needs a number from 0 to 6"};
+      options.decimals = parse_decimals(args[i]);
     } else {
       throw BadArgument{"didn't expect \"" + args[i] + "\""};
     }

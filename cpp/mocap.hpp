@@ -91,6 +91,9 @@ struct Options {
   bool remove_end_sites = false;
   // Lists for joints by name, which don't apply to those below. The last one for a name wins.
   std::vector<JointOrders> joint_orders;
+  // The most decimals, from 0 to 6, that an offset, a position or an angle is written with. The
+  // tolerance still holds, so a take is refused if these are too few to keep its joints in place.
+  std::optional<std::int64_t> decimals;
 };
 
 // mocap.h explains each cause.
@@ -246,7 +249,8 @@ inline std::vector<Problem> from_c(const mocap_ProblemList &list) {
 }  // namespace detail
 
 // Returns the take in the conventions that `options` asks for, or throws Refused. It may also throw
-// std::bad_alloc, or std::logic_error for an enum that's out of range or an empty list of orders.
+// std::bad_alloc, or std::logic_error for an empty list of orders, or for an enum or a number of
+// decimals that's out of range.
 inline Converted convert(std::string_view bvh, const Options &options) {
   std::vector<mocap_U8List> names;
   for (const std::string &name : options.remove_joints) names.push_back(detail::lend(name));
@@ -267,6 +271,7 @@ inline Converted convert(std::string_view bvh, const Options &options) {
   raw.joint_orders = {own.data(), own.size(), 0};
   raw.remove_joints = {names.data(), names.size(), 0};
   raw.remove_end_sites = options.remove_end_sites;
+  if (options.decimals) raw.decimals = {true, *options.decimals};
 
   detail::Heap heap;
   mocap_ConvertedOrRefusal result;

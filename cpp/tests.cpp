@@ -171,6 +171,25 @@ static void a_bad_list_of_orders_throws() {
   }
 }
 
+static void fewer_decimals_are_delivered_or_refused() {
+  mocap::Options options{stage, stage, RotationOrder::xyz};
+  options.decimals = 4;
+  std::string text = mocap::convert(sample("leg.bvh"), options).bvh;
+  EXPECT(text.find("\n2.5 14.1306 32.9453 11.2123 -45 0 0\n") != std::string::npos);
+
+  options.decimals = 0;
+  EXPECT(cause_of(sample("leg.bvh"), options) == Cause::beyond_tolerance);
+}
+
+static void a_bad_number_of_decimals_throws() {
+  for (std::int64_t decimals : {-1LL, 7LL, 256LL + 4, (1LL << 32) + 4}) {
+    mocap::Options options = client;
+    options.decimals = decimals;
+    EXPECT(thrown<std::logic_error>(sample("leg.bvh"), options));
+    EXPECT(thrown<std::logic_error>("", options));
+  }
+}
+
 static void threads_convert_at_once() {
   std::string leg = sample("leg.bvh"), expected = mocap::convert(leg, client).bvh;
   std::vector<std::future<bool>> threads;
@@ -198,6 +217,8 @@ int main() {
   a_bad_enum_throws_and_the_next_call_works();
   one_order_is_set_and_read_as_an_order();
   a_bad_list_of_orders_throws();
+  fewer_decimals_are_delivered_or_refused();
+  a_bad_number_of_decimals_throws();
   threads_convert_at_once();
   std::puts("The C++ tests passed.");
 }

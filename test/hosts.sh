@@ -151,6 +151,29 @@ expect_nodes 'JOINT Left Knee' --remove-end-sites
 expect_run samples/leg.bvh 1 "there's no joint named \"Tail\"" \
   cm y m z xyz --remove 'Left Knee' --remove Tail --remove 'Left Knee'
 
+# Converts the leg, and expects its last row.
+expect_row() {
+  expected=$1
+  shift
+  $out/convert_take "$@" < samples/leg.bvh > $out/take.bvh 2> $out/errors.txt
+  actual=$(tail -n 1 $out/take.bvh)
+  [ "$actual" = "$expected" ] || { echo "$*: expected $expected, but found $actual"; exit 1; }
+}
+
+expect_row '2.5 14.1306 32.9453 11.2123 -45 0 0' cm y cm y xyz --decimals 4
+expect_row '2.5 14.131 32.945 11.212 -45 0 0' cm y cm y xyz --decimals 4 --decimals 3
+expect_row '2.5 14.130611 32.945302 11.212275 -45 0 0' cm y cm y xyz --decimals 6
+expect_row '0.984 -10 20 30' cm y in z keep --decimals 3 --remove 'Left Knee'
+expect_row '0.984 -10 20 30' cm y in z keep --remove 'Left Knee' --decimals 3
+expect_run samples/leg.bvh 1 'frame 1: Left Knee would move 7.071 mm, which is over 0.1' \
+  cm y cm y keep --decimals 0
+
+expect_run samples/leg.bvh 2 "--decimals needs a number from 0 to 6" cm y cm y keep --decimals
+expect_run samples/leg.bvh 2 "didn't expect \"7\"" cm y cm y keep --decimals 7 --decimals 4
+for word in 7 -1 2.5 04 four +4 / '' --remove-end-sites; do
+  expect_run samples/leg.bvh 2 "didn't expect \"$word\"" cm y cm y keep --decimals "$word"
+done
+
 # A take that's larger than the caller's buffer is read and written whole.
 sed 's/^Frames: 2/Frames: 20002/' samples/leg.bvh > $out/long.bvh
 awk 'BEGIN { for (i = 0; i < 20000; i++) print "0 0 0 0 0" }' >> $out/long.bvh
