@@ -110,8 +110,10 @@ static void expect_same_poses(const Take &before, const Take &after, const mocap
   }
 }
 
-// Searches the angles that give the same rotation for any that are nearer the previous frame's.
-static void expect_nearest(const double *previous, const double *now, const std::string &axes) {
+// Searches the angles that give the same rotation for any that are nearer the previous frame's,
+// and could be written with this many decimals.
+static void expect_nearest(const double *previous, const double *now, const std::string &axes,
+                           int decimals) {
   auto distance = [&](double a, double b, double c) {
     return std::hypot(std::remainder(a - previous[0], 360), std::remainder(b - previous[1], 360),
                       std::remainder(c - previous[2], 360));
@@ -127,6 +129,7 @@ static void expect_nearest(const double *previous, const double *now, const std:
 
   Quaternion undo = rotation(now[0], now[1], now[2]).inverse();
   for (double shift : {-90.0, -1.0, -0.01, 0.01, 1.0, 90.0}) {
+    if (decimals < 2 && std::abs(shift) < 1) continue;
     for (double last : {now[2] + shift, now[2] - shift}) {
       Quaternion error = undo * rotation(now[0] + shift, now[1], last);
       bool is_same = std::hypot(error.x, error.y, error.z) < 1e-9;
@@ -160,10 +163,10 @@ static std::vector<Joint> rotating_joints(const Take &take) {
   return joints;
 }
 
-static void expect_no_spin(const Take &take) {
+static void expect_no_spin(const Take &take, int decimals) {
   for (const auto &[name, axes, column] : rotating_joints(take)) {
     for (std::size_t frame = 1; frame < take.rows.size(); frame++) {
-      expect_nearest(&take.rows[frame - 1][column], &take.rows[frame][column], axes);
+      expect_nearest(&take.rows[frame - 1][column], &take.rows[frame][column], axes, decimals);
     }
   }
 }
@@ -240,7 +243,7 @@ static void expect_faithful(const std::string &text, const mocap::Converted &con
   EXPECT(converted.drift_mm <= 0.1);
   expect_same_poses(before, after, options, converted.drift_mm);
   expect_orders(after, converted.orders, options);
-  expect_no_spin(after);
+  expect_no_spin(after, options.decimals.value_or(6));
   expect_swings(after, converted.swings);
 }
 
@@ -322,6 +325,113 @@ static void each_joint_gets_its_calmest_order() {
   }
 }
 
+// Returns the text with its offsets and its rows rounded, by working on their digits.
+static std::string rounded_by_hand(const std::string &bvh, std::size_t decimals) {
+  auto rounded = [&](const std::string &word) {
+    std::size_t point = word.find('.'), end = point + 1 + decimals;
+    if (point == std::string::npos || word.size() <= end) return word;
+
+    std::string kept = word.substr(0, point) + word.substr(point + 1, decimals);
+    long long count = std::abs(std::stoll(kept)) + (word[end] >= '5');
+    if (count == 0) return std::string("0");
+
+    std::string text = std::to_string(count);
+    if (text.size() <= decimals) text.insert(0, decimals + 1 - text.size(), '0');
+    text.insert(text.size() - decimals, ".");
+    while (text.back() == '0') text.pop_back();
+    if (text.back() == '.') text.pop_back();
+    return word[0] == '-' ? "-" + text : text;
+  };
+
+  std::string text;
+  for (std::size_t start = 0, end; start < bvh.size(); start = end + 1) {
+    end = bvh.find_first_of(" \n", start);
+    std::string word = bvh.substr(start, end - start);
+    bool is_frame_time = start >= 6 && bvh.compare(start - 6, 6, "Time: ") == 0;
+    text += (is_frame_time ? word : rounded(word)) + bvh[end];
+  }
+  return text;
+}
+
+// Returns the furthest that any node moved, in millimetres, if none was removed or tilted.
+static double drift_between(const Take &before, const Take &after, const mocap::Options &options) {
+  double old_mm = millimetres_in.at(options.source.unit);
+  double new_mm = millimetres_in.at(options.target.unit), largest = 0;
+  for (std::size_t frame = 0; frame < before.rows.size(); frame++) {
+    auto was = before.poses(frame, true), now = after.poses(frame, true);
+    for (std::size_t i = 0; i < was.size(); i++) {
+      reference::Vector gap = was[i].position;
+      for (int n = 0; n < 3; n++) gap[n] = gap[n] * old_mm - now[i].position[n] * new_mm;
+      largest = std::max(largest, std::hypot(gap[0], gap[1], gap[2]));
+    }
+  }
+  return largest;
+}
+
+static void a_take_is_rounded_unless_that_moves_a_joint_too_far() {
+  std::string text = performance(Unit::centimetres, 300);
+  int delivered = 0;
+  for (const auto &[unit, mm] : millimetres_in) {
+    mocap::Options options{client.source, {unit, Axis::y}, RotationOrder::xyz};
+    std::string full = mocap::convert(text, options).bvh;
+    for (int decimals = 0; decimals <= 6; decimals++) {
+      std::string expected = rounded_by_hand(full, decimals);
+      Take after(expected);
+      double drift_mm = drift_between(Take(text), after, options);
+      options.decimals = decimals;
+      try {
+        mocap::Converted converted = mocap::convert(text, options);
+        EXPECT(converted.bvh == expected);
+        EXPECT(drift_mm <= 0.1 && std::abs(converted.drift_mm - drift_mm) < 1e-9);
+        expect_no_spin(after, decimals);
+        expect_swings(after, converted.swings);
+        delivered++;
+      } catch (const mocap::Refused &refused) {
+        EXPECT(drift_mm > 0.1 && refused.problems[0].cause == mocap::Cause::beyond_tolerance);
+      }
+    }
+  }
+
+  // Limbs of twelve joints need four decimals, or five in metres or feet.
+  EXPECT(delivered == 16);
+}
+
+// The joint has no bone, so nothing drifts. It keeps coming within a last decimal of gimbal lock.
+static void rounding_into_gimbal_lock_keeps_the_pose_and_does_not_spin() {
+  std::mt19937 random(3);
+  auto between = [&](double low, double high) { return low + (high - low) * random() / 0x1p32; };
+  for (const auto &[order, axes] : axes_of) {
+    for (int decimals = 0; decimals <= 3; decimals++) {
+      std::string text = "HIERARCHY ROOT a { OFFSET 0 0 0 CHANNELS 3";
+      for (char axis : axes) text += std::string(" ") + axis + "rotation";
+      text += " } MOTION Frames: 1000 Frame Time: 1\n";
+      for (int frame = 0; frame < 1000; frame++) {
+        double middle = (frame % 200 < 100 ? 90 : -90) + between(-1, 1) / std::pow(10, decimals);
+        for (double angle : {between(-180, 180), middle, between(-180, 180)}) {
+          text += std::to_string(angle) + " ";
+        }
+        text += "\n";
+      }
+
+      mocap::Options options{client.source, client.source, order};
+      Take plain(rounded_by_hand(mocap::convert(text, options).bvh, decimals));
+      options.decimals = decimals;
+      mocap::Converted converted = mocap::convert(text, options);
+      EXPECT(converted.bvh == rounded_by_hand(converted.bvh, decimals));
+
+      Take after(converted.bvh);
+      EXPECT(after.rows[0] == plain.rows[0] && after.rows != plain.rows);
+      expect_no_spin(after, decimals);
+      expect_swings(after, converted.swings);
+      for (std::size_t frame = 0; frame < plain.rows.size(); frame++) {
+        Quaternion error =
+            plain.poses(frame, true)[0].rotation.inverse() * after.poses(frame, true)[0].rotation;
+        EXPECT(std::hypot(error.x, error.y, error.z) < 1e-9);
+      }
+    }
+  }
+}
+
 static void ten_minutes_at_120_frames_a_second(const mocap::OrderList &orders) {
   mocap::Options options{client.source, client.target, orders};
   std::string text = performance(Unit::centimetres, 10 * 60 * 120);
@@ -354,6 +464,8 @@ int main() {
   every_convention_keeps_the_performance();
   a_distant_joint_stays_in_place_near_gimbal_lock();
   each_joint_gets_its_calmest_order();
+  a_take_is_rounded_unless_that_moves_a_joint_too_far();
+  rounding_into_gimbal_lock_keeps_the_pose_and_does_not_spin();
   ten_minutes_at_120_frames_a_second(RotationOrder::xyz);
   ten_minutes_at_120_frames_a_second({mocap::keep, mocap::any});
   a_very_deep_tree_needs_no_stack();
