@@ -5,7 +5,7 @@ must only panic explicitly
 
 import ./src/animation { Animation, has_frames, is_tree, joints, joints_except, outline }
 import ./src/choice { ChosenOrder, Reordered, are_calmest, change_orders, lists_orders }
-import ./src/decimals { Decimals }
+import ./src/decimals { Decimals, is_rounded }
 import ./src/drift { are_within, is_largest_drift, measure_drift }
 import ./src/lineages { joint_lineages }
 import ./src/orders { JointOrders, OrderList, names_only_joints, unknown_joint }
@@ -124,6 +124,7 @@ data Delivery { animation: Animation, drift_mm: F64, orders: List<ChosenOrder> }
 
 fn deliver(take original: Animation, options: Options) -> Delivery {
   spec before = old original
+  spec decimals = options.decimals else 6
   spec knows_names = names_only_joints(options.joint_orders, before.nodes)
 
   proved require is_tree(before.nodes), has_frames(before.nodes, before.frame_count)
@@ -163,10 +164,15 @@ fn deliver(take original: Animation, options: Options) -> Delivery {
       )
   }
 
+  // No offset, position or angle has more decimals than were asked for.
+  claim if succeeds and options.decimals is some(most) {
+    every node in result.animation.nodes { is_rounded(node, most) }
+  }
+
   // Each joint is in the calmest order on its list, with the margin that's used, and none spins.
   claim if succeeds {
     wanted = without_unwanted(before, options)
-    if rewrite(wanted, options, :wide) returns wide {
+    if rewrite_with_margin(wanted, options) returns wide {
       identical(result, wide) and is_well_chosen(wide.animation, wanted, options, :wide)
     } else {
       rewrite(wanted, options, :zero) returns exact
@@ -179,7 +185,7 @@ fn deliver(take original: Animation, options: Options) -> Delivery {
   claim if succeeds
       and options.joint_orders.is_empty()
       and options.rotation_order is [:order(only)] {
-    every node in result.animation.nodes { is_smooth(node, before.frame_count, only) }
+    every node in result.animation.nodes { is_smooth(node, before.frame_count, only, decimals) }
   }
 
   // Each joint that rotates is listed, with the order that it's in.
@@ -192,6 +198,7 @@ fn deliver(take original: Animation, options: Options) -> Delivery {
     )
     lists_orders(
       result.orders, result.animation.nodes, moved, options.rotation_order, options.joint_orders,
+      decimals,
     )
   }
 
@@ -203,7 +210,9 @@ fn deliver(take original: Animation, options: Options) -> Delivery {
 
   // Nearly right angles are written as right angles if that works, and are never why it fails.
   claim if knows_names and without_unwanted(before, options) returns wanted {
-    if rewrite(wanted, options, :wide) returns delivery { succeeds and identical(result, delivery) }
+    if rewrite_with_margin(wanted, options) returns delivery {
+      succeeds and identical(result, delivery)
+    }
   }
 
   claim if knows_names and without_unwanted(before, options) returns wanted {
@@ -226,6 +235,15 @@ fn deliver(take original: Animation, options: Options) -> Delivery {
 // nor can the rounded one, even where the rounding would make up for it.
 fn rewrite_with_margin(kept: Animation, options: Options) -> Delivery {
   proved require is_tree(kept.nodes), has_frames(kept.nodes, kept.frame_count)
+  claim if succeeds { is_well_chosen(result.animation, kept, options, :wide) }
+  claim if succeeds {
+    rewrite(kept, options, :wide) returns wide and identical(result, wide)
+  }
+
+  claim succeeds
+    == (rewrite(kept, options, :wide) returns _
+      and (options.decimals is none
+        or rewrite(kept, Options { ..options, decimals: none }, :wide) returns _))
 
   if options.decimals is not none {
     _ = rewrite(kept, Options { ..options, decimals: none }, :wide)
@@ -239,6 +257,9 @@ fn rewrite_with_margin(kept: Animation, options: Options) -> Delivery {
 fn rewrite(kept: Animation, options: Options, margin: LockMargin) -> Delivery {
   proved require is_tree(kept.nodes), has_frames(kept.nodes, kept.frame_count)
   claim if succeeds { is_well_chosen(result.animation, kept, options, margin) }
+  claim if succeeds and options.decimals is some(most) {
+    every node in result.animation.nodes { is_rounded(node, most) }
+  }
 
   moved = change_space(kept, options.source, options.target, options.decimals)
   Reordered { animation, orders } =

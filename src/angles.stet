@@ -3,7 +3,7 @@
 
 part proofs/angles
 
-import ./decimals { Decimals }
+import ./decimals { Decimals, fits }
 
 pub const per_degree = 1_000_000
 const quarter_turn = 90 * per_degree
@@ -47,6 +47,13 @@ pub spec fn Solutions.is_in_range(self) -> Bool {
   }
 }
 
+pub spec fn Solutions.fit(self, decimals: Decimals) -> Bool {
+  match self {
+    :regular(angles) => all_fit(angles, decimals)
+    :locked(lock) => fits(lock.total, decimals)
+  }
+}
+
 // The middle angle is a quarter turn, up or down. The total is first + last, or first - last if
 // the two axes point opposite ways.
 pub data Lock { is_up: Bool, is_opposed: Bool, total: Int }
@@ -55,7 +62,9 @@ pub data Lock { is_up: Bool, is_opposed: Bool, total: Int }
 // If what it's given has fewer decimals, it's the nearest that has no more.
 pub fn nearest(solutions: Solutions, previous: Angles, decimals: Decimals = 6) -> Angles {
   proved require solutions.is_in_range(), previous.is_in_range()
-  claim is_solution(result, solutions) and none_is_nearer(result, solutions, previous)
+  proved require solutions.fit(decimals), all_fit(previous, decimals)
+  claim is_solution(result, solutions) and none_is_nearer(result, solutions, previous, decimals)
+  claim all_fit(result, decimals)
 
   // No angle goes the long way round, and a joint that holds its pose holds its angles.
   claim is_within_half_a_turn(result, previous)
@@ -69,7 +78,7 @@ pub fn nearest(solutions: Solutions, previous: Angles, decimals: Decimals = 6) -
 
 fn nearest_regular(angles: Angles, previous: Angles) -> Angles {
   proved require angles.is_in_range(), previous.is_in_range()
-  claim none_is_nearer(result, :regular(angles), previous)
+  claim none_is_nearer(result, :regular(angles), previous, 6)
 
   direct = shortest_step(previous, angles)
   over = shortest_step(previous, flipped(angles))
@@ -93,13 +102,15 @@ fn nearest_regular(angles: Angles, previous: Angles) -> Angles {
 // The first and the last angles share the change in their total as equally as the decimals allow.
 fn nearest_locked(lock: Lock, previous: Angles, decimals: Decimals) -> Angles {
   proved require lock.total.abs() <= max_angle, previous.is_in_range()
-  claim none_is_nearer(result, :locked(lock), previous)
+  proved require fits(lock.total, decimals), all_fit(previous, decimals)
+  claim none_is_nearer(result, :locked(lock), previous, decimals)
 
   sign = if lock.is_opposed { -1 } else { 1 }
   gap = short_way(lock.total - (previous.first + sign * previous.last))
   middle = if lock.is_up { quarter_turn } else { -quarter_turn }
 
-  share = gap / (2 * last_place(decimals)) * last_place(decimals)
+  prove fits(gap, decimals) by { cases decimals }
+  share = half_of(gap, decimals)
   step = Angles {
     first: share,
     middle: short_way(middle - previous.middle),
@@ -107,18 +118,37 @@ fn nearest_locked(lock: Lock, previous: Angles, decimals: Decimals) -> Angles {
   }
 
   chosen = after(previous, step)
+  prove all_fit(chosen, decimals) by { cases decimals }
+  prove is_in_lock(chosen, lock)
+  prove is_even_split(lock, previous, chosen, decimals)
   prove every other: Angles {
-    if is_in_lock(other, lock) { distance(chosen, previous) <= distance(other, previous) }
+    if is_in_lock(other, lock) and all_fit(other, decimals) {
+      distance(chosen, previous) <= distance(other, previous)
+    }
   } by {
-    locked_step_is_shortest(lock, previous, chosen, other)
+    locked_step_is_shortest(lock, previous, chosen, other, decimals)
   }
 
   chosen
 }
 
+// Returns half of a change, or the next angle toward zero that has this many decimals.
+fn half_of(change: Int, decimals: Decimals) -> Int {
+  proved require change.abs() <= half_turn, fits(change, decimals)
+  claim fits(result, decimals) by { cases decimals }
+  claim min(change, 0) <= result <= max(change, 0) by { cases decimals }
+  claim (change - 2 * result).abs() <= last_place(decimals) by { cases decimals }
+
+  change / (2 * last_place(decimals)) * last_place(decimals)
+}
+
 // Rounds each angle to the nearest with this many decimals. An exact half goes away from zero.
 pub fn Angles.rounded(self, decimals: Decimals) -> Angles {
   proved require @is_in_range()
+  claim result.is_in_range() and all_fit(result, decimals)
+  claim rounds_to(@first, result.first, decimals)
+    and rounds_to(@middle, result.middle, decimals)
+    and rounds_to(@last, result.last, decimals)
 
   Angles {
     first: round_angle(@first, decimals),
@@ -129,6 +159,7 @@ pub fn Angles.rounded(self, decimals: Decimals) -> Angles {
 
 fn round_angle(angle: Int, decimals: Decimals) -> Int {
   proved require angle.abs() <= max_angle
+  claim result.abs() <= max_angle and rounds_to(angle, result, decimals)
 
   place = last_place(decimals)
   size = (angle.abs() + place / 2) / place * place
@@ -139,14 +170,22 @@ fn round_angle(angle: Int, decimals: Decimals) -> Int {
 // middle angle that's rounded to a right angle would otherwise leave the other two to spin.
 pub fn steadied(rounded: Angles, previous: Angles, is_cyclic: Bool, decimals: Decimals) -> Angles {
   proved require rounded.is_in_range(), previous.is_in_range()
+  proved require all_fit(rounded, decimals), all_fit(previous, decimals)
+  claim all_fit(result, decimals) and is_equivalent(result, rounded, is_cyclic)
+  claim is_shortest_move(previous, result, is_cyclic, decimals)
+  claim if is_shortest_move(previous, rounded, is_cyclic, decimals) { result == rounded }
 
-  best = nearest(equivalents(rounded, is_cyclic), previous, decimals)
-  if is_as_near(rounded, best, previous) { rounded } else { best }
+  solutions = equivalents(rounded, is_cyclic)
+  best = nearest(solutions, previous, decimals)
+  chosen = if is_as_near(rounded, best, previous) { rounded } else { best }
+  proof nearest_is_shortest_move(previous, chosen, solutions, is_cyclic, decimals)
+  chosen
 }
 
 // Returns all the angles that give the same rotation as these.
 fn equivalents(angles: Angles, is_cyclic: Bool) -> Solutions {
   proved require angles.is_in_range()
+  claim is_solution(angles, result) and is_complete(result, is_cyclic) and result.is_in_range()
 
   middle = short_way(angles.middle)
   if middle.abs() != quarter_turn { return :regular(angles) }
@@ -159,6 +198,9 @@ fn equivalents(angles: Angles, is_cyclic: Bool) -> Solutions {
 
 fn is_as_near(angles: Angles, best: Angles, previous: Angles) -> Bool {
   proved require angles.is_in_range(), previous.is_in_range(), is_within_half_a_turn(best, previous)
+  claim result
+    == (is_within_half_a_turn(angles, previous)
+      and distance(angles, previous) <= distance(best, previous))
 
   step = change_between(previous, angles)
   step.first.abs() <= half_turn
@@ -207,7 +249,12 @@ fn short_way(change: Int) -> Int {
 
 fn squared_size(step: Angles) -> Int {
   proved require is_at_most(step, half_turn)
+  claim result == step_size(step)
 
+  // No square can overflow.
+  prove 0 <= step.first * step.first <= half_turn * half_turn
+  prove 0 <= step.middle * step.middle <= half_turn * half_turn
+  prove 0 <= step.last * step.last <= half_turn * half_turn
   step.first * step.first + step.middle * step.middle + step.last * step.last
 }
 
@@ -225,6 +272,20 @@ fn after(start: Angles, step: Angles) -> Angles {
 
 spec fn is_same_angle(a: Int, b: Int) -> Bool { (a - b) % 360_000_000 == 0 }
 
+pub spec fn all_fit(angles: Angles, decimals: Decimals) -> Bool {
+  fits(angles.first, decimals) and fits(angles.middle, decimals) and fits(angles.last, decimals)
+}
+
+// Whether no angle with this many decimals is nearer, and none that's as near is further from zero.
+spec fn rounds_to(angle: Int, rounded: Int, decimals: Decimals) -> Bool {
+  fits(rounded, decimals) and every other: Int {
+    if fits(other, decimals) and other != rounded {
+      (error, other_error) = ((rounded - angle).abs(), (other - angle).abs())
+      error < other_error or (error == other_error and rounded.abs() > other.abs())
+    }
+  }
+}
+
 pub spec fn is_solution(angles: Angles, solutions: Solutions) -> Bool {
   match solutions {
     :regular(given) => is_same(angles, given) or is_twin(angles, given)
@@ -232,9 +293,16 @@ pub spec fn is_solution(angles: Angles, solutions: Solutions) -> Bool {
   }
 }
 
-pub spec fn none_is_nearer(chosen: Angles, solutions: Solutions, previous: Angles) -> Bool {
+pub spec fn none_is_nearer(
+  chosen: Angles,
+  solutions: Solutions,
+  previous: Angles,
+  decimals: Decimals,
+) -> Bool {
   every other: Angles {
-    if is_solution(other, solutions) { distance(chosen, previous) <= distance(other, previous) }
+    if is_solution(other, solutions) and all_fit(other, decimals) {
+      distance(chosen, previous) <= distance(other, previous)
+    }
   }
 }
 
@@ -271,17 +339,24 @@ pub spec fn is_equivalent(a: Angles, b: Angles, is_cyclic: Bool) -> Bool {
 }
 
 // Whether a joint doesn't spin from one frame to the next: no angle changes by more than half a
-// turn, and no equivalent angles would have been nearer.
-pub spec fn is_shortest_move(previous: Angles, now: Angles, is_cyclic: Bool) -> Bool {
+// turn, and no equivalent angles with this many decimals would have been nearer.
+pub spec fn is_shortest_move(
+  previous: Angles,
+  now: Angles,
+  is_cyclic: Bool,
+  decimals: Decimals,
+) -> Bool {
   is_within_half_a_turn(now, previous) and every other: Angles {
-    if is_equivalent(other, now, is_cyclic) { distance(now, previous) <= distance(other, previous) }
+    if is_equivalent(other, now, is_cyclic) and all_fit(other, decimals) {
+      distance(now, previous) <= distance(other, previous)
+    }
   }
 }
 
 // Whether these are all the angles that are equivalent to any one of them.
 pub spec fn is_complete(solutions: Solutions, is_cyclic: Bool) -> Bool {
   match solutions {
-    :regular(given) => given.middle.abs() < 90_000_000
+    :regular(given) => not is_same_angle(2 * given.middle, 180_000_000)
     :locked(lock) => lock.is_opposed == (lock.is_up != is_cyclic)
   }
 }

@@ -1,6 +1,7 @@
 // Gives each joint the rotation order, of those on its list, in which it swings least.
 
 import ./animation { Animation, Node, has_frames, outline }
+import ./decimals { Decimals, has_rounded_lengths, is_rounded }
 import ./orders { JointOrders, OrderList, list_for, orders_for, spelled_out }
 import ./problems { Problem }
 import ./reorder { has_rotation_of, is_smooth, reordered, rotates, written_order }
@@ -40,11 +41,19 @@ pub fn change_orders(
   }
 
   claim if succeeds {
-    lists_orders(result.orders, result.animation.nodes, before, general, own)
+    lists_orders(result.orders, result.animation.nodes, before, general, own, precision.decimals)
   }
 
   claim if succeeds and own.is_empty() and general is [:order(only)] {
-    every node in result.animation.nodes { is_smooth(node, before.frame_count, only) }
+    every node in result.animation.nodes {
+      is_smooth(node, before.frame_count, only, precision.decimals)
+    }
+  }
+
+  claim if succeeds {
+    every i, node in result.animation.nodes {
+      stays_rounded(node, before.nodes[i], precision.decimals)
+    }
   }
 
   // A take is only refused for a joint that can't be written in any order on its list.
@@ -65,10 +74,11 @@ pub fn change_orders(
     }
 
     invariant if own.is_empty() and general is [:order(only)] {
-      every node in changed { is_smooth(node, frame_count, only) }
+      every node in changed { is_smooth(node, frame_count, only, precision.decimals) }
     }
 
-    invariant lists_orders(chosen, changed, before, general, own)
+    invariant every i, node in changed { stays_rounded(node, before.nodes[i], precision.decimals) }
+    invariant lists_orders(chosen, changed, before, general, own, precision.decimals)
 
     orders = orders_for(was, list_for(was, general, own))
     Candidate { node, order } = choose(was, frame_count, orders, precision)
@@ -208,6 +218,13 @@ spec fn is_calmest(
   }
 }
 
+// If a joint's lengths had been rounded, then all of its numbers now are.
+spec fn stays_rounded(node: Node, was: Node, decimals: Decimals) -> Bool {
+  opaque
+
+  not has_rounded_lengths(was, decimals) or is_rounded(node, decimals)
+}
+
 // Whether a joint is written in this order, with its own rotation's angles and without spinning.
 spec fn is_written(
   node: Node,
@@ -219,9 +236,10 @@ spec fn is_written(
   node.name == was.name
     and node.depth == was.depth
     and has_frames([node], frame_count)
-    and is_smooth(node, frame_count, order)
+    and is_smooth(node, frame_count, order, precision.decimals)
     and (not rotates(node) or written_order(node) == order)
     and has_rotation_of(node, was, frame_count, order, precision)
+    and stays_rounded(node, was, precision.decimals)
     and swings_with(was, frame_count, order, precision) == swing_count(node, frame_count)
 }
 
@@ -286,12 +304,13 @@ spec fn describes(
   node: Node,
   orders: [RotationOrder],
   frame_count: Size,
+  decimals: Decimals,
 ) -> Bool {
   opaque
 
   node.name == entry.name
     and rotates(node)
-    and is_smooth(node, frame_count, entry.order)
+    and is_smooth(node, frame_count, entry.order, decimals)
     and entry.is_first == (orders.first() == entry.order)
 }
 
@@ -302,10 +321,11 @@ pub spec fn lists_orders(
   before: Animation,
   general: OrderList,
   own: [JointOrders],
+  decimals: Decimals,
 ) -> Bool {
   joints = rotating_joints(nodes)
   nodes.size <= before.nodes.size and entries.size == joints.size and every i, entry in entries {
     was = before.nodes[joints[i]]
-    describes(entry, nodes[joints[i]], accepted(was, general, own), before.frame_count)
+    describes(entry, nodes[joints[i]], accepted(was, general, own), before.frame_count, decimals)
   }
 }

@@ -1,16 +1,14 @@
 // Rewrites a joint's rotation in another order.
 
 import ./angles {
-  Angles, max_angle, is_shortest_move, is_solution, nearest, nearest_is_shortest_move,
-  none_is_nearer, steadied,
+  Angles, all_fit, is_equivalent, max_angle, is_shortest_move, is_solution, nearest,
+  nearest_is_shortest_move, none_is_nearer, steadied,
 }
 import ./animation { Channel, Node, Number, has_frame, has_frames }
 import ./axes { Axis }
-import ./decimals { Decimals }
+import ./decimals { Decimals, has_decimals, has_rounded_lengths, is_rounded, millionths, number_of }
 import ./problems { Problem }
-import ./rotations {
-  LockMargin, Matrix, Precision, RotationOrder, from_degrees, is_cyclic_order, to_degrees,
-}
+import ./rotations { LockMargin, Matrix, Precision, RotationOrder, from_degrees, is_cyclic_order }
 
 // Returns the joint with its position channels as X, Y and Z, and then, if it rotates at all, three
 // rotation channels in `order`.
@@ -28,10 +26,14 @@ pub fn reordered(
   claim if succeeds { has_frames([result], frame_count) }
 
   // It doesn't spin, and each frame's angles are those of its own rotation.
-  claim if succeeds { is_smooth(result, frame_count, order) }
+  claim if succeeds { is_smooth(result, frame_count, order, precision.decimals) }
   claim if succeeds and rotates(result) { written_order(result) == order }
   claim if succeeds {
     has_rotation_of(result, old node, frame_count, order, precision)
+  }
+
+  claim if succeeds and has_rounded_lengths(old node, precision.decimals) {
+    is_rounded(result, precision.decimals)
   }
 
   rotations = rotation_channels(node, frame_count, order, precision)
@@ -52,8 +54,14 @@ fn rotation_channels(
   claim if succeeds and not rotates(node) { result.is_empty() }
   claim if succeeds and rotates(node) {
     is_rotation(result, frame_count, order)
-      and never_spins(result, frame_count, order)
+      and never_spins(result, frame_count, order, precision.decimals)
       and follows(result, node, frame_count, order, precision)
+  }
+
+  claim if succeeds {
+    every channel in result {
+      every value in channel.values { has_decimals(value, precision.decimals) }
+    }
   }
 
   if not node.has_rotation() { return [] }
@@ -90,11 +98,12 @@ fn angle_track(
 
   claim if succeeds {
     every frame in 1..frame_count {
-      is_shortest_move(result[frame - 1], result[frame], is_cyclic_order(order))
+      is_shortest_move(result[frame - 1], result[frame], is_cyclic_order(order), 6)
         and none_is_nearer(
           result[frame],
           rotation_at(node, frame).solutions(order, margin),
           result[frame - 1],
+          6,
         )
     }
   }
@@ -106,7 +115,7 @@ fn angle_track(
     previous = track.last() else starting_angles(node, order)
     solutions = rotation_at(node, frame).solutions(order, margin)
     angles = nearest(solutions, previous)
-    proof nearest_is_shortest_move(previous, angles, solutions, is_cyclic_order(order))
+    proof nearest_is_shortest_move(previous, angles, solutions, is_cyclic_order(order), 6)
     if not angles.is_in_range() { fail angle_too_large(node, frame) }
     track.push(angles)
   }
@@ -122,9 +131,27 @@ fn rounded_track(
   decimals: Decimals,
 ) -> List<Angles> {
   proved require every angles in full { angles.is_in_range() }
+  claim if succeeds {
+    result.size == full.size
+      and every angles in result { angles.is_in_range() and all_fit(angles, decimals) }
+  }
+
+  claim if succeeds {
+    every frame in 1..full.size {
+      is_shortest_move(result[frame - 1], result[frame], is_cyclic_order(order), decimals)
+    }
+  }
+
+  claim if succeeds {
+    every frame, angles in result {
+      is_rounded_from(angles, full[frame], result.get(frame - 1), order, decimals)
+    }
+  }
 
   var track = List<Angles>()
   for frame, exact in full {
+    invariant track.size == frame
+
     var angles = exact.rounded(decimals)
     if track.last() is some(previous) {
       angles = steadied(angles, previous, order.is_cyclic(), decimals)
@@ -186,23 +213,8 @@ fn channel_of(axis: Axis, angles: [Int]) -> Channel {
   Channel { motion: :rotation, axis, values: angles.map(angle => number_of(angle)) }
 }
 
-fn number_of(angle: Int) -> Number {
-  require angle.abs() <= max_angle
-  claim millionths(result) == angle
-
-  degrees = to_degrees(angle)
-  prove identical(degrees, F64(angle) / 1e6)
-  prove (degrees * 1e6).round().to_int() == angle
-  degrees
-}
-
-// The terms of the claims. They share `rotation_at` and `Matrix.solutions` with the code above.
-
-// The whole number of millionths of a degree that an angle is, if it is one.
-spec fn millionths(degrees: F64) -> Int? {
-  count = try (degrees * 1e6).round().to_int()
-  if F64(count) / 1e6 == degrees { count } else { none }
-}
+// The terms of the claims. They share `rotation_at` and `Matrix.solutions` with the code above, and
+// `angle_track` and `Angles.rounded`, which have their own claims.
 
 // What three channels hold in a frame.
 spec fn angles_in(channels: [Channel], frame: Int) -> Angles? {
@@ -226,12 +238,37 @@ spec fn is_rotation(channels: [Channel], frame_count: Int, order: RotationOrder)
     }
 }
 
-spec fn never_spins(channels: [Channel], frame_count: Int, order: RotationOrder) -> Bool {
+spec fn never_spins(
+  channels: [Channel],
+  frame_count: Int,
+  order: RotationOrder,
+  decimals: Decimals,
+) -> Bool {
   every frame in 1..frame_count {
     angles_in(channels, frame - 1) is some(previous)
       and angles_in(channels, frame) is some(now)
-      and is_shortest_move(previous, now, is_cyclic_order(order))
+      and is_shortest_move(previous, now, is_cyclic_order(order), decimals)
   }
+}
+
+// Whether these are the exact angles once they're rounded. If those would spin, they may be others
+// that give the same rotation.
+spec fn is_rounded_from(
+  angles: Angles,
+  exact: Angles,
+  previous: Angles?,
+  order: RotationOrder,
+  decimals: Decimals,
+) -> Bool {
+  opaque
+
+  if not exact.is_in_range() { return false }
+
+  rounded = exact.rounded(decimals)
+  angles == rounded
+    or (previous is some(was)
+      and not is_shortest_move(was, rounded, is_cyclic_order(order), decimals)
+      and is_equivalent(angles, rounded, is_cyclic_order(order)))
 }
 
 spec fn follows(
@@ -241,10 +278,18 @@ spec fn follows(
   order: RotationOrder,
   precision: Precision,
 ) -> Bool {
-  has_frames([node], frame_count) and every frame in 0..frame_count {
-    angles_in(channels, frame) is some(angles)
-      and is_solution(angles, rotation_at(node, frame).solutions(order, precision.margin))
-  }
+  has_frames([node], frame_count)
+    and angle_track(node, frame_count, order, precision.margin) returns full
+    and full.size == frame_count
+    and every frame, exact in full {
+      is_solution(exact, rotation_at(node, frame).solutions(order, precision.margin))
+        and angles_in(channels, frame) is some(angles)
+        and if precision.decimals == 6 {
+          angles == exact
+        } else {
+          is_rounded_from(angles, exact, angles_in(channels, frame - 1), order, precision.decimals)
+        }
+    }
 }
 
 spec fn last_three(channels: [Channel]) -> [Channel] { channels[max(channels.size - 3, 0)..] }
@@ -256,12 +301,17 @@ pub spec fn written_order(node: Node) -> RotationOrder? {
 }
 
 // If a node rotates, that's by just its last three channels, which are in `order` and never spin.
-pub spec fn is_smooth(node: Node, frame_count: Int, order: RotationOrder) -> Bool {
+pub spec fn is_smooth(
+  node: Node,
+  frame_count: Int,
+  order: RotationOrder,
+  decimals: Decimals,
+) -> Bool {
   if not rotates(node) { return true }
 
   (every i in 0..node.channels.size - 3 { node.channels[i].motion is :position })
     and is_rotation(last_three(node.channels), frame_count, order)
-    and never_spins(last_three(node.channels), frame_count, order)
+    and never_spins(last_three(node.channels), frame_count, order, decimals)
 }
 
 pub spec fn has_rotation_of(

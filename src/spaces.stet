@@ -2,7 +2,7 @@
 
 import ./animation { Animation, Channel, Node, Number, has_frames, outline }
 import ./axes { Axis, Tilt }
-import ./decimals { Decimals, round_length }
+import ./decimals { Decimals, has_decimals, has_rounded_lengths, round_length }
 import ./problems { Problem }
 
 // A unit of length. Lengths are written with `places` decimals, which is about a nanometre.
@@ -34,6 +34,10 @@ pub fn change_space(
     has_frames(result.nodes, result.frame_count)
   }
 
+  claim if succeeds and decimals is some(most) {
+    every node in result.nodes { has_rounded_lengths(node, most) }
+  }
+
   change = Change {
     tilt: Tilt { old_up: source.up, new_up: target.up },
     scale: F64(source.unit.micrometres) / F64(target.unit.micrometres),
@@ -53,6 +57,8 @@ fn Change.node(self, node: Node) -> Node {
     every i, channel in result.channels { channel.values.size == node.channels[i].values.size }
   }
 
+  claim if succeeds and @decimals is some(most) { has_rounded_lengths(result, most) }
+
   [x, y, z] = @tilt.apply(node.offset_vector())
   Node {
     name: node.name,
@@ -64,6 +70,9 @@ fn Change.node(self, node: Node) -> Node {
 
 fn Change.channel(self, channel: Channel, node: Node) -> Channel {
   claim if succeeds { result.values.size == channel.values.size }
+  claim if succeeds and result.motion is :position and @decimals is some(most) {
+    every value in result.values { has_decimals(value, most) }
+  }
 
   direction = @tilt.direction_of(channel.axis)
   values = List.filled_by(channel.values.size, index => {
@@ -76,6 +85,8 @@ fn Change.channel(self, channel: Channel, node: Node) -> Channel {
 
 // `node` and `frame` are only for the message.
 fn Change.length(self, value: F64, node: Node, frame: Int?) -> Number {
+  claim if succeeds and @decimals is some(most) { has_decimals(result, most) }
+
   full = (value * @scale).round_to(@unit.places)
   length = if @decimals is some(decimals) { round_length(full, decimals) } else { Number.of(full) }
   length else fail Problem {

@@ -2,6 +2,12 @@
 
 part of angles
 
+proof fn smaller_has_smaller_square(a: Int, b: Int) {
+  require a.abs() <= b.abs()
+
+  claim square(a) <= square(b)
+}
+
 // A change of at most half a turn is the smallest that reaches its angle.
 proof fn short_way_is_shortest(short: Int, change: Int) {
   require short.abs() <= 180_000_000, is_same_angle(change, short)
@@ -35,8 +41,9 @@ spec fn step_size(step: Angles) -> Int {
 }
 
 // Two changes that have to add up to a gap are smallest when they're as equal as can be.
-proof fn even_split_is_shortest(a: Int, b: Int, x: Int, y: Int) {
-  require (a - b).abs() <= 1, (a + b).abs() <= 180_000_000, is_same_angle(x + y, a + b)
+proof fn even_split_is_shortest(a: Int, b: Int, x: Int, y: Int, decimals: Decimals) {
+  require (a - b).abs() <= last_place(decimals), (a + b).abs() <= 180_000_000
+  require is_same_angle(x + y, a + b), fits(x - a, decimals)
 
   claim square(a) + square(b) <= square(x) + square(y)
 
@@ -45,32 +52,41 @@ proof fn even_split_is_shortest(a: Int, b: Int, x: Int, y: Int) {
   // The sum's part is no larger for a and b.
   prove 2 * (square(x) + square(y)) == square(x + y) + square(x - y)
 
-  // The difference's part is too small to matter.
-  prove square(a - b) <= 1
+  // Nor is the difference's, since it can only change by twice the last place.
+  prove (a - b).abs() <= (x - y).abs() by { cases decimals }
+  smaller_has_smaller_square(a - b, x - y)
 }
 
-proof fn locked_step_is_shortest(lock: Lock, previous: Angles, chosen: Angles, other: Angles) {
+proof fn locked_step_is_shortest(
+  lock: Lock,
+  previous: Angles,
+  chosen: Angles,
+  other: Angles,
+  decimals: Decimals,
+) {
   require is_in_lock(chosen, lock), is_within_half_a_turn(chosen, previous)
-  require is_even_split(lock, previous, chosen)
+  require is_even_split(lock, previous, chosen, decimals), all_fit(chosen, decimals)
 
-  claim if is_in_lock(other, lock) { distance(chosen, previous) <= distance(other, previous) }
+  claim if is_in_lock(other, lock) and all_fit(other, decimals) {
+    distance(chosen, previous) <= distance(other, previous)
+  }
 
-  if is_in_lock(other, lock) {
+  if is_in_lock(other, lock) and all_fit(other, decimals) {
     short_way_is_shortest(chosen.middle - previous.middle, other.middle - previous.middle)
     (a, x) = (chosen.first - previous.first, other.first - previous.first)
     (b, y) = (chosen.last - previous.last, other.last - previous.last)
     if lock.is_opposed {
-      even_split_is_shortest(a, -b, x, -y)
+      even_split_is_shortest(a, -b, x, -y, decimals)
     } else {
-      even_split_is_shortest(a, b, x, y)
+      even_split_is_shortest(a, b, x, y, decimals)
     }
   }
 }
 
-spec fn is_even_split(lock: Lock, previous: Angles, chosen: Angles) -> Bool {
+spec fn is_even_split(lock: Lock, previous: Angles, chosen: Angles, decimals: Decimals) -> Bool {
   a = chosen.first - previous.first
   b = if lock.is_opposed { previous.last - chosen.last } else { chosen.last - previous.last }
-  (a - b).abs() <= 1 and (a + b).abs() <= 180_000_000
+  (a - b).abs() <= last_place(decimals) and (a + b).abs() <= 180_000_000
 }
 
 // The nearest of a rotation's solutions is also the nearest of its own equivalents.
@@ -79,11 +95,12 @@ pub proof fn nearest_is_shortest_move(
   now: Angles,
   solutions: Solutions,
   is_cyclic: Bool,
+  decimals: Decimals,
 ) {
   require is_complete(solutions, is_cyclic), is_solution(now, solutions)
-  require none_is_nearer(now, solutions, previous), is_within_half_a_turn(now, previous)
+  require none_is_nearer(now, solutions, previous, decimals), is_within_half_a_turn(now, previous)
 
-  claim is_shortest_move(previous, now, is_cyclic)
+  claim is_shortest_move(previous, now, is_cyclic, decimals)
 
   prove every other: Angles {
     if is_equivalent(other, now, is_cyclic) { is_solution(other, solutions) }
