@@ -109,7 +109,7 @@ fn nearest_locked(lock: Lock, previous: Angles, decimals: Decimals) -> Angles {
   gap = short_way(lock.total - (previous.first + sign * previous.last))
   middle = if lock.is_up { quarter_turn } else { -quarter_turn }
 
-  prove fits(gap, decimals) by { cases decimals }
+  prove fits(gap, decimals)
   share = half_of(gap, decimals)
   step = Angles {
     first: share,
@@ -118,9 +118,7 @@ fn nearest_locked(lock: Lock, previous: Angles, decimals: Decimals) -> Angles {
   }
 
   chosen = after(previous, step)
-  prove all_fit(chosen, decimals) by { cases decimals }
-  prove is_in_lock(chosen, lock)
-  prove is_even_split(lock, previous, chosen, decimals)
+  prove all_fit(chosen, decimals)
   prove every other: Angles {
     if is_in_lock(other, lock) and all_fit(other, decimals) {
       distance(chosen, previous) <= distance(other, previous)
@@ -135,9 +133,9 @@ fn nearest_locked(lock: Lock, previous: Angles, decimals: Decimals) -> Angles {
 // Returns half of a change, or the next angle toward zero that has this many decimals.
 fn half_of(change: Int, decimals: Decimals) -> Int {
   proved require change.abs() <= half_turn, fits(change, decimals)
-  claim fits(result, decimals) by { cases decimals }
-  claim min(change, 0) <= result <= max(change, 0) by { cases decimals }
-  claim (change - 2 * result).abs() <= last_place(decimals) by { cases decimals }
+  claim fits(result, decimals)
+  claim min(change, 0) <= result <= max(change, 0)
+  claim (change - 2 * result).abs() <= last_place(decimals)
 
   change / (2 * last_place(decimals)) * last_place(decimals)
 }

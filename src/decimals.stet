@@ -15,7 +15,7 @@ pub fn round_length(length: F64, decimals: Decimals) -> Number? {
   digits = try Digits.from_float(try Number.of(length), :down)
   rounded = try digits.round(decimals, :half_up)
   count = try Millionths.of(rounded.units / 10)
-  prove fits(count, decimals) by { cases decimals }
+  prove fits(count, decimals)
   number_of(count)
 }
 
