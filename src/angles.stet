@@ -60,7 +60,7 @@ pub data Lock { is_up: Bool, is_opposed: Bool, total: Int }
 
 // Returns the solution that's nearest `previous`, by the sum of the squares of the three changes.
 // If what it's given has fewer decimals, it's the nearest that has no more.
-pub fn nearest(solutions: Solutions, previous: Angles, decimals: Decimals = 6) -> Angles {
+pub inline fn nearest(solutions: Solutions, previous: Angles, decimals: Decimals = 6) -> Angles {
   proved require solutions.is_in_range(), previous.is_in_range()
   proved require solutions.fit(decimals), all_fit(previous, decimals)
   claim is_solution(result, solutions) and none_is_nearer(result, solutions, previous, decimals)
@@ -76,7 +76,7 @@ pub fn nearest(solutions: Solutions, previous: Angles, decimals: Decimals = 6) -
   }
 }
 
-fn nearest_regular(angles: Angles, previous: Angles) -> Angles {
+inline fn nearest_regular(angles: Angles, previous: Angles) -> Angles {
   proved require angles.is_in_range(), previous.is_in_range()
   claim none_is_nearer(result, :regular(angles), previous, 6)
 

@@ -1,6 +1,7 @@
 // Rounds numbers to the decimals that a client asks for.
 
 import ./animation { Node, Number }
+import ./writer { decimal }
 
 pub type Decimals = Int where 0 <= it <= 6
 
@@ -12,7 +13,8 @@ type Digits = Decimal(7)
 pub fn round_length(length: F64, decimals: Decimals) -> Number? {
   claim if result is some(number) { has_decimals(number, decimals) }
 
-  digits = try Digits.from_float(try Number.of(length), :down)
+  written = decimal(try Number.of(length))
+  digits = try Digits.read(written.first_bytes(written.find_or_end('.') + 1 + Digits.places))
   rounded = try digits.round(decimals, :half_up)
   count = try Millionths.of(rounded.units / 10)
   prove fits(count, decimals)

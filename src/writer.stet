@@ -77,7 +77,7 @@ fn write_row(edit out: List<u8>, nodes: [Node], frame: Int) {
 }
 
 // Some BVH readers can't read an exponent.
-fn decimal(number: Number) -> Text { number.without_exponent() }
+pub fn decimal(number: Number) -> Text { number.without_exponent() }
 
 // The terms of the claims. They share `decimal` with the code above.
 
