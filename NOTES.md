@@ -1,8 +1,8 @@
 # Notes
 ## Open questions
 - Is it right to refuse a take when the decimals that you asked for would move a joint more than
-  0.1 mm? The ticket doesn't mention rule 3, so it stands. For a person, that rules out two decimals
-  or fewer, and three in metres or feet. Delivering those would need a wider tolerance.
+  0.1 mm? The ticket doesn't mention rule 3, so it stands. A person usually needs four decimals, or
+  five in metres or feet. Delivering fewer would need a wider tolerance.
 
 ## Rules that must always hold
 1. A converted take has as many frames as the original.
@@ -65,7 +65,7 @@ Fewer decimals
   exits with 2 unless each `--decimals` has one such digit after it, and the last one wins.
 - It covers every offset, position and angle, and an End Site that a removal adds, but not the frame
   time. Each is the number that would be written without it, rounded from those digits to the
-  nearest, with an exact half going away from zero. The next four lines are the only exceptions.
+  nearest, with an exact half going away from zero. The next four points are the only exceptions.
 - Rule 3: drift is measured on the rounded take, which is refused if it's beyond the tolerance. A
   take with no frames has no drift, however much its offsets are rounded.
 - Rule 4: if other angles with N decimals give the same pose as the rounded ones, and are nearer the
