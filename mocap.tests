@@ -1,4 +1,3 @@
-import arrays
 import ./src/axes { Axis }
 import ./src/orders { OrderEntry }
 import ./src/rotations { RotationOrder }
@@ -596,8 +595,8 @@ test "away from gimbal lock, each number is the unrounded take's, rounded" (
   up: Axis,
   decimals: Decimals,
 ) {
-  [a, b, c] = arrays.map(angles, it => F64(it) / 2000.0)
-  [x, y, z] = arrays.map(lengths, it => F64(it) / 4000.0)
+  [a, b, c] = angles.map(it => F64(it) / 2000.0) else panic("there are three")
+  [x, y, z] = lengths.map(it => F64(it) / 4000.0) else panic("there are three")
   toe = "JOINT Toe \{ OFFSET {x} {y} {z} CHANNELS 1 Xposition }"
   text = hips("{a} {b} {c} {y / 2.0}; {c} {a} {b} {z / 2.0}", toe)
 
