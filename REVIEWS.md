@@ -1,0 +1,77 @@
+# Reviews
+## 2027-01-07, after "Let me ask for fewer decimals" (307294e)
+One small bug, and four things for the owner to decide. I saw no joint delivered out of place in a
+take with frames, no crash and no slow case.
+
+Below, "the root" is this take, with the rows that are given, and `Frames:` set to match. The
+commands are the small caller's arguments.
+```
+HIERARCHY
+ROOT Hips
+{
+  OFFSET 0 0 0
+  CHANNELS 3 Zrotation Xrotation Yrotation
+  End Site
+  {
+    OFFSET 10 0 0
+  }
+}
+MOTION
+Frames: 1
+Frame Time: 0.008333
+0 0 0
+```
+
+### Bug: a joint that would move exactly 0.1 mm is sometimes refused
+- **Input:** the root, with Hips at `OFFSET 0 90.01 0`, and `cm y cm y keep --decimals 1`. It's the
+  same with `cm y m y keep --decimals 3`.
+- **Right answer:** the take, with Hips at `0 90 0` (or `0 0.9 0` in metres). It moves exactly
+  0.1 mm, which is within the tolerance, and README.md refuses a take only "if rounding would move a
+  joint further". With `50.01` in place of `90.01`, it is delivered, with a drift of 0.100000 mm.
+- **What it did:** exit 1, and `frame 1: Hips would move 0.100 mm, which is over 0.1`.
+
+It's minor: the take's largest drift has to be just 0.1 mm, and one more decimal gets it delivered.
+
+### For the owner to decide
+Each follows NOTES.md, so I don't count it as a bug.
+1. **Should a take with no frames be held to the tolerance?** samples/leg.bvh with `Frames: 0` and
+   no rows, and `cm y m y keep --decimals 0`, is delivered with the knee and its End Site both at
+   `0 0 0`. The leg has no length left, and the drift is given as 0. A client who's sent a bare
+   skeleton gets no warning.
+2. **Should a take that already has N decimals be refused at N?** In gimbal lock it can be. The root
+   with its End Site at `100 0 0` and the rows `0 90 0` and `0.01 90 0`, with
+   `cm y cm y keep --decimals 2`, is refused for 0.175 mm. Without the setting, the second row is
+   `0.005 90 0.005`, and both halves round up. The source's own row has no drift, and is as near the
+   previous frame's as two decimals allow.
+3. **Should the calmest order win even if it gets the take refused?** The root with the rows
+   `0 89 0` and `40 89 -40` is delivered with no drift by `cm y cm y keep --decimals 0`. With
+   `keep,any`, it's refused for 0.624 mm. So a longer list can lose a take, and the message doesn't
+   say why.
+4. **May rounding change angles far from gimbal lock?** The root with the rows `0 89.996 0`,
+   `60 89.996 -60`, `120 89.996 -120` and `120 45 -120` keeps those rows with `cm y cm y keep`. With
+   `--decimals 2`, the last is `-60 135 60`. The pose is right and rule 4 asks for it, but the
+   ticket asks for today's number, rounded, and nothing says that the curves differ.
+
+NOTES.md's open question stands too: samples/leg.bvh in `xyz` is refused with 0 or 1 decimals.
+
+README.md's "Limits", which the owner has settled, are as it says. The one that delivers a wrong
+number without warning is the cut-off file: samples/leg.bvh, cut before its last digit, gives -4
+for -45.
+
+### What I tried
+- 10,000 random takes against a player of my own, each with and without `--decimals`. They mixed
+  units, up axes, orders, channels, roots and removals, with many angles at or near right angles. I
+  compared places, twist, rounded digits, swings, chosen orders and refusals. Converting a result
+  again changed nothing.
+- Odd numbers and frame times, numbers at a billion, names in several encodings or like keywords,
+  odd line endings, a take twice over, and good and bad values of `--decimals`.
+- From C++: 400,000 damaged takes on eight threads, decimals out of range, and another rounding
+  mode.
+- Ten minutes of 61 joints, calm and wild, with `any` and `--decimals` (4 to 13 s, up to about
+  600 MB), a chain of 200,000 joints (1 s), and three million malformed rows (3.5 s, 770 MB).
+
+### What's called proved
+README.md called it proved that a joint's rounded angles are those that it would have had without
+the setting. The claims only start from the angles after the change of unit and up axis. In a
+scratch copy I had that step round the source's angles too, and every claim was still proved.
+README.md now says that this part is only tested.
