@@ -75,3 +75,63 @@ README.md called it proved that a joint's rounded angles are those that it would
 the setting. The claims only start from the angles after the change of unit and up axis. In a
 scratch copy I had that step round the source's angles too, and every claim was still proved.
 README.md now says that this part is only tested.
+
+## 2027-01-07, a second look at the same code (4a0872f)
+One more small bug, and three more things for the owner to decide. I looked where the review above
+didn't, and its findings still stand, since no code has changed. "The root" is as above.
+
+### Bug: with fewer decimals, a joint can be delivered out of place for one kind of player
+Some programs add a position channel to the joint's offset, and others put it in the offset's place.
+cpp/reference.hpp says so, and `expect_same_poses` in cpp/motion_tests.cpp holds both to 0.1 mm.
+- **Input:** the root, with Hips at `OFFSET 0 90.04 0`, `CHANNELS 3 Xposition Yposition Zposition`
+  and the row `0 90.06 0`, and `cm y cm y keep --decimals 1`.
+- **Right answer:** a refusal, by rule 3. In the second kind of player Hips moves 0.4 mm, as
+  cpp/reference.hpp confirms. With `OFFSET 0 0 0`, which is the same take to that player, it is
+  refused for 0.400 mm.
+- **What it did:** exit 0, with `OFFSET 0 90 0`, the row `0 90.1 0` and a drift of 0.000000 mm.
+
+It's rare. I made 200 bodies of 22 joints, each with six channels and with positions that aren't its
+offset. In inches with three decimals, 96 were delivered, and one of those moved too far.
+
+The opposite is common, though safe. Of 200 such bodies whose bones' positions repeat their offsets,
+188 were refused, and 187 of those were within 0.1 mm in the second kind of player.
+
+Neither README.md nor NOTES.md says which kind the tolerance is for. If the owner only means the
+first, this is a rule that's missing from them.
+
+### For the owner to decide
+Each follows NOTES.md, so I don't count it as a bug.
+1. **Should a slow flip count as a swing?** Give the root 81 rows, from `2 0 80` to `2 0 100` in
+   steps of 0.25, which is a turn of 30 degrees a second at 120 frames a second. With
+   `cm y cm y xyz,zxy`, it gets XYZ, and two of its curves run through 157 degrees in a turn of 20.
+   No step is over 10 degrees, so nothing is listed, and the calm ZXY is passed over. With only
+   every fourth row, it gets ZXY. So the higher the frame rate, the more flips go unreported.
+2. **Should a removal leave a bone with no length, without a warning?** It still can, in two ways.
+   - The first child is a helper at `OFFSET 0 0 0`, with only rotations. A hand has such a Base,
+     with Index below it at `8 0 0`, and then Thumb at `2 0 2`. With all three removed, the hand's
+     End Site is at `0 0 0`.
+   - The offset is nearly zero. In samples/leg.bvh, give the knee `OFFSET 0 0.000001 0` and a
+     `Yposition` of -40 in place of its rotation, and remove it. The End Site is at `0 0.000001 0`.
+     With an offset of exactly zero, it's at `0 -40 0`.
+3. **Should one long prop cost every joint its margin?** Give the root the rows `0 0 89.9999` and
+   `0.0001 0 90`. With `cm y cm y xyz`, both are `0 90 0`. Add a second ZXY root that holds
+   `0 0 89.99981`, with its End Site at `3100 0 0`, and Hips swings by 90 degrees. The swing is
+   listed, but nothing points to the prop. It takes a bone of about 30 metres.
+
+### What I tried, with nothing else found
+- The ticket's "as it is today, and no slower". Without the setting, 5,000 random takes gave the
+  same text, messages and exit codes as the code before the ticket (56741ac). A take of 20,000
+  frames took the same time, within the noise.
+- 8,000 random trees, each in a random layout, with a bad word in the header (checking its line and
+  column), and with removals against a model of my own. Those with frames were also tried with a
+  header line lost, doubled, swapped or joined to the next.
+- Every byte at the start, middle and end of a name, terminal codes in labels, counts that overflow,
+  and lengths between all units against exact fractions.
+- From C++: failing each allocation of a call in turn (`std::bad_alloc`, and no leak), 300,000 calls
+  and 2,000 threads without growth, floating-point traps, a 32 KB stack, text beside unreadable
+  pages, and enums out of range. README.md's examples compile as C++17, 20 and 23, and run in a
+  shared library.
+- Lines and columns past 2^32 in a 4.3 GB text, a name and a number of 100 MB each (2 s at most),
+  and 20,000 joints with a list of orders for each (3 s).
+
+The issue left out the check of what README.md calls proved, so I didn't do it again.
