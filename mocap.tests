@@ -2,6 +2,7 @@ import ./src/axes { Axis }
 import ./src/orders { OrderEntry }
 import ./src/rotations { RotationOrder }
 import ./src/samples { Plan, Value, hips, leg, rounded_text }
+import ./src/spaces { Unit }
 
 const to_z_up_metres = Options {
   source: Space { unit: :centimetres, up: :y },
@@ -527,11 +528,10 @@ test rounded_motion {
   "10.02 -19.98 100", 0                     => "Frame Time: 0.008333; 10 -20 100"
 }
 
-test "a take with no frames is rounded, and has no drift" {
+test "a take with no frames is rounded, unless that moves its rest pose too far" {
   text = hips("", "End Site \{ OFFSET 10.123456 0 -0.00001 }")
   expect offsets_of(convert(text, to_decimals(4))) == "0 0 0; 10.1235 0 0"
-  expect offsets_of(convert(text, to_decimals(0))) == "0 0 0; 10 0 0"
-  expect convert(text, to_decimals(0)).drift_mm == 0.0
+  expect verdict(text, to_decimals(0)) == "End Site would move 1.235 mm, which is over 0.1"
 }
 
 test "the drift includes the rounding, and too few decimals get a take refused" {
@@ -621,4 +621,30 @@ test "any skeleton is delivered with no more decimals, or is refused for its dri
 
     expect numbers_of(converted).all(number => number == rounded_text(number, decimals))
   }
+}
+
+// Returns the offsets, the rows and the drift of a take that's delivered, or else why it's beyond
+// the tolerance.
+fn verdict(text: Str, options: Options) -> Text {
+  converted = convert(text, options) catch refusal {
+    [problem] = refusal.problems else panic("drift is reported alone")
+    expect problem.cause is :beyond_tolerance and problem.place is none
+    return if problem.frame is some(n) { "frame {n}: {problem.message}" } else { problem.message }
+  }
+
+  "{offsets_of(converted)} ({rows_of(converted)}) {converted.drift_mm.to_fixed(6)} mm"
+}
+
+fn bare_leg(unit: Unit, decimals: Decimals, removed: [Str]) -> Text {
+  text = "{leg.cut_text("Frames:").0}Frames: 0\nFrame Time: 0.04\n"
+  remove_joints = removed.map(name => concat([name]))
+  verdict(text, Options { ..to_decimals(decimals, Space { unit, up: :y }), remove_joints })
+}
+
+test bare_leg {
+  :metres, 0, []            => "Hips would move 100.000 mm, which is over 0.1"
+  :metres, 2, []            => "Left Knee would move 7.071 mm, which is over 0.1"
+  :metres, 2, ["Left Knee"] => "End Site would move 7.071 mm, which is over 0.1"
+  :metres, 3, []            => "0 0.9 0; 0.015 -0.4 0.005; 0 -0.45 0 () 0.000000 mm"
+  :inches, 3, []            => "0 35.433 0; 0.591 -15.748 0.197; 0 -17.717 0 () 0.017557 mm"
 }

@@ -168,6 +168,12 @@ expect_row '0.984 -10 20 30' cm y in z keep --remove 'Left Knee' --decimals 3
 expect_run samples/leg.bvh 1 'frame 1: Left Knee would move 7.071 mm, which is over 0.1' \
   cm y cm y keep --decimals 0
 
+# A take with no frames is measured in its rest pose, so its refusal names no frame.
+sed 's/^Frames: 2/Frames: 0/; /^Frame Time/q' samples/leg.bvh > $out/bare.bvh
+expect_run $out/bare.bvh 1 'Hips would move 100.000 mm, which is over 0.1' \
+  cm y m y keep --decimals 0
+expect_run $out/bare.bvh 0 'frames: 0, largest drift: 0.017557 mm' cm y in y keep --decimals 3
+
 expect_run samples/leg.bvh 2 "--decimals needs a number from 0 to 6" cm y cm y keep --decimals
 expect_run samples/leg.bvh 2 "didn't expect \"7\"" cm y cm y keep --decimals 7 --decimals 4
 for word in 7 -1 2.5 04 four +4 / '' --remove-end-sites; do
