@@ -147,8 +147,8 @@ fn deliver(take original: Animation, options: Options) -> Delivery {
     every entry in outline(result.animation.nodes) { entry.0 is not none }
   }
 
-  // In every frame, each remaining joint is within 0.1 mm of where it was before anything was
-  // removed.
+  // In every frame, or at rest if there are none, each remaining joint is within 0.1 mm of where it
+  // was before anything was removed.
   claim if succeeds { result.drift_mm <= 0.1 }
   claim if succeeds {
     was = joint_lineages(before.nodes, options.remove_joints)

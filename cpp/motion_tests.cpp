@@ -93,7 +93,7 @@ static void expect_same_poses(const Take &before, const Take &after, const mocap
   Quaternion turn = tilt(options.source.up, options.target.up);
   double old_mm = millimetres_in.at(options.source.unit);
   double new_mm = millimetres_in.at(options.target.unit);
-  for (std::size_t frame = 0; frame < before.rows.size(); frame++) {
+  for (std::size_t frame = 0; frame < before.pose_count(); frame++) {
     for (bool adds_positions : {true, false}) {
       auto was = before.poses(frame, adds_positions), now = after.poses(frame, adds_positions);
       for (auto [i, j] : pairs) {
@@ -357,7 +357,7 @@ static std::string rounded_by_hand(const std::string &bvh, std::size_t decimals)
 static double drift_between(const Take &before, const Take &after, const mocap::Options &options) {
   double old_mm = millimetres_in.at(options.source.unit);
   double new_mm = millimetres_in.at(options.target.unit), largest = 0;
-  for (std::size_t frame = 0; frame < before.rows.size(); frame++) {
+  for (std::size_t frame = 0; frame < before.pose_count(); frame++) {
     auto was = before.poses(frame, true), now = after.poses(frame, true);
     for (std::size_t i = 0; i < was.size(); i++) {
       reference::Vector gap = was[i].position;
@@ -368,8 +368,9 @@ static double drift_between(const Take &before, const Take &after, const mocap::
   return largest;
 }
 
-static void a_take_is_rounded_unless_that_moves_a_joint_too_far() {
-  std::string text = performance(Unit::centimetres, 300);
+// Returns how many of the 42 pairs of a unit and a number of decimals are delivered.
+static int a_take_is_rounded_unless_that_moves_a_joint_too_far(int frame_count) {
+  std::string text = performance(Unit::centimetres, frame_count);
   int delivered = 0;
   for (const auto &[unit, mm] : millimetres_in) {
     mocap::Options options{client.source, {unit, Axis::y}, RotationOrder::xyz};
@@ -391,9 +392,7 @@ static void a_take_is_rounded_unless_that_moves_a_joint_too_far() {
       }
     }
   }
-
-  // Limbs of twelve joints need four decimals, or five in metres or feet.
-  EXPECT(delivered == 16);
+  return delivered;
 }
 
 // The joint has no bone, so nothing drifts. It keeps coming within a last decimal of gimbal lock.
@@ -464,7 +463,11 @@ int main() {
   every_convention_keeps_the_performance();
   a_distant_joint_stays_in_place_near_gimbal_lock();
   each_joint_gets_its_calmest_order();
-  a_take_is_rounded_unless_that_moves_a_joint_too_far();
+
+  // Limbs of twelve joints need four decimals, or five in metres or feet. At rest, fewer will do.
+  EXPECT(a_take_is_rounded_unless_that_moves_a_joint_too_far(300) == 16);
+  EXPECT(a_take_is_rounded_unless_that_moves_a_joint_too_far(0) == 20);
+
   rounding_into_gimbal_lock_keeps_the_pose_and_does_not_spin();
   ten_minutes_at_120_frames_a_second(RotationOrder::xyz);
   ten_minutes_at_120_frames_a_second({mocap::keep, mocap::any});

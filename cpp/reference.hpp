@@ -85,6 +85,9 @@ struct Take {
     }
   }
 
+  // A take with no frames has one pose, its rest pose, which its offsets alone give.
+  std::size_t pose_count() const { return rows.empty() ? 1 : rows.size(); }
+
   // Returns each node's place in the scene. Some programs add a position channel to the joint's
   // offset, and others put it in the offset's place.
   std::vector<Pose> poses(std::size_t frame, bool adds_positions) const {
@@ -95,6 +98,7 @@ struct Take {
       Quaternion local{1, 0, 0, 0};
       Vector shift = node.offset;
       for (const std::string &channel : node.channels) {
+        if (rows.empty()) break;
         double value = rows.at(frame).at(column++), &along = shift[channel[0] - 'X'];
         if (channel[1] == 'r') local = local * about(channel[0], value);
         if (channel[1] == 'p') along = adds_positions ? along + value : value;

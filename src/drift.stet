@@ -21,7 +21,7 @@ pub fn measure_drift(before: Animation, source: Space, after: Animation, target:
   proved require is_tree(before.nodes), has_frames(before.nodes, before.frame_count)
   proved require is_tree(after.nodes), has_frames(after.nodes, after.frame_count)
 
-  // The result is the largest drift of any node in any frame.
+  // The result is the largest drift of any node in any pose.
   claim if succeeds {
     result <= 0.1 and is_largest_drift(result, before, source, after, target)
   }
@@ -41,6 +41,8 @@ pub fn measure_drift(before: Animation, source: Space, after: Animation, target:
   claim if fails problem {
     problem.cause is :beyond_tolerance and not is_within(0.1, before, source, after, target)
   }
+
+  claim if fails problem { (problem.frame is none) == (before.frame_count == 0) }
 
   tilt = Tilt { old_up: source.up, new_up: target.up }
   var largest = 0.0, old_chain = List<Pose>(), new_chain = List<Pose>()
@@ -130,6 +132,12 @@ fn distance(a: [F64; 3], b: [F64; 3]) -> F64 {
 // The terms of the claims. They share `Matrix.turn`, `Tilt.apply` and the units' sizes with the
 // code above.
 
+// A take with no frames still has one pose, its rest pose. Its channels have no values, so in
+// frame 0 the terms below place each node by the offsets alone.
+spec fn pose_count(frame_count: Int) -> Int {
+  if frame_count == 0 { 1 } else { frame_count }
+}
+
 spec fn shifted(offset: [F64; 3], channels: [Channel], frame: Int) -> [F64; 3] {
   last = channels.last() else return offset
   var point = shifted(offset, channels[..channels.size - 1], frame)
@@ -206,7 +214,7 @@ spec fn is_within(
   after: Animation,
   target: Space,
 ) -> Bool {
-  before.nodes.size == after.nodes.size and every frame in 0..before.frame_count {
+  before.nodes.size == after.nodes.size and every frame in 0..pose_count(before.frame_count) {
     every index in 0..before.nodes.size {
       drift_at(before, source, after, target, index, frame) <= mm
     }
@@ -220,14 +228,14 @@ spec fn is_reached(
   after: Animation,
   target: Space,
 ) -> Bool {
-  before.nodes.size == after.nodes.size and any frame in 0..before.frame_count {
+  before.nodes.size == after.nodes.size and any frame in 0..pose_count(before.frame_count) {
     any index in 0..before.nodes.size {
       drift_at(before, source, after, target, index, frame) == mm
     }
   }
 }
 
-// Whether no node moved further than this in any frame, and one moved just this far unless it's 0.
+// Whether no node moved further than this in any pose, and one moved just this far unless it's 0.
 pub spec fn is_largest_drift(
   mm: F64,
   before: Animation,
@@ -239,7 +247,7 @@ pub spec fn is_largest_drift(
     and (mm == 0.0 or is_reached(mm, before, source, after, target))
 }
 
-// Whether the ends of two lists of lineages are, pair by pair, this near in every frame.
+// Whether the ends of two lists of lineages are, pair by pair, this near in every pose.
 pub spec fn are_within(
   mm: F64,
   was: [[Node]],
@@ -249,7 +257,7 @@ pub spec fn are_within(
   frame_count: Int,
 ) -> Bool {
   was.size == now.size and every joint in 0..was.size {
-    every frame in 0..frame_count {
+    every frame in 0..pose_count(frame_count) {
       drift_of(was[joint], source, now[joint], target, frame) <= mm
     }
   }

@@ -37,7 +37,7 @@ proof fn joints_are_within(
     prove outline(before.nodes)[count - 1] == outline(after.nodes)[count - 1]
     prove identical(before.nodes[..count][..count - 1], before.nodes[..count - 1])
     prove identical(after.nodes[..count][..count - 1], after.nodes[..count - 1])
-    prove every frame in 0..before.frame_count {
+    prove every frame in 0..pose_count(before.frame_count) {
       drift_at(before, source, after, target, count - 1, frame) <= mm
     }
   }
