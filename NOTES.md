@@ -7,7 +7,8 @@
 ## Rules that must always hold
 1. A converted take has as many frames as the original.
 2. The joints that remain are in their original order, and only those that I named are gone.
-3. In every frame, each joint is within the tolerance, 0.1 mm, of where it was. Nothing is mirrored.
+3. Each joint and End Site is within the tolerance, 0.1 mm, of where it was: in every frame, or in
+   the rest pose if the take has no frames. Nothing is mirrored.
 4. No joint spins between frames: of the angles that give the same pose, the ones nearest the
    previous frame's are written, even near gimbal lock, where they can swing.
 5. A take with malformed frames is refused, and I'm told where each one is.
@@ -60,14 +61,17 @@ Converting
   Numbers are written with no exponent, no trailing zeros and no `-0`, lines end with LF, and the
   tree is indented by up to 64 tabs.
 
+The tolerance
+- Only a take with no frames is measured in its rest pose.
+- A refusal names the first node that moves too far, in the tree's order, in the first such frame.
+
 Fewer decimals
 - The setting is a whole number from 0 to 6. Any other is a `std::logic_error`. The small caller
   exits with 2 unless each `--decimals` has one such digit after it, and the last one wins.
 - It covers every offset, position and angle, and an End Site that a removal adds, but not the frame
   time. Each is the number that would be written without it, rounded from those digits to the
   nearest, with an exact half going away from zero. The next four points are the only exceptions.
-- Rule 3: drift is measured on the rounded take, which is refused if it's beyond the tolerance. A
-  take with no frames has no drift, however much its offsets are rounded.
+- Rule 3: drift is measured on the rounded take, which is refused if it's beyond the tolerance.
 - Rule 4: if other angles with N decimals give the same pose as the rounded ones, and are nearer the
   previous frame's, they're written instead. That mostly happens where a middle angle rounds to a
   right angle, and it can leave later frames flipped, or whole turns away.

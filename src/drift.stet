@@ -1,10 +1,9 @@
-// Measures how far a conversion moved the joints, by posing both takes in every frame.
+// Measures how far a conversion moved the joints, by posing both takes in every frame. A take with
+// no frames is posed once, at rest.
 
 part proofs/drift
 
-import ./animation {
-  Animation, Channel, Node, has_frame, has_frames, is_tree, next_depth_limit, outline,
-}
+import ./animation { Animation, Channel, Node, has_frames, is_tree, next_depth_limit, outline }
 import ./axes { Axis, Tilt }
 import ./lineages { ancestors, joint_lineages, lineage }
 import ./problems { Problem }
@@ -46,7 +45,7 @@ pub fn measure_drift(before: Animation, source: Space, after: Animation, target:
 
   tilt = Tilt { old_up: source.up, new_up: target.up }
   var largest = 0.0, old_chain = List<Pose>(), new_chain = List<Pose>()
-  for frame in 0..before.frame_count {
+  for frame in 0..max(before.frame_count, 1) {
     for index, node in before.nodes {
       invariant largest == 0.0 or is_reached(largest, before, source, after, target)
       invariant every done in 0..frame {
@@ -68,7 +67,7 @@ pub fn measure_drift(before: Animation, source: Space, after: Animation, target:
       if not (drift <= tolerance_mm) {
         fail Problem {
           cause: :beyond_tolerance,
-          frame: frame + 1,
+          frame: if before.frame_count == 0 { none } else { frame + 1 },
           message: "{node.label()} would move {drift.to_fixed(3)} mm, which is over {tolerance_mm}",
         }
       }
@@ -91,7 +90,6 @@ data Pose { position: [F64; 3], rotation: Matrix }
 // and is brought up to date.
 fn locate(nodes: [Node], index: Int, frame: Int, edit chain: List<Pose>) -> [F64; 3] {
   proved require 0 <= index < nodes.size, is_tree(nodes), is_chain(chain, nodes[..index], frame)
-  proved require has_frame(nodes[index], frame)
   claim identical(result, pose_of(lineage(nodes, index), frame).position)
   claim is_chain(chain, nodes[..index + 1], frame)
 
@@ -104,9 +102,10 @@ fn locate(nodes: [Node], index: Int, frame: Int, edit chain: List<Pose>) -> [F64
   for done, channel in node.channels {
     invariant identical(shift, shifted(node.offset_vector(), node.channels[..done], frame))
 
+    value = channel.values.get(frame) else continue  // There's none in the rest pose.
     match channel.motion {
-      :position => shift[Int(channel.axis)] += channel.values[frame]
-      :rotation => pose.rotation.turn(channel.axis, channel.values[frame])
+      :position => shift[Int(channel.axis)] += value
+      :rotation => pose.rotation.turn(channel.axis, value)
     }
   }
 
