@@ -648,3 +648,30 @@ test bare_leg {
   :metres, 3, []            => "0 0.9 0; 0.015 -0.4 0.005; 0 -0.45 0 () 0.000000 mm"
   :inches, 3, []            => "0 35.433 0; 0.591 -15.748 0.197; 0 -17.717 0 () 0.017557 mm"
 }
+
+// Returns the verdict, with one decimal, on Hips with position channels in place of its rotations.
+fn sliding_hips(offset: Str, row: Str) -> Text {
+  text = hips(row)
+    .replace("OFFSET 0 0 0", "OFFSET {offset}")
+    .replace("Zrotation Xrotation Yrotation", "Xposition Yposition Zposition")
+  verdict(text, to_decimals(1))
+}
+
+test sliding_hips {
+  // Only a player that puts a position in the offset's place sees this move.
+  "0 90.04 0", "0 90.06 0"   => "frame 1: Hips would move 0.400 mm, which is over 0.1"
+  "0 90.004 0", "0 90.096 0" => "0 90 0; 10 0 0 (0 90.1 0) 0.040000 mm"
+
+  // Only one that adds them sees this move too far.
+  "0 90.006 0", "0 90.006 0" => "frame 1: Hips would move 0.120 mm, which is over 0.1"
+
+  // Both do, and the larger move is the one that's given.
+  "0 90.02 0", "0 90.06 0"   => "frame 1: Hips would move 0.400 mm, which is over 0.1"
+  "0 90.02 0", "0 90.02 0"   => "frame 1: Hips would move 0.400 mm, which is over 0.1"
+}
+
+test "the margin is dropped if only one kind of player would see a joint move too far" {
+  prop = "JOINT Prop \{ OFFSET 0 -5000 0 CHANNELS 1 Yposition }"
+  row = "0 89.99981 0 5000"
+  expect rows_of(convert(hips(row, prop), to_list([:keep]))) == row
+}
