@@ -148,7 +148,7 @@ fn deliver(take original: Animation, options: Options) -> Delivery {
   }
 
   // In every frame, or at rest if there are none, each remaining joint is within 0.1 mm of where it
-  // was before anything was removed.
+  // was before anything was removed, in both kinds of player.
   claim if succeeds { result.drift_mm <= 0.1 }
   claim if succeeds {
     was = joint_lineages(before.nodes, options.remove_joints)

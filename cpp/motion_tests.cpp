@@ -100,7 +100,7 @@ static void expect_same_poses(const Take &before, const Take &after, const mocap
         reference::Vector a = turn.rotate(was[i].position), b = now[j].position;
         double moved = std::hypot(a[0] * old_mm - b[0] * new_mm, a[1] * old_mm - b[1] * new_mm,
                                   a[2] * old_mm - b[2] * new_mm);
-        EXPECT(moved <= (adds_positions ? drift_mm + 1e-9 : 0.1));
+        EXPECT(moved <= drift_mm + 1e-9);
 
         // A twist about a bone moves nothing, so the rotations are compared too.
         Quaternion error = (turn * was[i].rotation * turn.inverse()).inverse() * now[j].rotation;
@@ -353,16 +353,18 @@ static std::string rounded_by_hand(const std::string &bvh, std::size_t decimals)
   return text;
 }
 
-// Returns the furthest that any node moved, in millimetres, if none was removed or tilted.
+// Returns how many millimetres any node moved in either player, if none was removed or tilted.
 static double drift_between(const Take &before, const Take &after, const mocap::Options &options) {
   double old_mm = millimetres_in.at(options.source.unit);
   double new_mm = millimetres_in.at(options.target.unit), largest = 0;
   for (std::size_t frame = 0; frame < before.pose_count(); frame++) {
-    auto was = before.poses(frame, true), now = after.poses(frame, true);
-    for (std::size_t i = 0; i < was.size(); i++) {
-      reference::Vector gap = was[i].position;
-      for (int n = 0; n < 3; n++) gap[n] = gap[n] * old_mm - now[i].position[n] * new_mm;
-      largest = std::max(largest, std::hypot(gap[0], gap[1], gap[2]));
+    for (bool adds_positions : {true, false}) {
+      auto was = before.poses(frame, adds_positions), now = after.poses(frame, adds_positions);
+      for (std::size_t i = 0; i < was.size(); i++) {
+        reference::Vector gap = was[i].position;
+        for (int n = 0; n < 3; n++) gap[n] = gap[n] * old_mm - now[i].position[n] * new_mm;
+        largest = std::max(largest, std::hypot(gap[0], gap[1], gap[2]));
+      }
     }
   }
   return largest;

@@ -83,6 +83,10 @@ pub fn measure_drift(before: Animation, source: Space, after: Animation, target:
   largest
 }
 
+// A player either adds a position channel to the joint's offset on that axis, or puts it in the
+// offset's place. Nobody knows which kind a client has.
+type Player = adding | replacing
+
 // Where a node is in the scene, and how it's turned.
 data Pose { position: [F64; 3], rotation: Matrix }
 
@@ -90,17 +94,17 @@ data Pose { position: [F64; 3], rotation: Matrix }
 // and is brought up to date.
 fn locate(nodes: [Node], index: Int, frame: Int, edit chain: List<Pose>) -> [F64; 3] {
   proved require 0 <= index < nodes.size, is_tree(nodes), is_chain(chain, nodes[..index], frame)
-  claim identical(result, pose_of(lineage(nodes, index), frame).position)
+  claim identical(result, pose_of(lineage(nodes, index), frame, :adding).position)
   claim is_chain(chain, nodes[..index + 1], frame)
 
   node = nodes[index]
   chain.truncate(node.depth)
   parent = chain.last() else Pose { position: [0.0; 3], rotation: Matrix.identity() }
-  prove identical(parent, pose_of(ancestors(nodes[..index], node.depth), frame))
+  prove identical(parent, pose_of(ancestors(nodes[..index], node.depth), frame, :adding))
 
   var pose = parent, shift = node.offset_vector()
   for done, channel in node.channels {
-    invariant identical(shift, shifted(node.offset_vector(), node.channels[..done], frame))
+    invariant identical(shift, shifted(node.offset_vector(), node.channels[..done], frame, :adding))
 
     value = channel.values.get(frame) else continue  // There's none in the rest pose.
     match channel.motion {
@@ -113,7 +117,7 @@ fn locate(nodes: [Node], index: Int, frame: Int, edit chain: List<Pose>) -> [F64
     pose.position[axis] += row[0] * shift[0] + row[1] * shift[1] + row[2] * shift[2]
   }
 
-  prove identical(pose, pose_below(parent, node, frame))
+  prove identical(pose, pose_below(parent, node, frame, :adding))
   chain.push(pose)
   pose.position
 }
@@ -137,11 +141,14 @@ spec fn pose_count(frame_count: Int) -> Int {
   if frame_count == 0 { 1 } else { frame_count }
 }
 
-spec fn shifted(offset: [F64; 3], channels: [Channel], frame: Int) -> [F64; 3] {
+spec fn shifted(offset: [F64; 3], channels: [Channel], frame: Int, player: Player) -> [F64; 3] {
   last = channels.last() else return offset
-  var point = shifted(offset, channels[..channels.size - 1], frame)
+  var point = shifted(offset, channels[..channels.size - 1], frame, player)
   if last.motion is :position and last.values.get(frame) is some(length) {
-    point[Int(last.axis)] += length
+    match player {
+      :adding => point[Int(last.axis)] += length
+      :replacing => point[Int(last.axis)] = length
+    }
   }
 
   point
@@ -160,8 +167,8 @@ spec fn turned(rotation: Matrix, channels: [Channel], frame: Int) -> Matrix {
 spec fn dot(a: [F64; 3], b: [F64; 3]) -> F64 { a[0] * b[0] + a[1] * b[1] + a[2] * b[2] }
 
 // A node is moved along its parent's axes, and then it's rotated.
-spec fn pose_below(parent: Pose, node: Node, frame: Int) -> Pose {
-  shift = shifted(node.offset_vector(), node.channels, frame)
+spec fn pose_below(parent: Pose, node: Node, frame: Int, player: Player) -> Pose {
+  shift = shifted(node.offset_vector(), node.channels, frame, player)
   (start, rows) = (parent.position, parent.rotation.rows)
   Pose {
     position: [
@@ -174,23 +181,38 @@ spec fn pose_below(parent: Pose, node: Node, frame: Int) -> Pose {
 }
 
 // The pose of the last node of a lineage.
-spec fn pose_of(nodes: [Node], frame: Int) -> Pose {
+spec fn pose_of(nodes: [Node], frame: Int, player: Player) -> Pose {
   last = nodes.last() else return Pose { position: [0.0; 3], rotation: Matrix.identity() }
-  pose_below(pose_of(nodes[..nodes.size - 1], frame), last, frame)
+  pose_below(pose_of(nodes[..nodes.size - 1], frame, player), last, frame, player)
 }
 
-spec fn position_mm(nodes: [Node], space: Space, frame: Int) -> [F64; 3] {
-  point = pose_of(nodes, frame).position
+spec fn position_mm(nodes: [Node], space: Space, frame: Int, player: Player) -> [F64; 3] {
+  point = pose_of(nodes, frame, player).position
   mm = F64(space.unit.micrometres) / 1000.0
   [point[0] * mm, point[1] * mm, point[2] * mm]
 }
 
 // How many millimetres apart the ends of two lineages are, once the first has the second's up axis.
-pub spec fn drift_of(was: [Node], source: Space, now: [Node], target: Space, frame: Int) -> F64 {
-  a = Tilt { old_up: source.up, new_up: target.up }.apply(position_mm(was, source, frame))
-  b = position_mm(now, target, frame)
+spec fn move_in(
+  player: Player,
+  was: [Node],
+  source: Space,
+  now: [Node],
+  target: Space,
+  frame: Int,
+) -> F64 {
+  a = Tilt { old_up: source.up, new_up: target.up }.apply(position_mm(was, source, frame, player))
+  b = position_mm(now, target, frame, player)
   gap = [a[0] - b[0], a[1] - b[1], a[2] - b[2]]
   dot(gap, gap).sqrt()
+}
+
+// A node's move is the larger of those that the two kinds of player see.
+pub spec fn drift_of(was: [Node], source: Space, now: [Node], target: Space, frame: Int) -> F64 {
+  max(
+    move_in(:adding, was, source, now, target, frame),
+    move_in(:replacing, was, source, now, target, frame),
+  )
 }
 
 spec fn drift_at(

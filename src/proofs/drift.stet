@@ -5,7 +5,7 @@ part of drift
 // Whether `chain` has the pose of each ancestor that the node after `done` could have.
 spec fn is_chain(chain: [Pose], done: [Node], frame: Int) -> Bool {
   next_depth_limit(done) <= chain.size and every depth in 0..next_depth_limit(done) {
-    identical(chain[depth], pose_of(ancestors(done, depth + 1), frame))
+    identical(chain[depth], pose_of(ancestors(done, depth + 1), frame, :adding))
   }
 }
 
