@@ -1,14 +1,12 @@
 # Notes
 ## Open questions
-- Is it right to refuse a take when the decimals that you asked for would move a joint more than
-  0.1 mm? The ticket doesn't mention rule 3, so it stands. A person usually needs four decimals, or
-  five in metres or feet. Delivering fewer would need a wider tolerance.
+None.
 
 ## Rules that must always hold
 1. A converted take has as many frames as the original.
 2. The joints that remain are in their original order, and only those that I named are gone.
-3. Each joint and End Site is within the tolerance, 0.1 mm, of where it was: in every frame, or in
-   the rest pose if the take has no frames. Nothing is mirrored.
+3. Each joint and End Site is within the tolerance, 0.1 mm, of where it was: in every frame and
+   both kinds of player, or in the rest pose if the take has no frames. Nothing is mirrored.
 4. No joint spins between frames: of the angles that give the same pose, the ones nearest the
    previous frame's are written, even near gimbal lock, where they can swing.
 5. A take with malformed frames is refused, and I'm told where each one is.
@@ -63,7 +61,8 @@ Converting
 
 The tolerance
 - Only a take with no frames is measured in its rest pose.
-- A refusal names the first node that moves too far, in the tree's order, in the first such frame.
+- A refusal names the first node, in the tree's order, that either kind of player moves too far, in
+  the first frame that has one.
 
 Fewer decimals
 - The setting is a whole number from 0 to 6. Any other is a `std::logic_error`. The small caller
@@ -71,7 +70,8 @@ Fewer decimals
 - It covers every offset, position and angle, and an End Site that a removal adds, but not the frame
   time. Each is the number that would be written without it, rounded from those digits to the
   nearest, with an exact half going away from zero. The next four points are the only exceptions.
-- Rule 3: drift is measured on the rounded take, which is refused if it's beyond the tolerance.
+- Rule 3: drift is measured on the rounded take, which is refused if it's beyond the tolerance,
+  even if only one kind of player would see the move.
 - Rule 4: if other angles with N decimals give the same pose as the rounded ones, and are nearer the
   previous frame's, they're written instead. That mostly happens where a middle angle rounds to a
   right angle, and it can leave later frames flipped, or whole turns away.

@@ -43,8 +43,7 @@ pub fn measure_drift(before: Animation, source: Space, after: Animation, target:
 
   claim if fails problem { (problem.frame is none) == (before.frame_count == 0) }
 
-  tilt = Tilt { old_up: source.up, new_up: target.up }
-  var largest = 0.0, old_chain = List<Pose>(), new_chain = List<Pose>()
+  var largest = 0.0, old_chain = List<Poses>(), new_chain = List<Poses>()
   for frame in 0..max(before.frame_count, 1) {
     for index, node in before.nodes {
       invariant largest == 0.0 or is_reached(largest, before, source, after, target)
@@ -60,9 +59,13 @@ pub fn measure_drift(before: Animation, source: Space, after: Animation, target:
       invariant is_chain(old_chain, before.nodes[..index], frame)
         and is_chain(new_chain, after.nodes[..index], frame)
 
-      was = in_millimetres(locate(before.nodes, index, frame, edit old_chain), source)
-      now = in_millimetres(locate(after.nodes, index, frame, edit new_chain), target)
-      drift = distance(tilt.apply(was), now)
+      was = locate(before.nodes, index, frame, edit old_chain)
+      now = locate(after.nodes, index, frame, edit new_chain)
+      drift = max(
+        move_between(was.adding, source, now.adding, target),
+        move_between(was.replacing, source, now.replacing, target),
+      )
+
       prove identical(drift, drift_at(before, source, after, target, index, frame))
       if not (drift <= tolerance_mm) {
         fail Problem {
@@ -84,42 +87,65 @@ pub fn measure_drift(before: Animation, source: Space, after: Animation, target:
 }
 
 // A player either adds a position channel to the joint's offset on that axis, or puts it in the
-// offset's place. Nobody knows which kind a client has.
-type Player = adding | replacing
+// offset's place. Nobody knows which kind a client has. A node is turned alike in both.
+data Poses { adding: [F64; 3], replacing: [F64; 3], rotation: Matrix }
 
-// Where a node is in the scene, and how it's turned.
-data Pose { position: [F64; 3], rotation: Matrix }
-
-// Returns a node's position. `chain` has the poses from a root down to the node before this one,
-// and is brought up to date.
-fn locate(nodes: [Node], index: Int, frame: Int, edit chain: List<Pose>) -> [F64; 3] {
+// Returns where a node is in each kind of player. `chain` has the poses from a root down to the
+// node before this one, and is brought up to date.
+fn locate(nodes: [Node], index: Int, frame: Int, edit chain: List<Poses>) -> Poses {
   proved require 0 <= index < nodes.size, is_tree(nodes), is_chain(chain, nodes[..index], frame)
-  claim identical(result, pose_of(lineage(nodes, index), frame, :adding).position)
+  claim are_poses_of(result, lineage(nodes, index), frame)
   claim is_chain(chain, nodes[..index + 1], frame)
 
   node = nodes[index]
   chain.truncate(node.depth)
-  parent = chain.last() else Pose { position: [0.0; 3], rotation: Matrix.identity() }
-  prove identical(parent, pose_of(ancestors(nodes[..index], node.depth), frame, :adding))
+  parent = chain.last()
+    else Poses { adding: [0.0; 3], replacing: [0.0; 3], rotation: Matrix.identity() }
+  prove are_poses_of(parent, ancestors(nodes[..index], node.depth), frame)
 
-  var pose = parent, shift = node.offset_vector()
+  var rotation = parent.rotation, added = node.offset_vector(), replaced = node.offset_vector()
   for done, channel in node.channels {
-    invariant identical(shift, shifted(node.offset_vector(), node.channels[..done], frame, :adding))
+    invariant identical(rotation, turned(parent.rotation, node.channels[..done], frame))
+    invariant identical(added, shifted(node.offset_vector(), node.channels[..done], frame, :adding))
+    invariant identical(
+      replaced,
+      shifted(node.offset_vector(), node.channels[..done], frame, :replacing),
+    )
 
     value = channel.values.get(frame) else continue  // There's none in the rest pose.
     match channel.motion {
-      :position => shift[Int(channel.axis)] += value
-      :rotation => pose.rotation.turn(channel.axis, value)
+      :position => {
+        added[Int(channel.axis)] += value
+        replaced[Int(channel.axis)] = value
+      }
+      :rotation => rotation.turn(channel.axis, value)
     }
   }
 
-  for axis, row in parent.rotation.rows {
-    pose.position[axis] += row[0] * shift[0] + row[1] * shift[1] + row[2] * shift[2]
+  poses = Poses {
+    adding: moved_along(parent.adding, parent.rotation, added),
+    replacing: moved_along(parent.replacing, parent.rotation, replaced),
+    rotation,
   }
 
-  prove identical(pose, pose_below(parent, node, frame, :adding))
-  chain.push(pose)
-  pose.position
+  prove are_poses_of(poses, lineage(nodes, index), frame)
+  chain.push(poses)
+  poses
+}
+
+fn moved_along(start: [F64; 3], axes: Matrix, shift: [F64; 3]) -> [F64; 3] {
+  var point = start
+  for axis, row in axes.rows {
+    point[axis] += row[0] * shift[0] + row[1] * shift[1] + row[2] * shift[2]
+  }
+
+  point
+}
+
+// Returns how many millimetres a point moved, apart from the turn to the new up axis.
+fn move_between(was: [F64; 3], source: Space, now: [F64; 3], target: Space) -> F64 {
+  tilt = Tilt { old_up: source.up, new_up: target.up }
+  distance(tilt.apply(in_millimetres(was, source)), in_millimetres(now, target))
 }
 
 fn in_millimetres(point: [F64; 3], space: Space) -> [F64; 3] {
@@ -134,6 +160,11 @@ fn distance(a: [F64; 3], b: [F64; 3]) -> F64 {
 
 // The terms of the claims. They share `Matrix.turn`, `Tilt.apply` and the units' sizes with the
 // code above.
+
+type Player = adding | replacing
+
+// Where a node is in one player's scene, and how it's turned.
+data Pose { position: [F64; 3], rotation: Matrix }
 
 // A take with no frames still has one pose, its rest pose. Its channels have no values, so in
 // frame 0 the terms below place each node by the offsets alone.

@@ -2,10 +2,17 @@
 
 part of drift
 
+// Whether these are the poses of the last node of a lineage, in the two kinds of player.
+spec fn are_poses_of(poses: Poses, nodes: [Node], frame: Int) -> Bool {
+  Poses { adding, replacing, rotation } = poses
+  identical(Pose { position: adding, rotation }, pose_of(nodes, frame, :adding))
+    and identical(Pose { position: replacing, rotation }, pose_of(nodes, frame, :replacing))
+}
+
 // Whether `chain` has the pose of each ancestor that the node after `done` could have.
-spec fn is_chain(chain: [Pose], done: [Node], frame: Int) -> Bool {
+spec fn is_chain(chain: [Poses], done: [Node], frame: Int) -> Bool {
   next_depth_limit(done) <= chain.size and every depth in 0..next_depth_limit(done) {
-    identical(chain[depth], pose_of(ancestors(done, depth + 1), frame, :adding))
+    are_poses_of(chain[depth], ancestors(done, depth + 1), frame)
   }
 }
 
