@@ -675,3 +675,12 @@ test "the margin is dropped if only one kind of player would see a joint move to
   row = "0 89.99981 0 5000"
   expect rows_of(convert(hips(row, prop), to_list([:keep]))) == row
 }
+
+test "a take in gimbal lock isn't refused at the decimals that it already has" {
+  long = hips("0 90 0; 0.01 90 0", "End Site \{ OFFSET 100 0 0 }")
+  expect verdict(long, to_decimals(2)) == "0 0 0; 100 0 0 (0 90 0; 0.01 90 0) 0.000000 mm"
+  expect rows_of(convert(long, to_list([:keep]))) == "0 90 0; 0.005 90 0.005"
+
+  expect verdict(hips("0 -90 0; 5 -90 0"), to_decimals(0))
+    == "0 0 0; 10 0 0 (0 -90 0; 3 -90 -2) 0.000000 mm"
+}
