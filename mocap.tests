@@ -684,3 +684,39 @@ test "a take in gimbal lock isn't refused at the decimals that it already has" {
   expect verdict(hips("0 -90 0; 5 -90 0"), to_decimals(0))
     == "0 0 0; 10 0 0 (0 -90 0; 3 -90 -2) 0.000000 mm"
 }
+
+// An angle, as some quarter turns and then some of its last decimal place.
+data Digits { quarter_turns: i8, places: i16 }
+
+fn Digits.text(self, decimals: Decimals) -> Text {
+  (90.0 * F64(@quarter_turns) + F64(@places) / 10.0.powi(decimals)).to_fixed(decimals)
+}
+
+// With a bone this long, an error in an angle's fifth decimal is beyond the tolerance.
+test "a joint that's in and out of gimbal lock is never refused at the decimals that it has" (
+  frames: List<([Digits; 3], Bool)>,
+  order: RotationOrder,
+  source: Space,
+  up: Axis,
+) {
+  channels = [order.first, order.middle, order.last].map(axis => "{axis.name}rotation").join(" ")
+  for decimals in 0..=6 {
+    rows = frames.map(((angles, is_locked)) => {
+      middle = if is_locked { Digits { ..angles[1], places: 0 } } else { angles[1] }
+      [angles[0], middle, angles[2]].map(angle => angle.text(decimals)).join(" ")
+    })
+
+    text = hips(rows.join(";"), "End Site \{ OFFSET 1e6 1e6 1e6 }")
+      .replace("Zrotation Xrotation Yrotation", channels)
+    options = Options { ..to_decimals(decimals, Space { ..source, up }), source }
+    expect convert(text, options).frame_count == frames.size
+  }
+}
+
+// A plan's numbers have two decimals.
+test "no skeleton is moved by the decimals that it has" (plan: Plan, source: Space, up: Axis) {
+  for decimals in 2..=6 {
+    options = Options { ..to_decimals(decimals, Space { ..source, up }), source }
+    expect convert(write_bvh(plan.animation()), options).drift_mm < 1e-6
+  }
+}

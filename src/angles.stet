@@ -336,6 +336,18 @@ pub spec fn is_equivalent(a: Angles, b: Angles, is_cyclic: Bool) -> Bool {
     or (is_down and if is_cyclic { has_same_difference } else { has_same_sum })
 }
 
+// Whether `written` gives just the rotation of `exact`, if any angles with this many decimals do.
+pub spec fn keeps_rotation(
+  written: Angles,
+  exact: Angles,
+  is_cyclic: Bool,
+  decimals: Decimals,
+) -> Bool {
+  is_equivalent(written, exact, is_cyclic) or every other: Angles {
+    not (all_fit(other, decimals) and is_equivalent(other, exact, is_cyclic))
+  }
+}
+
 // Whether a joint doesn't spin from one frame to the next: no angle changes by more than half a
 // turn, and no equivalent angles with this many decimals would have been nearer.
 pub spec fn is_shortest_move(

@@ -1,7 +1,7 @@
 // Rewrites a joint's rotation in another order.
 
 import ./angles {
-  Angles, all_fit, is_equivalent, max_angle, is_shortest_move, is_solution, nearest,
+  Angles, all_fit, is_equivalent, max_angle, is_shortest_move, is_solution, keeps_rotation, nearest,
   nearest_is_shortest_move, none_is_nearer, steadied,
 }
 import ./animation { Channel, Node, Number, has_frame, has_frames }
@@ -148,6 +148,13 @@ fn rounded_track(
     }
   }
 
+  // A pose that can be written with these decimals isn't changed at all.
+  claim if succeeds {
+    every frame, angles in result {
+      keeps_rotation(angles, full[frame], is_cyclic_order(order), decimals)
+    }
+  }
+
   var track = List<Angles>()
   for frame, exact in full {
     invariant track.size == frame
@@ -288,6 +295,7 @@ spec fn follows(
           angles == exact
         } else {
           is_rounded_from(angles, exact, angles_in(channels, frame - 1), order, precision.decimals)
+            and keeps_rotation(angles, exact, is_cyclic_order(order), precision.decimals)
         }
     }
 }
