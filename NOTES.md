@@ -1,6 +1,9 @@
 # Notes
 ## Open questions
-None.
+- Does rule 14 have to hold for angles near a billion degrees? Rounding in gimbal lock can tip a
+  later frame to other angles for the same pose, and rule 4 then wins, even if those pass a billion.
+  So ZXY's `999999950 90 0`, `999999951 90 0` and `999999860 89 90` are refused as too large with no
+  decimals, though they're delivered without the setting.
 
 ## Rules that must always hold
 1. A converted take has as many frames as the original.
@@ -19,6 +22,8 @@ None.
 11. Asking for one order gives it to every joint, and no time is spent on choosing.
 12. When I ask for N decimals, no delivered offset, position or angle has more than N.
 13. If I don't ask, no time is spent on rounding to fewer.
+14. A take that has at most N decimals, converted with `keep` in its own unit, is never refused for
+    rounding to N.
 
 ## Other rules
 Reading
@@ -69,7 +74,7 @@ Fewer decimals
   exits with 2 unless each `--decimals` has one such digit after it, and the last one wins.
 - It covers every offset, position and angle, and an End Site that a removal adds, but not the frame
   time. Each is the number that would be written without it, rounded from those digits to the
-  nearest, with an exact half going away from zero. The next four points are the only exceptions.
+  nearest, with an exact half going away from zero. The next five points are the only exceptions.
 - Rule 3: drift is measured on the rounded take, which is refused if it's beyond the tolerance,
   even if only one kind of player would see the move.
 - Rule 4: if other angles with N decimals give the same pose as the rounded ones, and are nearer the
@@ -78,6 +83,9 @@ Fewer decimals
 - Rule 7: if the rounded take would be refused, it's tried without the 0.0002 degree margin. The
   rule is about that margin: rounding treats a nearly right angle like any other number.
 - Rules 8 and 10: swings are found in the rounded angles, so a joint can get another order.
+- Rule 14: if a middle angle is already a right angle, and N decimals can hold the pose exactly, it's
+  kept. The first angle is rounded, and the last makes up for it, before rule 4 is applied. That only
+  matters where both are exact halves. Any other pose is that of its angles, each rounded alone.
 
 Choosing orders
 - A list of orders is best first, and repeats are harmless. An entry is one of the six orders, in

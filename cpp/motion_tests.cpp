@@ -353,6 +353,38 @@ static std::string rounded_by_hand(const std::string &bvh, std::size_t decimals)
   return text;
 }
 
+// The same, except where a middle angle is a right angle, and it takes another last digit in the
+// last angle to keep the joint's pose.
+static std::string rounded_keeping_poses(const std::string &bvh, int decimals) {
+  std::string text = rounded_by_hand(bvh, decimals);
+  Take full(bvh), take(text);
+  for (const Joint &joint : rotating_joints(take)) {
+    auto rotation = [&](const double *angles, double last) {
+      const std::string &axes = joint.axes;
+      return about(axes[0], angles[0]) * about(axes[1], angles[1]) * about(axes[2], last);
+    };
+
+    for (std::size_t frame = 0; frame < take.rows.size(); frame++) {
+      double *was = &full.rows[frame][joint.column], *now = &take.rows[frame][joint.column];
+      if (std::remainder(was[1] - 90, 180) != 0) continue;
+
+      double place = std::pow(10, -decimals);
+      for (double last : {now[2] - place, now[2] + place}) {
+        Quaternion error = rotation(was, was[2]).inverse() * rotation(now, last);
+        if (std::hypot(error.x, error.y, error.z) < 1e-10) now[2] = last;
+      }
+    }
+  }
+
+  // Rounding again takes off the trailing zeros.
+  text.resize(text.find('\n', text.find("Frame Time:")) + 1);
+  for (const auto &row : take.rows) {
+    for (double value : row) text += std::to_string(value) + "0 ";
+    text.back() = '\n';
+  }
+  return rounded_by_hand(text, decimals);
+}
+
 // Returns how many millimetres any node moved in either player, if none was removed or tilted.
 static double drift_between(const Take &before, const Take &after, const mocap::Options &options) {
   double old_mm = millimetres_in.at(options.source.unit);
@@ -378,7 +410,7 @@ static int a_take_is_rounded_unless_that_moves_a_joint_too_far(int frame_count) 
     mocap::Options options{client.source, {unit, Axis::y}, RotationOrder::xyz};
     std::string full = mocap::convert(text, options).bvh;
     for (int decimals = 0; decimals <= 6; decimals++) {
-      std::string expected = rounded_by_hand(full, decimals);
+      std::string expected = rounded_keeping_poses(full, decimals);
       Take after(expected);
       double drift_mm = drift_between(Take(text), after, options);
       options.decimals = decimals;
@@ -415,7 +447,7 @@ static void rounding_into_gimbal_lock_keeps_the_pose_and_does_not_spin() {
       }
 
       mocap::Options options{client.source, client.source, order};
-      Take plain(rounded_by_hand(mocap::convert(text, options).bvh, decimals));
+      Take plain(rounded_keeping_poses(mocap::convert(text, options).bvh, decimals));
       options.decimals = decimals;
       mocap::Converted converted = mocap::convert(text, options);
       EXPECT(converted.bvh == rounded_by_hand(converted.bvh, decimals));

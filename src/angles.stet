@@ -155,9 +155,44 @@ pub fn Angles.rounded(self, decimals: Decimals) -> Angles {
   }
 }
 
+// Rounds each angle alone, unless that would lose a rotation that these decimals can hold. In
+// gimbal lock, the first and the last angles may each be half a place out, and only their total
+// fit.
+pub fn Angles.rounded_together(self, is_cyclic: Bool, decimals: Decimals) -> Angles {
+  spec alone = @rounded(decimals)
+
+  proved require @is_in_range()
+  claim result.is_in_range() and all_fit(result, decimals)
+  claim keeps_rotation(result, self, is_cyclic, decimals)
+  claim result == alone
+    or (is_equivalent(result, self, is_cyclic) and not is_equivalent(alone, self, is_cyclic))
+
+  rounded = @rounded(decimals)
+  solutions = equivalents(self, is_cyclic)
+  prove if not solutions.fit(decimals) {
+    every other: Angles {
+      not (all_fit(other, decimals) and is_equivalent(other, self, is_cyclic))
+    }
+  } by {
+    none_fits(self, solutions, is_cyclic, decimals)
+  }
+
+  :locked(lock) = solutions else return rounded
+  prove fits(lock.total, decimals) == (lock.total % last_place(decimals) == 0) by { cases decimals }
+  if lock.total % last_place(decimals) != 0 { return rounded }
+
+  // The last angle makes up for what the first one gained.
+  gain = rounded.first - @first
+  last = if lock.is_opposed { @last + gain } else { @last - gain }
+  proof making_up(self, rounded, last, lock, decimals)
+  prove is_in_lock(Angles { ..rounded, last }, lock)
+  Angles { ..rounded, last }
+}
+
 fn round_angle(angle: Int, decimals: Decimals) -> Int {
   proved require angle.abs() <= max_angle
   claim result.abs() <= max_angle and rounds_to(angle, result, decimals)
+  claim 2 * (result - angle).abs() <= last_place(decimals)
 
   place = last_place(decimals)
   size = (angle.abs() + place / 2) / place * place

@@ -1,8 +1,8 @@
 // Rewrites a joint's rotation in another order.
 
 import ./angles {
-  Angles, all_fit, is_equivalent, max_angle, is_shortest_move, is_solution, keeps_rotation, nearest,
-  nearest_is_shortest_move, none_is_nearer, steadied,
+  Angles, all_fit, equivalence_is_transitive, is_equivalent, max_angle, is_shortest_move,
+  is_solution, keeps_rotation, nearest, nearest_is_shortest_move, none_is_nearer, steadied,
 }
 import ./animation { Channel, Node, Number, has_frame, has_frames }
 import ./axes { Axis }
@@ -159,9 +159,11 @@ fn rounded_track(
   for frame, exact in full {
     invariant track.size == frame
 
-    var angles = exact.rounded(decimals)
+    var angles = exact.rounded_together(order.is_cyclic(), decimals)
     if track.last() is some(previous) {
+      spec rounded = angles
       angles = steadied(angles, previous, order.is_cyclic(), decimals)
+      proof equivalence_is_transitive(angles, rounded, exact, order.is_cyclic())
     }
 
     if not angles.is_in_range() { fail angle_too_large(node, frame) }
@@ -259,7 +261,7 @@ spec fn never_spins(
 }
 
 // Whether these are the exact angles once they're rounded. If those would spin, they may be others
-// that give the same rotation.
+// that give the same rotation. If those would change the rotation, they may be others that don't.
 spec fn is_rounded_from(
   angles: Angles,
   exact: Angles,
@@ -271,11 +273,12 @@ spec fn is_rounded_from(
 
   if not exact.is_in_range() { return false }
 
-  rounded = exact.rounded(decimals)
+  (rounded, is_cyclic) = (exact.rounded(decimals), is_cyclic_order(order))
   angles == rounded
     or (previous is some(was)
-      and not is_shortest_move(was, rounded, is_cyclic_order(order), decimals)
-      and is_equivalent(angles, rounded, is_cyclic_order(order)))
+      and not is_shortest_move(was, rounded, is_cyclic, decimals)
+      and is_equivalent(angles, rounded, is_cyclic))
+    or (is_equivalent(angles, exact, is_cyclic) and not is_equivalent(rounded, exact, is_cyclic))
 }
 
 spec fn follows(

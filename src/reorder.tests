@@ -124,6 +124,12 @@ test rounded_rows {
   "0.4 90 0; 0.6 90 0.2", 0                     => "0 90 0; 1 90 0"
   "0 89.6 0; 40 89.6 -37", 0                    => "0 90 0; 1 90 2"
 
+  // A total that fits is kept, even in the first frame, and one that doesn't is rounded in its
+  // parts.
+  "0.5 90 0.5; 1.5 90 1.5; 2 90 2", 0           => "1 90 0; 2 90 1; 2 90 2"
+  "-0.5 -90 0.5; 0.5 270 -0.5", 0               => "-1 -90 0; 0 -90 -1"
+  "0.6 90 0.6", 0                               => "1 90 1"
+
   // Half a turn is as near either way, but 181 degrees isn't.
   "0 0 0; 179.6 0 0", 0                         => "0 0 0; 180 0 0"
   "0.5 0 0; -179.5 0 0", 0                      => "1 0 0; 180 0 0"
