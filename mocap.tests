@@ -720,3 +720,21 @@ test "no skeleton is moved by the decimals that it has" (plan: Plan, source: Spa
     expect convert(write_bvh(plan.animation()), options).drift_mm < 1e-6
   }
 }
+
+// Returns the verdict on Hips at a height, with its rows or with none.
+fn raised_hips(height: Str, rows: Str, options: Options) -> Text {
+  verdict(hips(rows).replace("OFFSET 0 0 0", "OFFSET 0 {height} 0"), options)
+}
+
+test "a move of exactly 0.1 mm is delivered, and a little more isn't" {
+  rows = each("0 0 0", "")
+  for whole in 1..=200 {
+    expect raised_hips("{whole}.01", rows, to_decimals(1))
+      == "0 {whole} 0; 10 0 0 ({rows}) 0.100000 mm"
+  }
+
+  metres = to_decimals(3, Space { unit: :metres, up: :y })
+  expect raised_hips("90.01", rows, metres) == "0 0.9 0; 0.1 0 0 ({rows}) 0.100000 mm"
+  expect raised_hips("90.010001", rows, to_decimals(1))
+    .ends_with("Hips would move 0.100 mm, which is over 0.1")
+}
