@@ -738,3 +738,25 @@ test "a move of exactly 0.1 mm is delivered, and a little more isn't" {
   expect raised_hips("90.010001", rows, to_decimals(1))
     .ends_with("Hips would move 0.100 mm, which is over 0.1")
 }
+
+// A whole number of millimetres, up to 100 kilometres.
+type Distance = Int where 0 <= it <= 100_000_000
+
+test "wherever a joint is, it may move by the tolerance and nearly a millionth of a millimetre" (
+  x: Distance,
+  y: Distance,
+  up: Axis,
+) {
+  source = Space { unit: :millimetres, up: :y }
+  for decimals, unit in [Unit.millimetres, Unit.centimetres, Unit.decimetres, Unit.metres] {
+    options = Options { ..to_decimals(decimals, Space { unit, up }), source }
+    for offset in ["{x}.1 {y} 0", "{x}.06 -{y}.08 0", "{x} {y}.9 0", "{x} {y}.1000009 0"] {
+      text = hips("0 0 0", "End Site \{ OFFSET {offset} }")
+      expect convert(text, options).drift_mm.is_near(0.1, 1e-6)
+    }
+
+    expect convert(hips("0 0 0", "End Site \{ OFFSET {x} {y}.1000011 0 }"), options) fails Refusal {
+      problems: [Problem { cause: :beyond_tolerance, .. }],
+    }
+  }
+}

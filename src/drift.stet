@@ -36,9 +36,9 @@ pub fn measure_drift(before: Animation, source: Space, after: Animation, target:
     )
   }
 
-  // A take is only refused if some node did move too far.
+  // A take is only refused if some node did move too far, and by more than a float's error.
   claim if fails problem {
-    problem.cause is :beyond_tolerance and not is_within(0.1, before, source, after, target)
+    problem.cause is :beyond_tolerance and not is_within(0.100001, before, source, after, target)
   }
 
   claim if fails problem { (problem.frame is none) == (before.frame_count == 0) }
