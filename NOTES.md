@@ -65,6 +65,8 @@ Converting
   tree is indented by up to 64 tabs.
 
 The tolerance
+- A move of up to 0.100001 mm counts as within it. The drift is given as it's measured, so it can be
+  that much too.
 - Only a take with no frames is measured in its rest pose.
 - A refusal names the first node, in the tree's order, that either kind of player moves too far, in
   the first frame that has one.
@@ -83,9 +85,9 @@ Fewer decimals
 - Rule 7: if the rounded take would be refused, it's tried without the 0.0002 degree margin. The
   rule is about that margin: rounding treats a nearly right angle like any other number.
 - Rules 8 and 10: swings are found in the rounded angles, so a joint can get another order.
-- Rule 14: if a middle angle is already a right angle, and N decimals can hold the pose exactly, it's
-  kept. The first angle is rounded, and the last makes up for it, before rule 4 is applied. That only
-  matters where both are exact halves. Any other pose is that of its angles, each rounded alone.
+- Rule 14: if a middle angle is already a right angle, and N decimals can hold the pose exactly,
+  that pose is kept. The first angle is rounded and the last makes up for it, before rule 4 applies.
+  That only matters where both are exact halves. Any other pose has each angle rounded alone.
 
 Choosing orders
 - A list of orders is best first, and repeats are harmless. An entry is one of the six orders, in

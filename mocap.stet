@@ -41,7 +41,8 @@ pub data Converted {
   // The new BVH text.
   bvh: List<u8>,
   frame_count: Size,
-  // The furthest that any joint or End Site moved, which is at most `tolerance_mm`.
+  // The furthest that any joint or End Site moved, in either kind of player. It's at most
+  // `tolerance_mm` and a millionth of a millimetre.
   drift_mm: F64,
   // The joints whose angles leap while they barely turn, in the tree's order. Their poses are
   // right, but another rotation order may give smoother curves.
@@ -149,7 +150,7 @@ fn deliver(take original: Animation, options: Options) -> Delivery {
 
   // In every frame, or at rest if there are none, each remaining joint is within 0.1 mm of where it
   // was before anything was removed, in both kinds of player.
-  claim if succeeds { result.drift_mm <= 0.1 }
+  claim if succeeds { result.drift_mm <= 0.100001 }
   claim if succeeds {
     was = joint_lineages(before.nodes, options.remove_joints)
     now = joint_lineages(result.animation.nodes, [])

@@ -139,7 +139,8 @@ struct Refused : std::runtime_error {
   std::vector<Problem> problems;
 };
 
-// No joint or End Site is delivered further than this from where it was.
+// No joint or End Site is delivered further than this from where it was, to within a millionth of a
+// millimetre. So Converted::drift_mm can be over it by that much.
 inline const double tolerance_mm = mocap_tolerance_mm;
 
 // A joint that swings. It does so in a frame when its step, the largest change of any of its

@@ -10,8 +10,12 @@ import ./problems { Problem }
 import ./rotations { Matrix }
 import ./spaces { Space }
 
-// No joint or End Site is delivered further than this from where it was.
+// No joint or End Site is delivered further than this from where it was, to within a millionth of a
+// millimetre.
 export const tolerance_mm = 0.1
+
+// Places are worked out in floats, so a move of just the tolerance can come out as a little more.
+const max_drift_mm = 0.100001
 
 // Returns the furthest that any joint or End Site moved, in millimetres, and fails if that's beyond
 // the tolerance. Only rounding moves them, but a long enough bone magnifies it without limit.
@@ -22,7 +26,7 @@ pub fn measure_drift(before: Animation, source: Space, after: Animation, target:
 
   // The result is the largest drift of any node in any pose.
   claim if succeeds {
-    result <= 0.1 and is_largest_drift(result, before, source, after, target)
+    result <= 0.100001 and is_largest_drift(result, before, source, after, target)
   }
 
   claim if succeeds and outline(before.nodes) == outline(after.nodes) {
@@ -67,7 +71,7 @@ pub fn measure_drift(before: Animation, source: Space, after: Animation, target:
       )
 
       prove identical(drift, drift_at(before, source, after, target, index, frame))
-      if not (drift <= tolerance_mm) {
+      if not (drift <= max_drift_mm) {
         fail Problem {
           cause: :beyond_tolerance,
           frame: if before.frame_count == 0 { none } else { frame + 1 },
