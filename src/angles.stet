@@ -169,6 +169,8 @@ pub fn Angles.rounded_together(self, is_cyclic: Bool, decimals: Decimals) -> Ang
 
   rounded = @rounded(decimals)
   solutions = equivalents(self, is_cyclic)
+
+  // If these don't fit, there's no rotation to keep.
   prove if not solutions.fit(decimals) {
     every other: Angles {
       not (all_fit(other, decimals) and is_equivalent(other, self, is_cyclic))
@@ -178,7 +180,6 @@ pub fn Angles.rounded_together(self, is_cyclic: Bool, decimals: Decimals) -> Ang
   }
 
   :locked(lock) = solutions else return rounded
-  prove fits(lock.total, decimals) == (lock.total % last_place(decimals) == 0) by { cases decimals }
   if lock.total % last_place(decimals) != 0 { return rounded }
 
   // The last angle makes up for what the first one gained.

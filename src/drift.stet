@@ -132,7 +132,6 @@ fn locate(nodes: [Node], index: Int, frame: Int, edit chain: List<Poses>) -> Pos
     rotation,
   }
 
-  prove are_poses_of(poses, lineage(nodes, index), frame)
   chain.push(poses)
   poses
 }

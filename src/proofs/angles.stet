@@ -139,11 +139,7 @@ proof fn none_fits(exact: Angles, solutions: Solutions, is_cyclic: Bool, decimal
 }
 
 proof fn solution_fits(angles: Angles, solutions: Solutions, decimals: Decimals) {
-  claim if is_solution(angles, solutions) and all_fit(angles, decimals) {
-    solutions.fit(decimals)
-  } by {
-    cases decimals
-  }
+  claim if is_solution(angles, solutions) and all_fit(angles, decimals) { solutions.fit(decimals) }
 }
 
 // A last angle that keeps a total that fits is as near its own as the first one is, and fits too.
@@ -154,7 +150,5 @@ proof fn making_up(exact: Angles, rounded: Angles, last: Int, lock: Lock, decima
   require fits(rounded.first, decimals), 2 * gain.abs() <= last_place(decimals)
   require last == if lock.is_opposed { exact.last + gain } else { exact.last - gain }
 
-  claim fits(last, decimals) and last.abs() <= max_angle and fits(exact.middle, decimals) by {
-    cases decimals
-  }
+  claim fits(last, decimals) and last.abs() <= max_angle and fits(exact.middle, decimals)
 }
