@@ -2,8 +2,8 @@
 ## Open questions
 - Does rule 14 have to hold for angles near a billion degrees? Rounding in gimbal lock can tip a
   later frame to other angles for the same pose, and rule 4 then wins, even if those pass a billion.
-  So ZXY's `999999950 90 0`, `999999951 90 0` and `999999860 89 90` are refused as too large with no
-  decimals, though they're delivered without the setting.
+  So ZXY's `999999950 90 0`, `999999951 90 0` and `999999860 89 90` are refused as too large with
+  `--decimals 0`, though they're delivered without the setting.
 
 ## Rules that must always hold
 1. A converted take has as many frames as the original.
