@@ -1,10 +1,4 @@
 # Notes
-## Open questions
-- Does rule 14 have to hold for angles near a billion degrees? Rounding in gimbal lock can tip a
-  later frame to other angles for the same pose, and rule 4 then wins, even if those pass a billion.
-  So ZXY's `999999950 90 0`, `999999951 90 0` and `999999860 89 90` are refused as too large with
-  `--decimals 0`, though they're delivered without the setting.
-
 ## Rules that must always hold
 1. A converted take has as many frames as the original.
 2. The joints that remain are in their original order, and only those that I named are gone.
@@ -23,7 +17,8 @@
 12. When I ask for N decimals, no delivered offset, position or angle has more than N.
 13. If I don't ask, no time is spent on rounding to fewer.
 14. A take that has at most N decimals, converted with `keep` in its own unit, is never refused for
-    rounding to N.
+    rounding to N. The one exception is that rule 4 comes first: joints don't spin, even if that
+    takes a rounded angle past a billion degrees and gets the take refused.
 
 ## Other rules
 Reading
