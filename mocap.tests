@@ -1,16 +1,14 @@
 import ./src/axes { Axis }
 import ./src/orders { OrderEntry }
 import ./src/rotations { RotationOrder }
-import ./src/samples { Plan, Value, hips, leg, rounded_text }
+import ./src/samples { Plan, Value, channels_in, end_site, hips, leg, rounded_text, stage }
 import ./src/spaces { Unit }
 
 const to_z_up_metres = Options {
-  source: Space { unit: :centimetres, up: :y },
+  source: stage,
   target: Space { unit: :metres, up: :z },
   rotation_order: [:order(:xyz)],
 }
-
-const stage = Space { unit: :centimetres, up: :y }
 
 fn to_list(list: OrderList) -> Options {
   Options { source: stage, target: stage, rotation_order: list }
@@ -48,7 +46,7 @@ test "a bone so long that rounding would move its end is refused" {
 test "a nearly right angle is only written as a right angle if that's within the tolerance" {
   expect rows_of(convert(hips("0 0 89.99981"), to_order(:xyz))) == "0 90 0"
 
-  long = hips("0 0 89.99981", "End Site \{ OFFSET {each(3100, 100_000)} 0 0 }")
+  long = hips("0 0 89.99981", end_site("{each(3100, 100_000)} 0 0"))
   converted = convert(long, to_order(:xyz))
   expect converted.drift_mm <= 0.1 and rows_of(converted) == "0 89.99981 0"
 }
@@ -69,7 +67,7 @@ test "a joint that's nearly in gimbal lock is converted, with a bone of up to a 
   // Whatever the order, one of these rows is nearly in gimbal lock.
   rows = "{a} {steep} {b}; {a} 0 {steep}; 0 {a} {steep}; {steep} {a} 0; {steep} 0 {b}; 0 {steep} 0"
   for size in [1, 3100, 57_000] {
-    text = hips(rows, "End Site \{ OFFSET {size} {size} {size} }")
+    text = hips(rows, end_site("{size} {size} {size}"))
     for order in RotationOrder.all {
       expect convert(text, Options { ..to_order(order), target }).drift_mm <= 0.1
     }
@@ -82,7 +80,7 @@ test "a nearly right angle isn't why another angle passes a billion degrees" {
 }
 
 test "a take that has to be refused isn't blamed on its nearly right angle" {
-  long = hips("0 0 89.99981; 0 0 10.0000004", "End Site \{ OFFSET 1e8 0 0 }")
+  long = hips("0 0 89.99981; 0 0 10.0000004", end_site("1e8 0 0"))
   expect convert(long, to_order(:xyz)) fails Refusal {
     problems: [Problem { cause: :beyond_tolerance, frame: some(2), .. }],
   }
@@ -298,7 +296,7 @@ test "the swings of a take that's converted with no margin are those of its writ
   rows = "0 0 89.99981; 0.0001 0 90"
   expect convert(hips(rows), to_order(:xyz)).swings.is_empty()
 
-  converted = convert(hips(rows, "End Site \{ OFFSET 3100 0 0 }"), to_order(:xyz))
+  converted = convert(hips(rows, end_site("3100 0 0")), to_order(:xyz))
   expect rows_of(converted) == "0 89.99981 0; -90 89.9999 90"
   expect swings_of(converted) == [("Hips", 2, 1, 90.0)]
 }
@@ -352,7 +350,7 @@ test "a joint chooses again when the take is converted with no margin" {
   rows = "0 0 89.99981; 0.00019 0 90"
   expect outcome(hips(rows), to_list(xyz_or_zxy)) == "xyz: 0 90 0; 0 90 0"
 
-  long = hips(rows, "End Site \{ OFFSET 100000 0 0 }")
+  long = hips(rows, end_site("100000 0 0"))
   expect outcome(long, to_list(xyz_or_zxy)) == "zxy: {rows}"
   expect convert(long, to_list(xyz_or_zxy)).swings.is_empty()
 }
@@ -472,8 +470,7 @@ test "asking for the orders that were listed gives the same take" (
 
 test "`keep` changes only the axes' names and the angles' signs, whatever the up axes" {
   (order, source_up, target_up) = (each(RotationOrder.all), each(Axis.all), each(Axis.all))
-  channels = [order.first, order.middle, order.last].map(axis => "{axis.name}rotation").join(" ")
-  text = hips("10 20 30").replace("Zrotation Xrotation Yrotation", channels)
+  text = hips("10 20 30", channels: channels_in(order))
   options = Options {
     ..to_list([:keep]),
     source: Space { ..stage, up: source_up },
@@ -529,13 +526,13 @@ test rounded_motion {
 }
 
 test "a take with no frames is rounded, unless that moves its rest pose too far" {
-  text = hips("", "End Site \{ OFFSET 10.123456 0 -0.00001 }")
+  text = hips("", end_site("10.123456 0 -0.00001"))
   expect offsets_of(convert(text, to_decimals(4))) == "0 0 0; 10.1235 0 0"
   expect verdict(text, to_decimals(0)) == "End Site would move 1.235 mm, which is over 0.1"
 }
 
 test "the drift includes the rounding, and too few decimals get a take refused" {
-  longer = hips("0 0 0", "End Site \{ OFFSET 10.009 0 0 }")
+  longer = hips("0 0 0", end_site("10.009 0 0"))
   expect convert(longer, to_decimals(0)).drift_mm.is_near(0.09, 1e-9)
   expect convert(hips("0.05 0 0"), to_decimals(0)).drift_mm.is_near(0.0873, 1e-4)
 
@@ -564,8 +561,7 @@ test "a joint that's rounded into gimbal lock doesn't spin" {
 
 // Returns a row whose middle angle is within the margin, for a bone of some metres.
 fn near_right_angle(root_x: Str, bone: Int, decimals: Decimals?) -> Text {
-  text = hips("0 0 89.99981", "End Site \{ OFFSET {bone} 0 0 }")
-    .replace("OFFSET 0 0 0", "OFFSET {root_x} 0 0")
+  text = hips("0 0 89.99981", end_site("{bone} 0 0"), offset: "{root_x} 0 0")
   metres = Space { unit: :metres, up: :y }
   rows_of(convert(text, Options { ..to_order(:xyz), source: metres, target: metres, decimals }))
 }
@@ -651,10 +647,7 @@ test bare_leg {
 
 // Returns the verdict, with one decimal, on Hips with position channels in place of its rotations.
 fn sliding_hips(offset: Str, row: Str) -> Text {
-  text = hips(row)
-    .replace("OFFSET 0 0 0", "OFFSET {offset}")
-    .replace("Zrotation Xrotation Yrotation", "Xposition Yposition Zposition")
-  verdict(text, to_decimals(1))
+  verdict(hips(row, offset: offset, channels: "Xp Yp Zp"), to_decimals(1))
 }
 
 test sliding_hips {
@@ -677,7 +670,7 @@ test "the margin is dropped if only one kind of player would see a joint move to
 }
 
 test "a take in gimbal lock isn't refused at the decimals that it already has" {
-  long = hips("0 90 0; 0.01 90 0", "End Site \{ OFFSET 100 0 0 }")
+  long = hips("0 90 0; 0.01 90 0", end_site("100 0 0"))
   expect verdict(long, to_decimals(2)) == "0 0 0; 100 0 0 (0 90 0; 0.01 90 0) 0.000000 mm"
   expect rows_of(convert(long, to_list([:keep]))) == "0 90 0; 0.005 90 0.005"
 
@@ -699,15 +692,13 @@ test "a joint that's in and out of gimbal lock is never refused at the decimals 
   source: Space,
   up: Axis,
 ) {
-  channels = [order.first, order.middle, order.last].map(axis => "{axis.name}rotation").join(" ")
   for decimals in 0..=6 {
     rows = frames.map(((angles, is_locked)) => {
       middle = if is_locked { Digits { ..angles[1], places: 0 } } else { angles[1] }
       [angles[0], middle, angles[2]].map(angle => angle.text(decimals)).join(" ")
     })
 
-    text = hips(rows.join(";"), "End Site \{ OFFSET 1e6 1e6 1e6 }")
-      .replace("Zrotation Xrotation Yrotation", channels)
+    text = hips(rows.join(";"), end_site("1e6 1e6 1e6"), channels: channels_in(order))
     options = Options { ..to_decimals(decimals, Space { ..source, up }), source }
     expect convert(text, options).frame_count == frames.size
   }
@@ -723,7 +714,7 @@ test "no skeleton is moved by the decimals that it has" (plan: Plan, source: Spa
 
 // Returns the verdict on Hips at a height, with its rows or with none.
 fn raised_hips(height: Str, rows: Str, options: Options) -> Text {
-  verdict(hips(rows).replace("OFFSET 0 0 0", "OFFSET 0 {height} 0"), options)
+  verdict(hips(rows, offset: "0 {height} 0"), options)
 }
 
 test "a move of exactly 0.1 mm is delivered, and a little more isn't" {
@@ -751,11 +742,11 @@ test "wherever a joint is, it may move by the tolerance and nearly a millionth o
   for decimals, unit in [Unit.millimetres, Unit.centimetres, Unit.decimetres, Unit.metres] {
     options = Options { ..to_decimals(decimals, Space { unit, up }), source }
     for offset in ["{x}.1 {y} 0", "{x}.06 -{y}.08 0", "{x} {y}.9 0", "{x} {y}.1000009 0"] {
-      text = hips("0 0 0", "End Site \{ OFFSET {offset} }")
+      text = hips("0 0 0", end_site("{offset}"))
       expect convert(text, options).drift_mm.is_near(0.1, 1e-6)
     }
 
-    expect convert(hips("0 0 0", "End Site \{ OFFSET {x} {y}.1000011 0 }"), options) fails Refusal {
+    expect convert(hips("0 0 0", end_site("{x} {y}.1000011 0")), options) fails Refusal {
       problems: [Problem { cause: :beyond_tolerance, .. }],
     }
   }

@@ -1,7 +1,5 @@
 import ./reader { read_bvh }
-import ./samples { leg }
-
-const stage = Space { unit: :centimetres, up: :y }
+import ./samples { leg, stage }
 
 fn drift_after(before: Str, after: Str) -> F64 {
   measure_drift(read_bvh(leg), stage, read_bvh(leg.replace(before, after)), stage)

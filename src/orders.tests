@@ -1,14 +1,9 @@
 import ./reader { read_bvh }
-
-// Returns a joint whose channels are written as "Zr Xp".
-fn joint(channels: Str) -> Node {
-  names = channels.replace("r", "rotation").replace("p", "position")
-  tree = "HIERARCHY ROOT a \{ OFFSET 0 0 0 CHANNELS {channels.words().count()} {names} }"
-  read_bvh("{tree} MOTION Frames: 0 Frame Time: 1").nodes[0]
-}
+import ./samples { hips }
 
 fn meaning(list: OrderList, channels: Str) -> Text {
-  orders_for(joint(channels), list).map(order => order.name).join(",")
+  joint = read_bvh(hips("", channels: channels)).nodes[0]
+  orders_for(joint, list).map(order => order.name).join(",")
 }
 
 test meaning {

@@ -1,14 +1,9 @@
 import ./animation { Animation }
 import ./reader { read_bvh }
-import ./samples { Plan }
+import ./samples { Plan, hips }
 import ./writer { write_bvh }
 
-// Returns a take of one joint. Its channels are written as "Zr Xp", and its rows as "1 2; 3 4".
-fn one_joint(channels: Str, rows: Str) -> Animation {
-  names = channels.replace("r", "rotation").replace("p", "position")
-  tree = "HIERARCHY ROOT a \{ OFFSET 0 0 0 CHANNELS {channels.words().count()} {names} }"
-  read_bvh("{tree} MOTION Frames: {rows.count(";") + 1} Frame Time: 1\n{rows.replace(";", "\n")}")
-}
+fn one_joint(channels: Str, rows: Str) -> Animation { read_bvh(hips(rows, "", channels: channels)) }
 
 fn change_order(
   animation: Animation,

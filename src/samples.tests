@@ -2,19 +2,37 @@
 
 import ./animation { Animation, Channel, Motion, Node, Number }
 import ./axes { Axis }
+import ./rotations { RotationOrder }
+import ./spaces { Space }
+
+// The space that these takes are in, unless a test says otherwise.
+pub const stage = Space { unit: :centimetres, up: :y }
 
 pub const leg: Str = embed "../samples/leg.bvh"
 
-// Returns a take whose root, Hips, has ZXY rotations and `below` below it. Its rows are written as
-// "1 2 3; 4 5 6".
-pub fn hips(rows: Str, below: Str = "End Site \{ OFFSET 10 0 0 }") -> Text {
+// Returns a take whose root, Hips, has `below` below it. Its rows are written as "1 2 3; 4 5 6",
+// and its channels as "Xp Zr", which is short for "Xposition Zrotation".
+pub fn hips(
+  rows: Str,
+  below: Str = "End Site \{ OFFSET 10 0 0 }",
+  offset: Str = "0 0 0",
+  channels: Str = "Zr Xr Yr",
+) -> Text {
+  names = channels.replace("r", "rotation").replace("p", "position")
   frame_count = if rows.is_empty() { 0 } else { rows.count(";") + 1 }
   """
     HIERARCHY
-    ROOT Hips \{ OFFSET 0 0 0 CHANNELS 3 Zrotation Xrotation Yrotation {below} }
+    ROOT Hips \{ OFFSET {offset} CHANNELS {channels.words().count()} {names} {below} }
     MOTION Frames: {frame_count} Frame Time: 1
     {rows.replace(";", "\n")}
     """
+}
+
+pub fn end_site(offset: Str) -> Text { "End Site \{ OFFSET {offset} }" }
+
+// Returns an order's three channels, as `hips` takes them.
+pub fn channels_in(order: RotationOrder) -> Text {
+  [order.first, order.middle, order.last].map(axis => "{axis.name}r").join(" ")
 }
 
 // An angle in degrees, or a length. Right angles are common, since they cause gimbal lock.
