@@ -3,25 +3,8 @@ import ./src/orders { OrderEntry }
 import ./src/rotations { RotationOrder }
 import ./src/samples { Plan, Value, channels_in, end_site, hips, leg, rounded_text, stage }
 import ./src/spaces { Unit }
-
-const to_z_up_metres = Options {
-  source: stage,
-  target: Space { unit: :metres, up: :z },
-  rotation_order: [:order(:xyz)],
-}
-
-fn to_list(list: OrderList) -> Options {
-  Options { source: stage, target: stage, rotation_order: list }
-}
-
-fn to_order(order: RotationOrder) -> Options { to_list([:order(order)]) }
-
-fn rows_of(converted: Converted) -> Text {
-  converted.bvh.utf8_lossy().lines().last_items(converted.frame_count).join("; ")
-}
-
-fn swings_of(converted: Converted) -> List<(Text, Int, Int, F64)> {
-  converted.swings.map(it => (it.label, it.first_frame, it.frame_count, it.largest_step))
+import ./tests/helpers {
+  Delivered, delivered, refused, to_decimals, to_list, to_order, to_z_up_metres,
 }
 
 test "a take is delivered as text" {
@@ -44,11 +27,11 @@ test "a bone so long that rounding would move its end is refused" {
 }
 
 test "a nearly right angle is only written as a right angle if that's within the tolerance" {
-  expect rows_of(convert(hips("0 0 89.99981"), to_order(:xyz))) == "0 90 0"
+  expect delivered(hips("0 0 89.99981"), to_order(:xyz)).rows == "0 90 0"
 
   long = hips("0 0 89.99981", end_site("{each(3100, 100_000)} 0 0"))
-  converted = convert(long, to_order(:xyz))
-  expect converted.drift_mm <= 0.1 and rows_of(converted) == "0 89.99981 0"
+  expect convert(long, to_order(:xyz)).drift_mm <= 0.1
+  expect delivered(long, to_order(:xyz)).rows == "0 89.99981 0"
 }
 
 // How many ten-millionths of a degree an angle is from a right angle. It may be outside the margin.
@@ -76,7 +59,7 @@ test "a joint that's nearly in gimbal lock is converted, with a bone of up to a 
 
 test "a nearly right angle isn't why another angle passes a billion degrees" {
   rows = "1000000000 89.9999 0; 1000000000 89.9999 10"
-  expect rows_of(convert(hips(rows), to_order(:zxy))) == rows
+  expect delivered(hips(rows), to_order(:zxy)).rows == rows
 }
 
 test "a take that has to be refused isn't blamed on its nearly right angle" {
@@ -256,16 +239,16 @@ test end_without_toe {
 
 test "a take that swings is delivered, and another order may not swing" {
   text = hips("0 0 89; 0 0 89; 1 0 90; 0 0 89")
-  converted = convert(text, to_order(:xyz))
-  expect rows_of(converted) == "0 89 0; 0 89 0; -90 89 90; 0 89 0"
-  expect swings_of(converted) == [("Hips", 3, 2, 90.0)]
+  out = delivered(text, to_order(:xyz))
+  expect out.rows == "0 89 0; 0 89 0; -90 89 90; 0 89 0"
+  expect out.swings == [("Hips", 3, 2, 90.0)]
   expect convert(text, to_order(:zxy)).swings.is_empty()
 }
 
 test "leaving gimbal lock can be a swing that the source didn't have" {
-  converted = convert(hips("0 90 0; 60 90 0; 120 90 0; 120 89 0"), to_order(:zxy))
-  expect rows_of(converted) == "0 90 0; 30 90 30; 60 90 60; 120 89 0"
-  expect swings_of(converted) == [("Hips", 4, 1, 60.0)]
+  out = delivered(hips("0 90 0; 60 90 0; 120 90 0; 120 89 0"), to_order(:zxy))
+  expect out.rows == "0 90 0; 30 90 30; 60 90 60; 120 89 0"
+  expect out.swings == [("Hips", 4, 1, 60.0)]
 }
 
 fn is_listed(rows: Str) -> Bool { not convert(hips(rows), to_order(:zxy)).swings.is_empty() }
@@ -285,8 +268,7 @@ test "joints that share a name are listed apart, in the tree's order, unless the
   finger = "JOINT Finger \{ OFFSET 1 0 0 CHANNELS 3 Zrotation Xrotation Yrotation } "
   rows = "0 0 0 0 0 89 0 0 89; 0 0 0 0 0 89 1 0 90; 0 0 0 1 0 90 1 0 90; 0 0 0 0 0 89 1 0 90"
   text = hips(rows, finger.repeat(2))
-  expect swings_of(convert(text, to_order(:xyz)))
-    == [("Finger", 3, 2, 90.0), ("Finger", 2, 1, 90.0)]
+  expect delivered(text, to_order(:xyz)).swings == [("Finger", 3, 2, 90.0), ("Finger", 2, 1, 90.0)]
 
   options = Options { ..to_order(:xyz), remove_joints: [concat(["Finger"])] }
   expect convert(text, options).swings.is_empty()
@@ -296,68 +278,60 @@ test "the swings of a take that's converted with no margin are those of its writ
   rows = "0 0 89.99981; 0.0001 0 90"
   expect convert(hips(rows), to_order(:xyz)).swings.is_empty()
 
-  converted = convert(hips(rows, end_site("3100 0 0")), to_order(:xyz))
-  expect rows_of(converted) == "0 89.99981 0; -90 89.9999 90"
-  expect swings_of(converted) == [("Hips", 2, 1, 90.0)]
-}
-
-// Returns the axes of each joint's rotation channels, as the text has them.
-fn orders_of(converted: Converted) -> Text {
-  read_bvh(converted.bvh).nodes
-    .map(
-      node => node.channels.filter(it => it.motion is :rotation).map(it => it.axis.name).join("")
-    )
-    .filter(axes => not axes.is_empty())
-    .join(" ")
-}
-
-// Returns the orders and the rows that are delivered.
-fn outcome(text: Str, options: Options) -> Text {
-  converted = convert(text, options)
-  "{orders_of(converted)}: {rows_of(converted)}"
+  out = delivered(hips(rows, end_site("3100 0 0")), to_order(:xyz))
+  expect out.rows == "0 89.99981 0; -90 89.9999 90"
+  expect out.swings == [("Hips", 2, 1, 90.0)]
 }
 
 const xyz_or_zxy: OrderList = [:order(:xyz), :order(:zxy)]
 
 test "`keep` carries each joint's own order to the new up axis" {
-  expect outcome(leg, to_list([:keep])) == "zxy xyz: 0 0 0 0 0 0 0; 2.5 10 20 30 -45 0 0"
+  expect delivered(leg, to_list([:keep]))
+    is Delivered { orders: "zxy xyz", rows: "0 0 0 0 0 0 0; 2.5 10 20 30 -45 0 0", .. }
 
   z_up = Options { ..to_list([:keep]), target: Space { ..stage, up: :z } }
-  expect outcome(leg, z_up) == "yxz xyz: 0 0 0 0 0 0 0; 2.5 -10 20 30 -45 0 0"
+  expect delivered(leg, z_up)
+    is Delivered { orders: "yxz xyz", rows: "0 0 0 0 0 0 0; 2.5 -10 20 30 -45 0 0", .. }
 
   // A lone Y becomes Z, and it's the target's other axes that follow alphabetically.
-  expect orders_of(convert(leg.replace("1 Xrotation", "1 Yrotation"), z_up)) == "yxz zxy"
+  expect delivered(leg.replace("1 Xrotation", "1 Yrotation"), z_up).orders == "yxz zxy"
 }
 
 test "a joint gets the first order on its list in which it doesn't swing" {
   rows = "0 0 89; 0 0 89; 1 0 90; 0 0 89"
-  expect outcome(hips(rows), to_list(xyz_or_zxy)) == "zxy: {rows}"
-  expect convert(hips(rows), to_list(xyz_or_zxy)).swings.is_empty()
-  expect outcome(hips(rows), to_list([:any])) == "xzy: 0 0 89; 0 0 89; 0 1 90; 0 0 89"
-  expect outcome(hips(rows), to_list([:keep, :any])) == "zxy: {rows}"
-  expect orders_of(convert(hips(each("0 0 89", "")), to_list([:any]))) == "xyz"
+  second = delivered(hips(rows), to_list(xyz_or_zxy))
+  expect second.orders == "zxy" and second.rows == rows and second.swings.is_empty()
+
+  kept = delivered(hips(rows), to_list([:keep, :any]))
+  expect kept.orders == "zxy" and kept.rows == rows
+
+  expect delivered(hips(rows), to_list([:any]))
+    is Delivered { orders: "xzy", rows: "0 0 89; 0 0 89; 0 1 90; 0 0 89", .. }
+  expect delivered(hips(each("0 0 89", "")), to_list([:any])).orders == "xyz"
 }
 
 test "a joint that swings in every order gets the earliest with the fewest frames" {
-  fewer = convert(hips("0 0 89; 1 0 90; 0 0 89; 0 0 0; 0 89 0; 20 89 -20"), to_list(xyz_or_zxy))
-  expect orders_of(fewer) == "zxy" and swings_of(fewer) == [("Hips", 6, 1, 20.0)]
+  fewer = delivered(hips("0 0 89; 1 0 90; 0 0 89; 0 0 0; 0 89 0; 20 89 -20"), to_list(xyz_or_zxy))
+  expect fewer.orders == "zxy" and fewer.swings == [("Hips", 6, 1, 20.0)]
 
-  tied = convert(hips("0 0 89; 1 0 90; 0 0 0; 0 89 0; 20 89 -20"), to_list(xyz_or_zxy))
-  expect orders_of(tied) == "xyz" and swings_of(tied) == [("Hips", 2, 1, 90.0)]
+  tied = delivered(hips("0 0 89; 1 0 90; 0 0 0; 0 89 0; 20 89 -20"), to_list(xyz_or_zxy))
+  expect tied.orders == "xyz" and tied.swings == [("Hips", 2, 1, 90.0)]
 }
 
 test "a joint chooses again when the take is converted with no margin" {
   rows = "0 0 89.99981; 0.00019 0 90"
-  expect outcome(hips(rows), to_list(xyz_or_zxy)) == "xyz: 0 90 0; 0 90 0"
+  expect delivered(hips(rows), to_list(xyz_or_zxy))
+    is Delivered { orders: "xyz", rows: "0 90 0; 0 90 0", .. }
 
   long = hips(rows, end_site("100000 0 0"))
-  expect outcome(long, to_list(xyz_or_zxy)) == "zxy: {rows}"
-  expect convert(long, to_list(xyz_or_zxy)).swings.is_empty()
+  out = delivered(long, to_list(xyz_or_zxy))
+  expect out.orders == "zxy" and out.rows == rows and out.swings.is_empty()
 }
 
 test "an order that would pass a billion degrees is passed over, unless they all would" {
   rows = "1000000000 0 0; 1000000000 10 10"
-  expect outcome(hips(rows), to_list([:any])) == "zxy: {rows}"
+  out = delivered(hips(rows), to_list([:any]))
+  expect out.orders == "zxy" and out.rows == rows
 
   expect convert(hips(rows), to_order(:xyz)) fails refusal
     and refusal.problems is [Problem { cause: :too_large, frame: some(2), .. }]
@@ -371,14 +345,18 @@ fn with_own(order: RotationOrder, lists: [(Str, OrderList)]) -> Options {
   Options { ..to_order(order), joint_orders }
 }
 
-fn leg_with(lists: [(Str, OrderList)]) -> Text { outcome(leg, with_own(:xyz, lists)) }
-
 test "a joint's own list is for it alone, and the last one wins" {
   (zyx, yxz) = (OrderEntry.order(:zyx), OrderEntry.order(:yxz))
   hips_rows = "0 0 0 0 0 0 0; 2.5 14.130611 32.945302 11.212275"
-  expect leg_with([("Left Knee", [zyx])]) == "xyz zyx: {hips_rows} 0 0 -45"
-  expect leg_with([("Left Knee", [zyx]), ("Left Knee", [yxz])]) == "xyz yxz: {hips_rows} 0 -45 0"
-  expect leg_with([("Hips", [:order(:zxy)])]) == "zxy xyz: 0 0 0 0 0 0 0; 2.5 10 20 30 -45 0 0"
+
+  once = delivered(leg, with_own(:xyz, [("Left Knee", [zyx])]))
+  expect once.orders == "xyz zyx" and once.rows == "{hips_rows} 0 0 -45"
+
+  twice = delivered(leg, with_own(:xyz, [("Left Knee", [zyx]), ("Left Knee", [yxz])]))
+  expect twice.orders == "xyz yxz" and twice.rows == "{hips_rows} 0 -45 0"
+
+  parent = delivered(leg, with_own(:xyz, [("Hips", [:order(:zxy)])]))
+  expect parent.orders == "zxy xyz" and parent.rows == "0 0 0 0 0 0 0; 2.5 10 20 30 -45 0 0"
 }
 
 fn two_fingers() -> Text {
@@ -387,8 +365,8 @@ fn two_fingers() -> Text {
 }
 
 test "joints that share a name share a list, and choose separately" {
-  converted = convert(two_fingers(), with_own(:zyx, [("Finger", xyz_or_zxy)]))
-  expect orders_of(converted) == "zyx zxy xyz" and converted.swings.is_empty()
+  out = delivered(two_fingers(), with_own(:zyx, [("Finger", xyz_or_zxy)]))
+  expect out.orders == "zyx zxy xyz" and out.swings.is_empty()
 }
 
 test "a list for a joint that's removed, or doesn't rotate, does nothing" {
@@ -397,7 +375,7 @@ test "a list for a joint that's removed, or doesn't rotate, does nothing" {
     remove_joints: [concat(["Finger"])],
   }
 
-  expect outcome(two_fingers(), options) == "zyx: 0 0 0; 0 0 0"
+  expect delivered(two_fingers(), options) is Delivered { orders: "zyx", rows: "0 0 0; 0 0 0", .. }
 
   sliding = leg.replace("1 Xrotation", "1 Xposition")
   expect convert(sliding, with_own(:xyz, [("Left Knee", [:order(:zyx)])]))
@@ -409,19 +387,15 @@ test "a list for a joint that's removed, or doesn't rotate, does nothing" {
 fn misspelled(text: Str, removed: [Str]) -> Text {
   lists = with_own(:xyz, [("Hips", [:any]), ("Left knee", [:order(:zxy)]), ("Tail", [:keep])])
   options = Options { ..lists, remove_joints: removed.map(name => concat([name])) }
-  _ = convert(text, options) catch refusal {
-    return refusal.problems.map(it => it.message).join("; ")
-  }
-
-  "delivered"
+  refused(text, options)
 }
 
 test misspelled {
-  leg, []                          => `there's no joint named "Left knee"`
-  leg.replace("-4e1", "-4e7"), []  => `there's no joint named "Left knee"`
-  leg.replace(" 30 ", " nan "), [] => `value 4, "nan", isn't a number`
-  leg, ["Hips"]                    => "Hips can't be removed, since it's a root"
-  leg, ["Toe"]                     => `there's no joint named "Toe"`
+  leg, []                          => `unknown_joint: there's no joint named "Left knee"`
+  leg.replace("-4e1", "-4e7"), []  => `unknown_joint: there's no joint named "Left knee"`
+  leg.replace(" 30 ", " nan "), [] => `not_a_number: line 20, column 11: frame 2: value 4, "nan", isn't a number`
+  leg, ["Hips"]                    => "not_removable: Hips can't be removed, since it's a root"
+  leg, ["Toe"]                     => `unknown_joint: there's no joint named "Toe"`
 }
 
 test "an End Site can't be given a list" {
@@ -430,26 +404,22 @@ test "an End Site can't be given a list" {
   }
 }
 
-// Returns each joint's listed order, with a star if it wasn't the first on its list.
-fn listed(text: Str, options: Options) -> Text {
-  convert(text, options).orders
-    .map(it => "{it.label} {it.order.name}{if it.is_first { "" } else { "*" }}")
-    .join(", ")
-}
-
 test "each joint that rotates is listed with its order, and whether that was its first" {
-  expect listed(leg, with_own(:xyz, [("Left Knee", [:order(:zyx)])])) == "Hips xyz, Left Knee zyx"
-  expect listed(leg.replace("1 Xrotation", "1 Xposition"), to_order(:yzx)) == "Hips yzx"
+  expect delivered(leg, with_own(:xyz, [("Left Knee", [:order(:zyx)])])).listed_orders
+    == "Hips xyz, Left Knee zyx"
+  expect delivered(leg.replace("1 Xrotation", "1 Xposition"), to_order(:yzx)).listed_orders
+    == "Hips yzx"
 
   swinging = hips("0 0 89; 0 0 89; 1 0 90; 0 0 89")
-  expect listed(swinging, to_list([:any])) == "Hips xzy*"
-  expect listed(swinging, to_list([:keep, :any])) == "Hips zxy"
-  expect listed(hips(""), to_list([:any])) == "Hips xyz"
+  expect delivered(swinging, to_list([:any])).listed_orders == "Hips xzy*"
+  expect delivered(swinging, to_list([:keep, :any])).listed_orders == "Hips zxy"
+  expect delivered(hips(""), to_list([:any])).listed_orders == "Hips xyz"
 
   fingers = with_own(:zyx, [("Finger", xyz_or_zxy)])
-  expect listed(two_fingers(), fingers) == "Hips zyx, Finger zxy*, Finger xyz"
-  expect listed(two_fingers(), Options { ..fingers, remove_joints: [concat(["Finger"])] })
-    == "Hips zyx"
+  expect delivered(two_fingers(), fingers).listed_orders == "Hips zyx, Finger zxy*, Finger xyz"
+
+  no_fingers = Options { ..fingers, remove_joints: [concat(["Finger"])] }
+  expect delivered(two_fingers(), no_fingers).listed_orders == "Hips zyx"
 }
 
 test "asking for the orders that were listed gives the same take" (
@@ -457,10 +427,10 @@ test "asking for the orders that were listed gives the same take" (
   target: Space,
   list: OrderList,
 ) {
-  text = write_bvh(plan.animation())
+  text = write_bvh(plan.animation()).utf8_lossy()
   options = Options { ..to_list(list), target }
   converted = convert(text, options)
-  expect converted.orders.map(it => it.order.name).join(" ") == orders_of(converted)
+  expect converted.orders.map(it => it.order.name).join(" ") == delivered(text, options).orders
 
   joint_orders =
     converted.orders.map(it => JointOrders { name: it.name, orders: [:order(it.order)] })
@@ -477,23 +447,14 @@ test "`keep` changes only the axes' names and the angles' signs, whatever the up
     target: Space { ..stage, up: target_up },
   }
 
-  expect rows_of(convert(text, options)).replace("-", "") == "10 20 30"
-}
-
-// Returns the options for `keep`, with this many decimals.
-fn to_decimals(decimals: Decimals, target: Space = stage) -> Options {
-  Options { ..to_list([:keep]), target, decimals }
-}
-
-fn offsets_of(converted: Converted) -> Text {
-  converted.bvh.utf8_lossy().lines().filter_map(it => it.trim().strip_prefix("OFFSET ")).join("; ")
+  expect delivered(text, options).rows.replace("-", "") == "10 20 30"
 }
 
 test "angles are rounded to the decimals that are asked for" {
   xyz = to_order(:xyz)
-  expect rows_of(convert(leg, Options { ..xyz, decimals: 4 }))
+  expect delivered(leg, Options { ..xyz, decimals: 4 }).rows
     == "0 0 0 0 0 0 0; 2.5 14.1306 32.9453 11.2123 -45 0 0"
-  expect rows_of(convert(leg, Options { ..xyz, decimals: 3 }))
+  expect delivered(leg, Options { ..xyz, decimals: 3 }).rows
     == "0 0 0 0 0 0 0; 2.5 14.131 32.945 11.212 -45 0 0"
   expect convert(leg, Options { ..xyz, decimals: 6 }) == convert(leg, xyz)
 }
@@ -501,34 +462,31 @@ test "angles are rounded to the decimals that are asked for" {
 const inches = Space { unit: :inches, up: :y }
 
 test "lengths are rounded in the target's unit" {
-  converted = convert(leg, to_decimals(4, inches))
-  expect offsets_of(converted) == "0 35.4331 0; 0.5906 -15.748 0.1969; 0 -17.7165 0"
-  expect rows_of(converted) == "0 0 0 0 0 0 0; 0.9843 10 20 30 -45 0 0"
-  expect offsets_of(convert(leg, to_decimals(6, inches))).contains("; 0.590551 -15.748032 0.19685;")
+  out = delivered(leg, to_decimals(4, inches))
+  expect out.offsets == "0 35.4331 0; 0.5906 -15.748 0.1969; 0 -17.7165 0"
+  expect out.rows == "0 0 0 0 0 0 0; 0.9843 10 20 30 -45 0 0"
+  expect delivered(leg, to_decimals(6, inches)).offsets.contains("; 0.590551 -15.748032 0.19685;")
 }
 
 test "an End Site that a removal adds is rounded too" {
   z_up = to_decimals(3, Space { ..inches, up: :z })
-  converted = convert(leg, Options { ..z_up, remove_joints: [concat(["Left Knee"])] })
-  expect offsets_of(converted) == "0 0 35.433; 0.591 -0.197 -15.748"
-  expect rows_of(converted) == "0 0 0 0; 0.984 -10 20 30"
+  out = delivered(leg, Options { ..z_up, remove_joints: [concat(["Left Knee"])] })
+  expect out.offsets == "0 0 35.433; 0.591 -0.197 -15.748"
+  expect out.rows == "0 0 0 0; 0.984 -10 20 30"
 }
 
-// Returns the frame time and the rows that are delivered.
-fn rounded_motion(rows: Str, decimals: Decimals) -> Text {
-  converted = convert(hips(rows).replace("Time: 1", "Time: 0.008333"), to_decimals(decimals))
-  converted.bvh.utf8_lossy().lines().last_items(converted.frame_count + 1).join("; ")
-}
-
-test rounded_motion {
-  "1.005 -1.005 0.004; -0.004 9.996 2.5", 2 => "Frame Time: 0.008333; 1.01 -1.01 0; 0 10 2.5"
-  "10.02 -19.98 100", 0                     => "Frame Time: 0.008333; 10 -20 100"
+test "a half is rounded away from zero, and the frame time isn't rounded" {
+  expect delivered(hips("1.005 -1.005 0.004; -0.004 9.996 2.5"), to_decimals(2))
+    is Delivered { frame_time: "0.008333", rows: "1.01 -1.01 0; 0 10 2.5", .. }
+  expect delivered(hips("10.02 -19.98 100"), to_decimals(0))
+    is Delivered { frame_time: "0.008333", rows: "10 -20 100", .. }
 }
 
 test "a take with no frames is rounded, unless that moves its rest pose too far" {
   text = hips("", end_site("10.123456 0 -0.00001"))
-  expect offsets_of(convert(text, to_decimals(4))) == "0 0 0; 10.1235 0 0"
-  expect verdict(text, to_decimals(0)) == "End Site would move 1.235 mm, which is over 0.1"
+  expect delivered(text, to_decimals(4)).offsets == "0 0 0; 10.1235 0 0"
+  expect refused(text, to_decimals(0))
+    == "beyond_tolerance: End Site would move 1.235 mm, which is over 0.1"
 }
 
 test "the drift includes the rounding, and too few decimals get a take refused" {
@@ -546,24 +504,25 @@ test "the drift includes the rounding, and too few decimals get a take refused" 
 
 test "swings are those of the rounded angles, and so is the choice of order" {
   text = hips("0 89 0; 10.04 89 -10.04")
-  expect swings_of(convert(text, to_decimals(2))) == [("Hips", 2, 1, 10.04)]
+  expect delivered(text, to_decimals(2)).swings == [("Hips", 2, 1, 10.04)]
   expect convert(text, to_decimals(1)).swings.is_empty()
 
   either = to_list([:keep, :order(:yzx)])
-  expect listed(text, Options { ..either, decimals: 2 }) == "Hips yzx*"
-  expect outcome(text, Options { ..either, decimals: 1 }) == "zxy: 0 89 0; 10 89 -10"
+  expect delivered(text, Options { ..either, decimals: 2 }).listed_orders == "Hips yzx*"
+  expect delivered(text, Options { ..either, decimals: 1 })
+    is Delivered { orders: "zxy", rows: "0 89 0; 10 89 -10", .. }
 }
 
 test "a joint that's rounded into gimbal lock doesn't spin" {
-  converted = convert(hips("0 89.996 0; 40 89.996 -40"), to_decimals(2))
-  expect rows_of(converted) == "0 90 0; 0 90 0" and converted.swings.is_empty()
+  out = delivered(hips("0 89.996 0; 40 89.996 -40"), to_decimals(2))
+  expect out.rows == "0 90 0; 0 90 0" and out.swings.is_empty()
 }
 
 // Returns a row whose middle angle is within the margin, for a bone of some metres.
 fn near_right_angle(root_x: Str, bone: Int, decimals: Decimals?) -> Text {
   text = hips("0 0 89.99981", end_site("{bone} 0 0"), offset: "{root_x} 0 0")
   metres = Space { unit: :metres, up: :y }
-  rows_of(convert(text, Options { ..to_order(:xyz), source: metres, target: metres, decimals }))
+  delivered(text, Options { ..to_order(:xyz), source: metres, target: metres, decimals }).rows
 }
 
 test near_right_angle {
@@ -576,11 +535,6 @@ test near_right_angle {
   // The rounded offset would make up for the margin, but it's 89.99981 that has to be rounded.
   "-0.00004", 31, none => "0 89.99981 0"
   "-0.00004", 31, 4    => "0 89.9998 0"
-}
-
-// Returns each offset and each row's values, as they're written.
-fn numbers_of(converted: Converted) -> List<Text> {
-  "{offsets_of(converted)} {rows_of(converted)}".replace(";", "").words().map(word => copy word)
 }
 
 // This skeleton is so small that even whole degrees and millimetres keep its joints in place.
@@ -598,8 +552,8 @@ test "away from gimbal lock, each number is the unrounded take's, rounded" (
 
   source = Space { unit: :millimetres, up: :y }
   options = Options { ..to_order(order), source, target: Space { ..source, up } }
-  expect numbers_of(convert(text, Options { ..options, decimals }))
-    == numbers_of(convert(text, options)).map(number => rounded_text(number, decimals))
+  expect delivered(text, Options { ..options, decimals }).numbers()
+    == delivered(text, options).numbers().map(number => rounded_text(number, decimals))
 }
 
 test "any skeleton is delivered with no more decimals, or is refused for its drift" (
@@ -610,72 +564,78 @@ test "any skeleton is delivered with no more decimals, or is refused for its dri
   source = Space { unit: :millimetres, up: :y }
   for decimals in 0..=6 {
     options = Options { source, target, rotation_order, decimals }
-    converted = convert(write_bvh(plan.animation()), options) catch refusal {
+    out = delivered(write_bvh(plan.animation()).utf8_lossy(), options) catch refusal {
       expect decimals < 6 and refusal.problems is [Problem { cause: :beyond_tolerance, .. }]
       continue
     }
 
-    expect numbers_of(converted).all(number => number == rounded_text(number, decimals))
+    expect out.numbers().all(number => number == rounded_text(number, decimals))
   }
 }
 
-// Returns the offsets, the rows and the drift of a take that's delivered, or else why it's beyond
-// the tolerance.
-fn verdict(text: Str, options: Options) -> Text {
-  converted = convert(text, options) catch refusal {
-    [problem] = refusal.problems else panic("drift is reported alone")
-    expect problem.cause is :beyond_tolerance and problem.place is none
-    return if problem.frame is some(n) { "frame {n}: {problem.message}" } else { problem.message }
+// Returns the sample leg with no frames.
+fn bare_leg() -> Text { "{leg.cut_text("Frames:").0}Frames: 0\nFrame Time: 0.04\n" }
+
+test "a bare skeleton is held to the tolerance in its rest pose" {
+  metres = Space { unit: :metres, up: :y }
+  expect refused(bare_leg(), to_decimals(0, metres))
+    == "beyond_tolerance: Hips would move 100.000 mm, which is over 0.1"
+  expect refused(bare_leg(), to_decimals(2, metres))
+    == "beyond_tolerance: Left Knee would move 7.071 mm, which is over 0.1"
+
+  without_knee = Options { ..to_decimals(2, metres), remove_joints: [concat(["Left Knee"])] }
+  expect refused(bare_leg(), without_knee)
+    == "beyond_tolerance: End Site would move 7.071 mm, which is over 0.1"
+
+  expect delivered(bare_leg(), to_decimals(3, metres)) is Delivered {
+    offsets: "0 0.9 0; 0.015 -0.4 0.005; 0 -0.45 0",
+    rows: "",
+    drift: "0.000000 mm",
+    ..,
   }
 
-  "{offsets_of(converted)} ({rows_of(converted)}) {converted.drift_mm.to_fixed(6)} mm"
+  expect delivered(bare_leg(), to_decimals(3, Space { unit: :inches, up: :y })) is Delivered {
+    offsets: "0 35.433 0; 0.591 -15.748 0.197; 0 -17.717 0",
+    rows: "",
+    drift: "0.017557 mm",
+    ..,
+  }
 }
 
-fn bare_leg(unit: Unit, decimals: Decimals, removed: [Str]) -> Text {
-  text = "{leg.cut_text("Frames:").0}Frames: 0\nFrame Time: 0.04\n"
-  remove_joints = removed.map(name => concat([name]))
-  verdict(text, Options { ..to_decimals(decimals, Space { unit, up: :y }), remove_joints })
+// Returns Hips with position channels in place of its rotations.
+fn sliding_hips(offset: Str, rows: Str) -> Text { hips(rows, offset: offset, channels: "Xp Yp Zp") }
+
+test "a move counts if only a player that puts a position in the offset's place sees it" {
+  expect refused(sliding_hips("0 90.04 0", "0 90.06 0"), to_decimals(1))
+    == "beyond_tolerance: frame 1: Hips would move 0.400 mm, which is over 0.1"
+  expect delivered(sliding_hips("0 90.004 0", "0 90.096 0"), to_decimals(1))
+    is Delivered { offsets: "0 90 0; 10 0 0", rows: "0 90.1 0", drift: "0.040000 mm", .. }
 }
 
-test bare_leg {
-  :metres, 0, []            => "Hips would move 100.000 mm, which is over 0.1"
-  :metres, 2, []            => "Left Knee would move 7.071 mm, which is over 0.1"
-  :metres, 2, ["Left Knee"] => "End Site would move 7.071 mm, which is over 0.1"
-  :metres, 3, []            => "0 0.9 0; 0.015 -0.4 0.005; 0 -0.45 0 () 0.000000 mm"
-  :inches, 3, []            => "0 35.433 0; 0.591 -15.748 0.197; 0 -17.717 0 () 0.017557 mm"
+test "a move counts if only a player that adds a position to the offset sees it go too far" {
+  expect refused(sliding_hips("0 90.006 0", "0 90.006 0"), to_decimals(1))
+    == "beyond_tolerance: frame 1: Hips would move 0.120 mm, which is over 0.1"
 }
 
-// Returns the verdict, with one decimal, on Hips with position channels in place of its rotations.
-fn sliding_hips(offset: Str, row: Str) -> Text {
-  verdict(hips(row, offset: offset, channels: "Xp Yp Zp"), to_decimals(1))
-}
-
-test sliding_hips {
-  // Only a player that puts a position in the offset's place sees this move.
-  "0 90.04 0", "0 90.06 0"   => "frame 1: Hips would move 0.400 mm, which is over 0.1"
-  "0 90.004 0", "0 90.096 0" => "0 90 0; 10 0 0 (0 90.1 0) 0.040000 mm"
-
-  // Only one that adds them sees this move too far.
-  "0 90.006 0", "0 90.006 0" => "frame 1: Hips would move 0.120 mm, which is over 0.1"
-
-  // Both do, and the larger move is the one that's given.
-  "0 90.02 0", "0 90.06 0"   => "frame 1: Hips would move 0.400 mm, which is over 0.1"
-  "0 90.02 0", "0 90.02 0"   => "frame 1: Hips would move 0.400 mm, which is over 0.1"
+test "if both kinds of player see a joint move too far, the larger move is given" {
+  expect refused(sliding_hips("0 90.02 0", each("0 90.06 0", "0 90.02 0")), to_decimals(1))
+    == "beyond_tolerance: frame 1: Hips would move 0.400 mm, which is over 0.1"
 }
 
 test "the margin is dropped if only one kind of player would see a joint move too far" {
   prop = "JOINT Prop \{ OFFSET 0 -5000 0 CHANNELS 1 Yposition }"
   row = "0 89.99981 0 5000"
-  expect rows_of(convert(hips(row, prop), to_list([:keep]))) == row
+  expect delivered(hips(row, prop), to_list([:keep])).rows == row
 }
 
 test "a take in gimbal lock isn't refused at the decimals that it already has" {
   long = hips("0 90 0; 0.01 90 0", end_site("100 0 0"))
-  expect verdict(long, to_decimals(2)) == "0 0 0; 100 0 0 (0 90 0; 0.01 90 0) 0.000000 mm"
-  expect rows_of(convert(long, to_list([:keep]))) == "0 90 0; 0.005 90 0.005"
+  expect delivered(long, to_decimals(2))
+    is Delivered { offsets: "0 0 0; 100 0 0", rows: "0 90 0; 0.01 90 0", drift: "0.000000 mm", .. }
+  expect delivered(long, to_list([:keep])).rows == "0 90 0; 0.005 90 0.005"
 
-  expect verdict(hips("0 -90 0; 5 -90 0"), to_decimals(0))
-    == "0 0 0; 10 0 0 (0 -90 0; 3 -90 -2) 0.000000 mm"
+  expect delivered(hips("0 -90 0; 5 -90 0"), to_decimals(0))
+    is Delivered { offsets: "0 0 0; 10 0 0", rows: "0 -90 0; 3 -90 -2", drift: "0.000000 mm", .. }
 }
 
 // An angle, as some quarter turns and then some of its last decimal place.
@@ -712,22 +672,20 @@ test "no skeleton is moved by the decimals that it has" (plan: Plan, source: Spa
   }
 }
 
-// Returns the verdict on Hips at a height, with its rows or with none.
-fn raised_hips(height: Str, rows: Str, options: Options) -> Text {
-  verdict(hips(rows, offset: "0 {height} 0"), options)
-}
-
 test "a move of exactly 0.1 mm is delivered, and a little more isn't" {
   rows = each("0 0 0", "")
   for whole in 1..=200 {
-    expect raised_hips("{whole}.01", rows, to_decimals(1))
-      == "0 {whole} 0; 10 0 0 ({rows}) 0.100000 mm"
+    out = delivered(hips(rows, offset: "0 {whole}.01 0"), to_decimals(1))
+    expect out.offsets == "0 {whole} 0; 10 0 0" and out.rows == rows and out.drift == "0.100000 mm"
   }
 
   metres = to_decimals(3, Space { unit: :metres, up: :y })
-  expect raised_hips("90.01", rows, metres) == "0 0.9 0; 0.1 0 0 ({rows}) 0.100000 mm"
-  expect raised_hips("90.010001", rows, to_decimals(1))
-    .ends_with("Hips would move 0.100 mm, which is over 0.1")
+  out = delivered(hips(rows, offset: "0 90.01 0"), metres)
+  expect out.offsets == "0 0.9 0; 0.1 0 0" and out.rows == rows and out.drift == "0.100000 mm"
+
+  frame = if rows.is_empty() { "" } else { "frame 1: " }
+  expect refused(hips(rows, offset: "0 90.010001 0"), to_decimals(1))
+    == "beyond_tolerance: {frame}Hips would move 0.100 mm, which is over 0.1"
 }
 
 // A whole number of millimetres, up to 100 kilometres.
@@ -742,7 +700,7 @@ test "wherever a joint is, it may move by the tolerance and nearly a millionth o
   for decimals, unit in [Unit.millimetres, Unit.centimetres, Unit.decimetres, Unit.metres] {
     options = Options { ..to_decimals(decimals, Space { unit, up }), source }
     for offset in ["{x}.1 {y} 0", "{x}.06 -{y}.08 0", "{x} {y}.9 0", "{x} {y}.1000009 0"] {
-      text = hips("0 0 0", end_site("{offset}"))
+      text = hips("0 0 0", end_site(offset))
       expect convert(text, options).drift_mm.is_near(0.1, 1e-6)
     }
 

@@ -23,7 +23,7 @@ pub fn hips(
   """
     HIERARCHY
     ROOT Hips \{ OFFSET {offset} CHANNELS {channels.words().count()} {names} {below} }
-    MOTION Frames: {frame_count} Frame Time: 1
+    MOTION Frames: {frame_count} Frame Time: 0.008333
     {rows.replace(";", "\n")}
     """
 }
