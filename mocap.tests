@@ -2,12 +2,24 @@
 
 import ./src/axes { Axis }
 import ./src/samples { Plan, leg }
-import ./tests/helpers { to_order, to_z_up_metres }
+import ./tests/helpers { Delivered, delivered, to_order, to_z_up_metres }
 
 test "a take is delivered as text" {
   converted = convert(leg, to_z_up_metres)
   expect converted.frame_count == 2 and converted.bvh.contains("OFFSET 0.015 -0.005 -0.4\n")
   expect check(leg).is_empty() and check(converted.bvh).is_empty()
+}
+
+test "a take that's converted and converted back has its own numbers again" {
+  expect delivered(leg, to_z_up_metres).rows
+    == "0 0 0 0 0 0 0; 0.025 20.283559 -9.391286 33.451178 -45 0 0"
+
+  back = Options { ..to_order(:zxy), source: to_z_up_metres.target, decimals: 4 }
+  expect delivered(convert(leg, to_z_up_metres).bvh.utf8_lossy(), back) is Delivered {
+    offsets: "0 90 0; 1.5 -40 0.5; 0 -45 0",
+    rows: "0 0 0 0 0 0 0; 2.5 10 20 30 0 -45 0",
+    ..,
+  }
 }
 
 test "every small skeleton is converted, with its frames and its joints" (

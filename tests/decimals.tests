@@ -9,7 +9,7 @@ import ../src/rotations { RotationOrder }
 import ../src/samples { Plan, channels_in, end_site, hips, leg, rounded_text }
 import ../src/spaces { Space }
 import ../src/writer { write_bvh }
-import ./helpers { Delivered, delivered, to_decimals, to_list, to_order }
+import ./helpers { Delivered, delivered, refused, to_decimals, to_list, to_order }
 
 test "angles are rounded to the decimals that are asked for" {
   xyz = to_order(:xyz)
@@ -27,6 +27,19 @@ test "lengths are rounded in the target's unit" {
   expect out.offsets == "0 35.4331 0; 0.5906 -15.748 0.1969; 0 -17.7165 0"
   expect out.rows == "0 0 0 0 0 0 0; 0.9843 10 20 30 -45 0 0"
   expect delivered(leg, to_decimals(6, inches)).offsets.contains("; 0.590551 -15.748032 0.19685;")
+}
+
+test "a length has more than six decimals, unless six are asked for" {
+  text = hips("0 0 0", end_site("10.0004 0 0"))
+  options = Options {
+    ..to_list([:keep]),
+    source: Space { unit: :millimetres, up: :y },
+    target: Space { unit: :metres, up: :y },
+  }
+
+  expect delivered(text, options).offsets == "0 0 0; 0.0100004 0 0"
+  expect delivered(text, Options { ..options, decimals: 6 })
+    is Delivered { offsets: "0 0 0; 0.01 0 0", drift: "0.000400 mm", .. }
 }
 
 test "an End Site that a removal adds is rounded too" {
@@ -52,6 +65,14 @@ test "swings are those of the rounded angles, and so is the choice of order" {
   expect delivered(text, Options { ..either, decimals: 2 }).listed_orders == "Hips yzx*"
   expect delivered(text, Options { ..either, decimals: 1 })
     is Delivered { orders: "zxy", rows: "0 89 0; 10 89 -10", .. }
+}
+
+test "the calmest order wins even if its rounding gets the take refused" {
+  rows = "0 89 0; 40 89 -40"
+  out = delivered(hips(rows), to_decimals(0))
+  expect out.rows == rows and out.swings == [("Hips", 2, 1, 40.0)]
+  expect refused(hips(rows), Options { ..to_list([:keep, :any]), decimals: 0 })
+    == "beyond_tolerance: frame 2: End Site would move 0.624 mm, which is over 0.1"
 }
 
 test "a joint that's rounded into gimbal lock doesn't spin" {
@@ -93,6 +114,30 @@ test "any skeleton is delivered with no more decimals, or is refused for its dri
 
     expect out.numbers().all(number => number == rounded_text(number, decimals))
   }
+}
+
+test "rounding into gimbal lock can leave a later frame with other angles for its pose" {
+  rows = "0 89.996 0; 60 89.996 -60; 120 89.996 -120; 120 45 -120"
+  expect delivered(hips(rows), to_list([:keep])).rows == rows
+
+  out = delivered(hips(rows), to_decimals(2))
+  expect out.rows == "0 90 0; 0 90 0; 0 90 0; -60 135 60" and out.swings.is_empty()
+}
+
+test "a joint doesn't spin, even if that takes a rounded angle past a billion degrees" {
+  text = hips("999999950 90 0; 999999951 90 0; 999999860 89 90")
+  expect delivered(text, to_decimals(1)).rows
+    == "999999950 90 0; 999999950.5 90 0.5; 999999860 89 90"
+  expect refused(text, to_decimals(0))
+    == "too_large: frame 3: an angle of Hips would be over a billion degrees"
+}
+
+test "two halves in gimbal lock are rounded together, after a change of up axis too" {
+  text = hips("0 90 0; 5 90 0")
+  z_up = Options { ..to_list([:keep]), target: Space { unit: :centimetres, up: :z } }
+  expect delivered(text, z_up) is Delivered { orders: "yxz", rows: "0 90 0; -2.5 90 2.5", .. }
+  expect delivered(text, Options { ..z_up, decimals: 0 })
+    is Delivered { rows: "0 90 0; -3 90 2", drift: "0.000000 mm", .. }
 }
 
 test "a take in gimbal lock isn't refused at the decimals that it already has" {

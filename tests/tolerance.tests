@@ -27,6 +27,12 @@ test "the drift includes the rounding, and too few decimals get a take refused" 
     and refusal.problems[0].message == "Left Knee would move 7.071 mm, which is over 0.1"
 }
 
+test "a refusal names the first node that moves too far, and not the one that moves furthest" {
+  text = hips("0 0 0", end_site("10 0.04 0"), offset: "0 90.02 0")
+  expect refused(text, to_decimals(1))
+    == "beyond_tolerance: frame 1: Hips would move 0.200 mm, which is over 0.1"
+}
+
 test "a move of exactly 0.1 mm is delivered, and a little more isn't" {
   rows = each("0 0 0", "")
   for whole in 1..=200 {
@@ -119,4 +125,11 @@ test "a bare skeleton is held to the tolerance in its rest pose" {
     drift: "0.017557 mm",
     ..,
   }
+}
+
+test "only a take with no frames is measured in its rest pose" {
+  expect delivered(sliding_hips("0 90.015 0", "0 0.092 0"), to_decimals(1))
+    is Delivered { offsets: "0 90 0; 10 0 0", rows: "0 0.1 0", drift: "0.080000 mm", .. }
+  expect refused(sliding_hips("0 90.015 0", ""), to_decimals(1))
+    == "beyond_tolerance: Hips would move 0.150 mm, which is over 0.1"
 }
