@@ -4,14 +4,12 @@
 part proofs/angles
 
 import ./decimals { Decimals, fits }
+import ./millionths { max_millionths }
 
 pub const per_degree = 1_000_000
 const quarter_turn = 90 * per_degree
 const half_turn = 180 * per_degree
 pub const full_turn = 360 * per_degree
-
-// This is a billion degrees, the largest number that a take can hold.
-pub const max_angle = 1_000_000_000 * per_degree
 
 // The smallest change in an angle that has this many decimals.
 table last_place(decimals: Decimals) -> Int {
@@ -28,9 +26,9 @@ table last_place(decimals: Decimals) -> Int {
 pub data Angles { first: Int, middle: Int, last: Int }
 
 pub fn Angles.is_in_range(self) -> Bool {
-  -max_angle <= @first <= max_angle
-    and -max_angle <= @middle <= max_angle
-    and -max_angle <= @last <= max_angle
+  -max_millionths <= @first <= max_millionths
+    and -max_millionths <= @middle <= max_millionths
+    and -max_millionths <= @last <= max_millionths
 }
 
 // All the angles that give one rotation. Whole turns may be added to any angle.
@@ -43,7 +41,7 @@ pub type Solutions =
 pub spec fn Solutions.is_in_range(self) -> Bool {
   match self {
     :regular(angles) => angles.is_in_range()
-    :locked(lock) => lock.total.abs() <= max_angle
+    :locked(lock) => lock.total.abs() <= max_millionths
   }
 }
 
@@ -101,7 +99,7 @@ inline fn nearest_regular(angles: Angles, previous: Angles) -> Angles {
 
 // The first and the last angles share the change in their total as equally as the decimals allow.
 fn nearest_locked(lock: Lock, previous: Angles, decimals: Decimals) -> Angles {
-  proved require lock.total.abs() <= max_angle, previous.is_in_range()
+  proved require lock.total.abs() <= max_millionths, previous.is_in_range()
   proved require fits(lock.total, decimals), all_fit(previous, decimals)
   claim none_is_nearer(result, :locked(lock), previous, decimals)
 
@@ -191,8 +189,8 @@ pub fn Angles.rounded_together(self, is_cyclic: Bool, decimals: Decimals) -> Ang
 }
 
 fn round_angle(angle: Int, decimals: Decimals) -> Int {
-  proved require angle.abs() <= max_angle
-  claim result.abs() <= max_angle and rounds_to(angle, result, decimals)
+  proved require angle.abs() <= max_millionths
+  claim result.abs() <= max_millionths and rounds_to(angle, result, decimals)
   claim 2 * (result - angle).abs() <= last_place(decimals)
 
   place = last_place(decimals)
@@ -244,7 +242,7 @@ fn is_as_near(angles: Angles, best: Angles, previous: Angles) -> Bool {
 }
 
 fn change_between(start: Angles, end: Angles) -> Angles {
-  proved require start.is_in_range(), is_at_most(end, 2 * max_angle)
+  proved require start.is_in_range(), is_at_most(end, 2 * max_millionths)
 
   Angles {
     first: end.first - start.first,
@@ -265,7 +263,7 @@ fn flipped(angles: Angles) -> Angles {
 }
 
 fn shortest_step(start: Angles, end: Angles) -> Angles {
-  proved require start.is_in_range(), is_at_most(end, 2 * max_angle)
+  proved require start.is_in_range(), is_at_most(end, 2 * max_millionths)
 
   Angles {
     first: short_way(end.first - start.first),
@@ -276,7 +274,7 @@ fn shortest_step(start: Angles, end: Angles) -> Angles {
 
 // Takes whole turns off a change, until it's at most half a turn either way.
 fn short_way(change: Int) -> Int {
-  proved require change.abs() <= 3 * max_angle
+  proved require change.abs() <= 3 * max_millionths
 
   (change + half_turn).floor_mod(full_turn) - half_turn
 }

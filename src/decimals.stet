@@ -1,6 +1,7 @@
 // Rounds numbers to the decimals that a client asks for.
 
 import ./animation { Node, Number }
+import ./millionths { Millionths, exact_millionths, from_millionths }
 import ./writer { decimal }
 
 pub type Decimals = Int where 0 <= it <= 6
@@ -18,27 +19,10 @@ pub fn round_length(length: F64, decimals: Decimals) -> Number? {
   rounded = try digits.round(decimals, :half_up)
   count = try Millionths.of(rounded.units / 10)
   prove fits(count, decimals)
-  number_of(count)
-}
-
-// A number of up to a billion, as a whole count of millionths.
-pub type Millionths = Int where -1_000_000_000_000_000 <= it <= 1_000_000_000_000_000
-
-pub fn number_of(count: Millionths) -> Number {
-  claim millionths(result) == count
-
-  number = F64(count) / 1e6
-  prove (number * 1e6).round().to_int() == count
-  number
+  Number(from_millionths(count))
 }
 
 // The terms of the claims, which share nothing with the code above.
-
-// The whole number of millionths that a number is, if it is one.
-pub spec fn millionths(number: F64) -> Int? {
-  count = try (number * 1e6).round().to_int()
-  if F64(count) / 1e6 == number { count } else { none }
-}
 
 // Whether a count of millionths can be written with this many decimals.
 pub spec fn fits(count: Int, decimals: Decimals) -> Bool {
@@ -56,7 +40,7 @@ pub spec fn fits(count: Int, decimals: Decimals) -> Bool {
 pub spec fn has_decimals(number: F64, decimals: Decimals) -> Bool {
   opaque
 
-  millionths(number) is some(count) and fits(count, decimals)
+  exact_millionths(number) is some(count) and fits(count, decimals)
 }
 
 // Whether a node's offset and its positions have no more than this many decimals.

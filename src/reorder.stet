@@ -1,14 +1,15 @@
 // Rewrites a joint's rotation in another order.
 
 import ./angles {
-  Angles, all_fit, equivalence_is_transitive, is_equivalent, max_angle, is_shortest_move,
-  is_solution, keeps_rotation, nearest, nearest_is_shortest_move, none_is_nearer, steadied,
+  Angles, all_fit, equivalence_is_transitive, is_equivalent, is_shortest_move, is_solution,
+  keeps_rotation, nearest, nearest_is_shortest_move, none_is_nearer, steadied,
 }
 import ./animation { Channel, Node, Number, has_frame, has_frames }
 import ./axes { Axis }
-import ./decimals { Decimals, has_decimals, has_rounded_lengths, is_rounded, millionths, number_of }
+import ./decimals { Decimals, has_decimals, has_rounded_lengths, is_rounded }
+import ./millionths { exact_millionths, from_millionths, max_millionths, to_millionths }
 import ./problems { Problem }
-import ./rotations { LockMargin, Matrix, Precision, RotationOrder, from_degrees, is_cyclic_order }
+import ./rotations { LockMargin, Matrix, Precision, RotationOrder, is_cyclic_order }
 
 // Returns the joint with its position channels as X, Y and Z, and then, if it rotates at all, three
 // rotation channels in `order`.
@@ -199,7 +200,7 @@ fn starting_angle(node: Node, axis: Axis) -> Int {
 
   channel =
     node.channels.first_where(it => it.motion is :rotation and it.axis == axis) else return 0
-  from_degrees(channel.values[0])
+  to_millionths(channel.values[0])
 }
 
 // Returns a joint's rotation, relative to its parent.
@@ -215,11 +216,11 @@ fn rotation_at(node: Node, frame: Int) -> Matrix {
 }
 
 fn channel_of(axis: Axis, angles: [Int]) -> Channel {
-  proved require every angle in angles { angle.abs() <= max_angle }
+  proved require every angle in angles { angle.abs() <= max_millionths }
   claim result.motion is :rotation and result.axis == axis and result.values.size == angles.size
-  claim every frame, angle in angles { millionths(result.values[frame]) == angle }
+  claim every frame, angle in angles { exact_millionths(result.values[frame]) == angle }
 
-  Channel { motion: :rotation, axis, values: angles.map(angle => number_of(angle)) }
+  Channel { motion: :rotation, axis, values: angles.map(angle => Number(from_millionths(angle))) }
 }
 
 // The terms of the claims. They share `rotation_at` and `Matrix.solutions` with the code above, and
@@ -229,9 +230,9 @@ fn channel_of(axis: Axis, angles: [Int]) -> Channel {
 spec fn angles_in(channels: [Channel], frame: Int) -> Angles? {
   [first, middle, last] = channels else return none
   Angles {
-    first: try millionths(try first.values.get(frame)),
-    middle: try millionths(try middle.values.get(frame)),
-    last: try millionths(try last.values.get(frame)),
+    first: try exact_millionths(try first.values.get(frame)),
+    middle: try exact_millionths(try middle.values.get(frame)),
+    last: try exact_millionths(try last.values.get(frame)),
   }
 }
 

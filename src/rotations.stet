@@ -1,8 +1,7 @@
 // Rotations as matrices, and the way back from a matrix to angles. BVH's matrices act on column
 // vectors, and a joint's is the product of its channels' in the order that they're listed.
 
-import ./angles { Angles, Lock, Solutions, is_complete, max_angle, per_degree }
-import ./animation { Number }
+import ./angles { Angles, Lock, Solutions, is_complete, per_degree }
 import ./axes { Axis }
 import ./decimals { Decimals }
 
@@ -96,11 +95,3 @@ pub fn angle_of(sin: F64, cos: F64) -> Int {
   angle.to_int(-180 * per_degree, 180 * per_degree)
     else panic("an arctangent is within half a turn")
 }
-
-pub fn from_degrees(degrees: Number) -> Int {
-  claim result.abs() <= max_angle
-
-  (degrees * F64(per_degree)).round().to_int() else never
-}
-
-pub fn to_degrees(angle: Int) -> F64 { F64(angle) / F64(per_degree) }

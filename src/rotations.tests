@@ -1,4 +1,6 @@
 import ./angles { nearest }
+import ./animation { Number }
+import ./millionths { from_millionths, to_millionths }
 import ./samples { Value }
 
 fn matrix_of(order: RotationOrder, degrees: [F64; 3]) -> Matrix {
@@ -8,7 +10,7 @@ fn matrix_of(order: RotationOrder, degrees: [F64; 3]) -> Matrix {
 }
 
 fn degrees_of(angles: Angles) -> [F64; 3] {
-  [to_degrees(angles.first), to_degrees(angles.middle), to_degrees(angles.last)]
+  [from_millionths(angles.first), from_millionths(angles.middle), from_millionths(angles.last)]
 }
 
 fn is_near(a: Matrix, b: Matrix, tolerance: F64) -> Bool {
@@ -55,7 +57,7 @@ test "angles are found again at gimbal lock, and on either side of its margin" {
   pole = each(90.0, -90.0)
   miss = each(0.0, 0.00019, -0.00019, 0.0002, -0.0002, 0.00021, -0.00021, 30.0, -30.0)
   original = [25.0, pole + miss, -140.0]
-  previous = Angles { first: 25_000_000, middle: from_degrees(pole), last: -140_000_000 }
+  previous = Angles { first: 25_000_000, middle: to_millionths(pole), last: -140_000_000 }
 
   found = degrees_of(nearest(matrix_of(order, original).solutions(order, :wide), previous))
   middle = if miss.abs() <= 0.0002 { pole } else { (pole + miss).round_to(6) }

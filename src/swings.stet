@@ -2,7 +2,8 @@
 
 import ./angles { full_turn, per_degree }
 import ./animation { Animation, Channel, Node, has_frame, has_frames }
-import ./rotations { Matrix, from_degrees, to_degrees }
+import ./millionths { from_millionths, to_millionths }
+import ./rotations { Matrix }
 
 // A joint that swings. It does so in a frame when its step, the largest change of any of its
 // written angles, is over 10 degrees, and over five times the angle that the joint really turned.
@@ -69,13 +70,13 @@ fn swing_of(node: Node, frame_count: Size) -> Swing? {
     label: node.label(),
     first_frame: first + 1,
     frame_count: frames.size,
-    largest_step: to_degrees(largest),
+    largest_step: from_millionths(largest),
   }
 }
 
 // A joint that leaves gimbal lock can step exactly five times its turn. The billionth of a degree
 // keeps the rounding in the trigonometry from making that a swing.
-fn outruns(step: Int, turn: F64) -> Bool { to_degrees(step) > 5.0 * turn + 1e-9 }
+fn outruns(step: Int, turn: F64) -> Bool { from_millionths(step) > 5.0 * turn + 1e-9 }
 
 // Returns the largest change of any angle since the previous frame. It's in millionths of a degree,
 // since in floats 16.1 - 6.1 is over 10.
@@ -86,7 +87,7 @@ fn step_at(node: Node, frame: Size) -> Int {
   var step = 0
   for channel in node.channels {
     if channel.motion is :rotation {
-      change = from_degrees(channel.values[frame]) - from_degrees(channel.values[frame - 1])
+      change = to_millionths(channel.values[frame]) - to_millionths(channel.values[frame - 1])
       step = max(step, change.abs())
     }
   }
@@ -108,14 +109,14 @@ fn written_rotation(node: Node, frame: Int) -> Matrix {
   var matrix = Matrix.identity()
   for channel in node.channels {
     if channel.motion is :rotation {
-      matrix.turn(channel.axis, to_degrees(from_degrees(channel.values[frame]) % full_turn))
+      matrix.turn(channel.axis, from_millionths(to_millionths(channel.values[frame]) % full_turn))
     }
   }
 
   matrix
 }
 
-// The terms of the claims. They share `turn_at` and `from_degrees` with the code above.
+// The terms of the claims. They share `turn_at` and `to_millionths` with the code above.
 
 spec fn largest_change(channels: [Channel], frame: Int) -> Int {
   claim 0 <= result <= 2_000_000_000_000_000
@@ -124,7 +125,7 @@ spec fn largest_change(channels: [Channel], frame: Int) -> Int {
   others = largest_change(channels[..channels.size - 1], frame)
   if last.motion is :position or not (1 <= frame < last.values.size) { return others }
 
-  (was, now) = (from_degrees(last.values[frame - 1]), from_degrees(last.values[frame]))
+  (was, now) = (to_millionths(last.values[frame - 1]), to_millionths(last.values[frame]))
   max(others, max(now - was, was - now))
 }
 

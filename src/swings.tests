@@ -38,10 +38,10 @@ test "a step of exactly five times the turn isn't a swing, however far the angle
   start: i32,
 ) {
   (first, step) = (Int(start) * 100_001, 5 * turn * 10_000)
-  middle = to_degrees(90 * per_degree - turn * 10_000)
+  middle = from_millionths(90 * per_degree - turn * 10_000)
   extra = each(0, 1)
-  after = "{to_degrees(first + step + extra)} {middle} {to_degrees(-step - extra)}"
-  expect swing_in("{to_degrees(first)} 90 0; {after}").is_empty() == (extra == 0)
+  after = "{from_millionths(first + step + extra)} {middle} {from_millionths(-step - extra)}"
+  expect swing_in("{from_millionths(first)} 90 0; {after}").is_empty() == (extra == 0)
 }
 
 test "a position is neither a step nor a turn" {

@@ -150,5 +150,5 @@ proof fn making_up(exact: Angles, rounded: Angles, last: Int, lock: Lock, decima
   require fits(rounded.first, decimals), 2 * gain.abs() <= last_place(decimals)
   require last == if lock.is_opposed { exact.last + gain } else { exact.last - gain }
 
-  claim fits(last, decimals) and last.abs() <= max_angle and fits(exact.middle, decimals)
+  claim fits(last, decimals) and last.abs() <= max_millionths and fits(exact.middle, decimals)
 }
