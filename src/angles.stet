@@ -56,6 +56,12 @@ pub spec fn Solutions.fit(self, decimals: Decimals) -> Bool {
 // the two axes point opposite ways.
 pub data Lock { is_up: Bool, is_opposed: Bool, total: Int }
 
+// Whether the first and the last axes point opposite ways in gimbal lock. In a cyclic order, such
+// as XYZ, a quarter turn up about the middle axis carries the last axis onto the first, as Y's
+// takes Z to X. A turn down carries it the opposite way. In the other three orders, it's the
+// reverse.
+pub fn axes_are_opposed(is_up: Bool, is_cyclic: Bool) -> Bool { is_up != is_cyclic }
+
 // Returns the solution that's nearest `previous`, by the sum of the squares of the three changes.
 // If what it's given has fewer decimals, it's the nearest that has no more.
 pub inline fn nearest(solutions: Solutions, previous: Angles, decimals: Decimals = 6) -> Angles {
@@ -223,7 +229,7 @@ fn equivalents(angles: Angles, is_cyclic: Bool) -> Solutions {
   if middle.abs() != quarter_turn { return :regular(angles) }
 
   is_up = middle > 0
-  is_opposed = is_up != is_cyclic
+  is_opposed = axes_are_opposed(is_up, is_cyclic)
   total = if is_opposed { angles.first - angles.last } else { angles.first + angles.last }
   :locked(Lock { is_up, is_opposed, total: short_way(total) })
 }

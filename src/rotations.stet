@@ -1,7 +1,7 @@
 // Rotations as matrices, and the way back from a matrix to angles. BVH's matrices act on column
 // vectors, and a joint's is the product of its channels' in the order that they're listed.
 
-import ./angles { Angles, Lock, Solutions, is_complete, per_degree }
+import ./angles { Angles, Lock, Solutions, axes_are_opposed, is_complete, per_degree }
 import ./axes { Axis }
 import ./decimals { Decimals }
 
@@ -77,7 +77,7 @@ pub fn Matrix.solutions(self, order: RotationOrder, margin: LockMargin) -> Solut
   if middle.abs() >= 90 * per_degree - margin.millionths {
     is_up = middle > 0
     total = angle_of(sign * @rows[k][j], @rows[j][j])
-    return :locked(Lock { is_up, is_opposed: is_up != is_cyclic, total })
+    return :locked(Lock { is_up, is_opposed: axes_are_opposed(is_up, is_cyclic), total })
   }
 
   :regular(Angles {
