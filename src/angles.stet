@@ -1,26 +1,15 @@
-// Chooses among the angles that give one rotation. They're whole millionths of a degree, which is
-// what's written, so the choice is exact and rounding can't build up from frame to frame.
+// Chooses among the angles that give one rotation. They're whole millionths of a degree, so the
+// choice is exact and no error builds up from frame to frame.
 
 part proofs/angles
 
-import ./decimals { Decimals, fits }
+import ./decimals { Decimals, fits, last_place }
 import ./millionths { max_millionths }
 
 pub const per_degree = 1_000_000
 const quarter_turn = 90 * per_degree
 const half_turn = 180 * per_degree
 pub const full_turn = 360 * per_degree
-
-// The smallest change in an angle that has this many decimals.
-table last_place(decimals: Decimals) -> Int {
-  0    => 1_000_000
-  1    => 100_000
-  2    => 10_000
-  3    => 1_000
-  4    => 100
-  5    => 10
-  else => 1
-}
 
 // Three angles about different axes, in the order of their channels.
 pub data Angles { first: Int, middle: Int, last: Int }
@@ -144,84 +133,8 @@ fn half_of(change: Int, decimals: Decimals) -> Int {
   change / (2 * last_place(decimals)) * last_place(decimals)
 }
 
-// Rounds each angle to the nearest with this many decimals. An exact half goes away from zero.
-pub fn Angles.rounded(self, decimals: Decimals) -> Angles {
-  proved require @is_in_range()
-  claim result.is_in_range() and all_fit(result, decimals)
-  claim rounds_to(@first, result.first, decimals)
-    and rounds_to(@middle, result.middle, decimals)
-    and rounds_to(@last, result.last, decimals)
-
-  Angles {
-    first: round_angle(@first, decimals),
-    middle: round_angle(@middle, decimals),
-    last: round_angle(@last, decimals),
-  }
-}
-
-// Rounds each angle alone, unless that would lose a rotation that these decimals can hold. In
-// gimbal lock, the first and the last angles may each be half a place out, and only their total
-// fit.
-pub fn Angles.rounded_together(self, is_cyclic: Bool, decimals: Decimals) -> Angles {
-  spec alone = @rounded(decimals)
-
-  proved require @is_in_range()
-  claim result.is_in_range() and all_fit(result, decimals)
-  claim keeps_rotation(result, self, is_cyclic, decimals)
-  claim result == alone
-    or (is_equivalent(result, self, is_cyclic) and not is_equivalent(alone, self, is_cyclic))
-
-  rounded = @rounded(decimals)
-  solutions = equivalents(self, is_cyclic)
-
-  // If these don't fit, there's no rotation to keep.
-  prove if not solutions.fit(decimals) {
-    every other: Angles {
-      not (all_fit(other, decimals) and is_equivalent(other, self, is_cyclic))
-    }
-  } by {
-    none_fits(self, solutions, is_cyclic, decimals)
-  }
-
-  :locked(lock) = solutions else return rounded
-  if lock.total % last_place(decimals) != 0 { return rounded }
-
-  // The last angle makes up for what the first one gained.
-  gain = rounded.first - @first
-  last = if lock.is_opposed { @last + gain } else { @last - gain }
-  proof making_up(self, rounded, last, lock, decimals)
-  prove is_in_lock(Angles { ..rounded, last }, lock)
-  Angles { ..rounded, last }
-}
-
-fn round_angle(angle: Int, decimals: Decimals) -> Int {
-  proved require angle.abs() <= max_millionths
-  claim result.abs() <= max_millionths and rounds_to(angle, result, decimals)
-  claim 2 * (result - angle).abs() <= last_place(decimals)
-
-  place = last_place(decimals)
-  size = (angle.abs() + place / 2) / place * place
-  if angle < 0 { -size } else { size }
-}
-
-// Returns the rounded angles, unless others that give their rotation are nearer `previous`. A
-// middle angle that's rounded to a right angle would otherwise leave the other two to spin.
-pub fn steadied(rounded: Angles, previous: Angles, is_cyclic: Bool, decimals: Decimals) -> Angles {
-  proved require rounded.is_in_range(), previous.is_in_range()
-  proved require all_fit(rounded, decimals), all_fit(previous, decimals)
-  claim all_fit(result, decimals) and is_equivalent(result, rounded, is_cyclic)
-  claim is_shortest_move(previous, result, is_cyclic, decimals)
-  claim if is_shortest_move(previous, rounded, is_cyclic, decimals) { result == rounded }
-
-  solutions = equivalents(rounded, is_cyclic)
-  best = nearest(solutions, previous, decimals)
-  chosen = if is_as_near(rounded, best, previous) { rounded } else { best }
-  proof nearest_is_shortest_move(previous, chosen, solutions, is_cyclic, decimals)
-  chosen
-}
-
 // Returns all the angles that give the same rotation as these.
-fn equivalents(angles: Angles, is_cyclic: Bool) -> Solutions {
+pub fn equivalents(angles: Angles, is_cyclic: Bool) -> Solutions {
   proved require angles.is_in_range()
   claim is_solution(angles, result) and is_complete(result, is_cyclic) and result.is_in_range()
 
@@ -234,7 +147,8 @@ fn equivalents(angles: Angles, is_cyclic: Bool) -> Solutions {
   :locked(Lock { is_up, is_opposed, total: short_way(total) })
 }
 
-fn is_as_near(angles: Angles, best: Angles, previous: Angles) -> Bool {
+// Whether these angles are as near `previous` as the best ones are.
+pub fn is_as_near(angles: Angles, best: Angles, previous: Angles) -> Bool {
   proved require angles.is_in_range(), previous.is_in_range(), is_within_half_a_turn(best, previous)
   claim result
     == (is_within_half_a_turn(angles, previous)
@@ -314,16 +228,6 @@ pub spec fn all_fit(angles: Angles, decimals: Decimals) -> Bool {
   fits(angles.first, decimals) and fits(angles.middle, decimals) and fits(angles.last, decimals)
 }
 
-// Whether no angle with this many decimals is nearer, and none that's as near is further from zero.
-spec fn rounds_to(angle: Int, rounded: Int, decimals: Decimals) -> Bool {
-  fits(rounded, decimals) and every other: Int {
-    if fits(other, decimals) and other != rounded {
-      (error, other_error) = ((rounded - angle).abs(), (other - angle).abs())
-      error < other_error or (error == other_error and rounded.abs() > other.abs())
-    }
-  }
-}
-
 pub spec fn is_solution(angles: Angles, solutions: Solutions) -> Bool {
   match solutions {
     :regular(given) => is_same(angles, given) or is_twin(angles, given)
@@ -356,7 +260,7 @@ spec fn is_twin(a: Angles, b: Angles) -> Bool {
     and is_same_angle(a.last - b.last, 180_000_000)
 }
 
-spec fn is_in_lock(angles: Angles, lock: Lock) -> Bool {
+pub spec fn is_in_lock(angles: Angles, lock: Lock) -> Bool {
   total = if lock.is_opposed { angles.first - angles.last } else { angles.first + angles.last }
   is_same_angle(total, lock.total)
     and is_same_angle(angles.middle, if lock.is_up { 90_000_000 } else { -90_000_000 })
@@ -374,18 +278,6 @@ pub spec fn is_equivalent(a: Angles, b: Angles, is_cyclic: Bool) -> Bool {
     or is_twin(a, b)
     or (is_up and if is_cyclic { has_same_sum } else { has_same_difference })
     or (is_down and if is_cyclic { has_same_difference } else { has_same_sum })
-}
-
-// Whether `written` gives just the rotation of `exact`, if any angles with this many decimals do.
-pub spec fn keeps_rotation(
-  written: Angles,
-  exact: Angles,
-  is_cyclic: Bool,
-  decimals: Decimals,
-) -> Bool {
-  is_equivalent(written, exact, is_cyclic) or every other: Angles {
-    not (all_fit(other, decimals) and is_equivalent(other, exact, is_cyclic))
-  }
 }
 
 // Whether a joint doesn't spin from one frame to the next: no angle changes by more than half a

@@ -1,25 +1,19 @@
-// Rounds numbers to the decimals that a client asks for.
+// What it means for a number to have some number of decimals. src/rounding.stet makes it so.
 
-import ./animation { Node, Number }
-import ./millionths { Millionths, exact_millionths, from_millionths }
-import ./writer { decimal }
+import ./animation { Node }
+import ./millionths { exact_millionths }
 
 pub type Decimals = Int where 0 <= it <= 6
 
-// One more decimal than can be asked for. Any after it have no bearing on the rounding.
-type Digits = Decimal(7)
-
-// Rounds a length from the digits that it's written with, since the float for 1.005 is a little
-// less than that. Like `Number.of`, it returns none if the length is over a billion.
-pub fn round_length(length: F64, decimals: Decimals) -> Number? {
-  claim if result is some(number) { has_decimals(number, decimals) }
-
-  written = decimal(try Number.of(length))
-  digits = try Digits.read(written.first_bytes(written.find_or_end('.') + 1 + Digits.places))
-  rounded = try digits.round(decimals, :half_up)
-  count = try Millionths.of(rounded.units / 10)
-  prove fits(count, decimals)
-  Number(from_millionths(count))
+// The smallest change in a number that has this many decimals, in millionths.
+pub table last_place(decimals: Decimals) -> Int {
+  0    => 1_000_000
+  1    => 100_000
+  2    => 10_000
+  3    => 1_000
+  4    => 100
+  5    => 10
+  else => 1
 }
 
 // The terms of the claims, which share nothing with the code above.

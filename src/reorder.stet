@@ -1,8 +1,8 @@
 // Rewrites a joint's rotation in another order.
 
 import ./angles {
-  Angles, all_fit, equivalence_is_transitive, is_equivalent, is_shortest_move, is_solution,
-  keeps_rotation, nearest, nearest_is_shortest_move, none_is_nearer, steadied,
+  Angles, all_fit, equivalence_is_transitive, is_equivalent, is_shortest_move, is_solution, nearest,
+  nearest_is_shortest_move, none_is_nearer,
 }
 import ./animation { Channel, Node, Number, has_frame, has_frames }
 import ./axes { Axis }
@@ -10,6 +10,7 @@ import ./decimals { Decimals, has_decimals, has_rounded_lengths, is_rounded }
 import ./millionths { exact_millionths, from_millionths, max_millionths, to_millionths }
 import ./problems { Problem }
 import ./rotations { LockMargin, Matrix, Precision, RotationOrder, is_cyclic_order }
+import ./rounding { is_rounded_from, keeps_rotation, round_together, steadied }
 
 // Returns the joint with its position channels as X, Y and Z, and then, if it rotates at all, three
 // rotation channels in `order`.
@@ -160,7 +161,7 @@ fn rounded_track(
   for frame, exact in full {
     invariant track.size == frame
 
-    var angles = exact.rounded_together(order.is_cyclic(), decimals)
+    var angles = round_together(exact, order.is_cyclic(), decimals)
     if track.last() is some(previous) {
       spec rounded = angles
       angles = steadied(angles, previous, order.is_cyclic(), decimals)
@@ -224,7 +225,7 @@ fn channel_of(axis: Axis, angles: [Int]) -> Channel {
 }
 
 // The terms of the claims. They share `rotation_at` and `Matrix.solutions` with the code above, and
-// `angle_track` and `Angles.rounded`, which have their own claims.
+// `angle_track`, which has its own claims.
 
 // What three channels hold in a frame.
 spec fn angles_in(channels: [Channel], frame: Int) -> Angles? {
@@ -259,27 +260,6 @@ spec fn never_spins(
       and angles_in(channels, frame) is some(now)
       and is_shortest_move(previous, now, is_cyclic_order(order), decimals)
   }
-}
-
-// Whether these are the exact angles once they're rounded. If those would spin, they may be others
-// that give the same rotation. If those would change the rotation, they may be others that don't.
-spec fn is_rounded_from(
-  angles: Angles,
-  exact: Angles,
-  previous: Angles?,
-  order: RotationOrder,
-  decimals: Decimals,
-) -> Bool {
-  opaque
-
-  if not exact.is_in_range() { return false }
-
-  (rounded, is_cyclic) = (exact.rounded(decimals), is_cyclic_order(order))
-  angles == rounded
-    or (previous is some(was)
-      and not is_shortest_move(was, rounded, is_cyclic, decimals)
-      and is_equivalent(angles, rounded, is_cyclic))
-    or (is_equivalent(angles, exact, is_cyclic) and not is_equivalent(rounded, exact, is_cyclic))
 }
 
 spec fn follows(

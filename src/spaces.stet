@@ -2,8 +2,9 @@
 
 import ./animation { Animation, Channel, Node, Number, has_frames, outline }
 import ./axes { Axis, Tilt }
-import ./decimals { Decimals, has_decimals, has_rounded_lengths, round_length }
+import ./decimals { Decimals, has_decimals, has_rounded_lengths }
 import ./problems { Problem }
+import ./rounding { round_length }
 
 // A unit of length. Lengths are written with `places` decimals, which is about a nanometre.
 pub table Unit | micrometres: Int | places: Int {
