@@ -5,7 +5,7 @@ must only panic explicitly
 
 import ./src/animation { Animation, has_frames, is_tree, joints, joints_except, outline }
 import ./src/choice { ChosenOrder, Reordered, are_calmest, change_orders, lists_orders }
-import ./src/decimals { Decimals, is_rounded }
+import ./src/decimals { Decimals, full_decimals, is_rounded }
 import ./src/drift { are_within, is_largest_drift, measure_drift }
 import ./src/lineages { joint_lineages }
 import ./src/orders { JointOrders, OrderList, names_only_joints, unknown_joint }
@@ -13,7 +13,8 @@ import ./src/problems { Problem, Refusal }
 import ./src/reader { is_sound_take, read_bvh, read_layout, reports_take }
 import ./src/removal { remove_end_sites, remove_joints }
 import ./src/reorder { is_smooth }
-import ./src/rotations { LockMargin, Precision, angle_of }
+import ./src/rotations { LockMargin, angle_of }
+import ./src/rounding { Precision }
 import ./src/spaces { Space, change_space }
 import ./src/swings { Swing, find_swings, lists_swings }
 import ./src/writer { write_bvh }
@@ -125,7 +126,7 @@ data Delivery { animation: Animation, drift_mm: F64, orders: List<ChosenOrder> }
 
 fn deliver(take original: Animation, options: Options) -> Delivery {
   spec before = old original
-  spec decimals = options.decimals else 6
+  spec decimals = options.decimals else full_decimals
   spec knows_names = names_only_joints(options.joint_orders, before.nodes)
 
   proved require is_tree(before.nodes), has_frames(before.nodes, before.frame_count)
@@ -269,9 +270,8 @@ fn rewrite(kept: Animation, options: Options, margin: LockMargin) -> Delivery {
   Delivery { animation, drift_mm, orders }
 }
 
-// Angles have six decimals unless the caller asks for fewer.
 fn Options.precision(self, margin: LockMargin) -> Precision {
-  Precision { margin, decimals: @decimals else 6 }
+  Precision { margin, decimals: @decimals }
 }
 
 fn without_unwanted(take animation: Animation, options: Options) -> Animation {

@@ -3,7 +3,7 @@
 
 part proofs/angles
 
-import ./decimals { Decimals, fits, last_place }
+import ./decimals { Decimals, fits, full_decimals, last_place }
 import ./millionths { max_millionths }
 
 pub const per_degree = 1_000_000
@@ -53,7 +53,11 @@ pub fn axes_are_opposed(is_up: Bool, is_cyclic: Bool) -> Bool { is_up != is_cycl
 
 // Returns the solution that's nearest `previous`, by the sum of the squares of the three changes.
 // If what it's given has fewer decimals, it's the nearest that has no more.
-pub inline fn nearest(solutions: Solutions, previous: Angles, decimals: Decimals = 6) -> Angles {
+pub inline fn nearest(
+  solutions: Solutions,
+  previous: Angles,
+  decimals: Decimals = full_decimals,
+) -> Angles {
   proved require solutions.is_in_range(), previous.is_in_range()
   proved require solutions.fit(decimals), all_fit(previous, decimals)
   claim is_solution(result, solutions) and none_is_nearer(result, solutions, previous, decimals)
@@ -71,7 +75,7 @@ pub inline fn nearest(solutions: Solutions, previous: Angles, decimals: Decimals
 
 inline fn nearest_regular(angles: Angles, previous: Angles) -> Angles {
   proved require angles.is_in_range(), previous.is_in_range()
-  claim none_is_nearer(result, :regular(angles), previous, 6)
+  claim none_is_nearer(result, :regular(angles), previous, full_decimals)
 
   direct = shortest_step(previous, angles)
   over = shortest_step(previous, flipped(angles))

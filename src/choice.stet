@@ -5,7 +5,8 @@ import ./decimals { Decimals, has_rounded_lengths, is_rounded }
 import ./orders { JointOrders, OrderList, list_for, orders_for, spelled_out }
 import ./problems { Problem }
 import ./reorder { has_rotation_of, is_smooth, reordered, rotates, written_order }
-import ./rotations { Precision, RotationOrder }
+import ./rotations { RotationOrder }
+import ./rounding { Precision }
 import ./swings { count_swings, swing_count }
 
 // The order that a joint got.
@@ -30,6 +31,7 @@ pub fn change_orders(
   precision: Precision,
 ) -> Reordered {
   spec before = old animation
+  spec decimals = precision.angle_decimals()
 
   proved require has_frames(before.nodes, before.frame_count)
   claim if succeeds { outline(result.animation.nodes) == outline(before.nodes) }
@@ -41,19 +43,15 @@ pub fn change_orders(
   }
 
   claim if succeeds {
-    lists_orders(result.orders, result.animation.nodes, before, general, own, precision.decimals)
+    lists_orders(result.orders, result.animation.nodes, before, general, own, decimals)
   }
 
   claim if succeeds and own.is_empty() and general is [:order(only)] {
-    every node in result.animation.nodes {
-      is_smooth(node, before.frame_count, only, precision.decimals)
-    }
+    every node in result.animation.nodes { is_smooth(node, before.frame_count, only, decimals) }
   }
 
   claim if succeeds {
-    every i, node in result.animation.nodes {
-      stays_rounded(node, before.nodes[i], precision.decimals)
-    }
+    every i, node in result.animation.nodes { stays_rounded(node, before.nodes[i], decimals) }
   }
 
   // A take is only refused for a joint that can't be written in any order on its list.
@@ -74,11 +72,11 @@ pub fn change_orders(
     }
 
     invariant if own.is_empty() and general is [:order(only)] {
-      every node in changed { is_smooth(node, frame_count, only, precision.decimals) }
+      every node in changed { is_smooth(node, frame_count, only, decimals) }
     }
 
-    invariant every i, node in changed { stays_rounded(node, before.nodes[i], precision.decimals) }
-    invariant lists_orders(chosen, changed, before, general, own, precision.decimals)
+    invariant every i, node in changed { stays_rounded(node, before.nodes[i], decimals) }
+    invariant lists_orders(chosen, changed, before, general, own, decimals)
 
     orders = orders_for(was, list_for(was, general, own))
     Candidate { node, order } = choose(was, frame_count, orders, precision)
@@ -236,10 +234,10 @@ spec fn is_written(
   node.name == was.name
     and node.depth == was.depth
     and has_frames([node], frame_count)
-    and is_smooth(node, frame_count, order, precision.decimals)
+    and is_smooth(node, frame_count, order, precision.angle_decimals())
     and (not rotates(node) or written_order(node) == order)
     and has_rotation_of(node, was, frame_count, order, precision)
-    and stays_rounded(node, was, precision.decimals)
+    and stays_rounded(node, was, precision.angle_decimals())
     and swings_with(was, frame_count, order, precision) == swing_count(node, frame_count)
 }
 

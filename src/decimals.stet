@@ -3,7 +3,13 @@
 import ./animation { Node }
 import ./millionths { exact_millionths }
 
+// The numbers of decimals that a client can ask for.
 pub type Decimals = Int where 0 <= it <= 6
+
+// The decimals of a count of millionths, which is what angles have until they're rounded.
+pub const full_decimals: Decimals = 6
+
+claim every count: Int { fits(count, full_decimals) }
 
 // The smallest change in a number that has this many decimals, in millionths.
 pub table last_place(decimals: Decimals) -> Int {

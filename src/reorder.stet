@@ -6,11 +6,11 @@ import ./angles {
 }
 import ./animation { Channel, Node, Number, has_frame, has_frames }
 import ./axes { Axis }
-import ./decimals { Decimals, has_decimals, has_rounded_lengths, is_rounded }
+import ./decimals { Decimals, full_decimals, has_decimals, has_rounded_lengths, is_rounded }
 import ./millionths { exact_millionths, from_millionths, max_millionths, to_millionths }
 import ./problems { Problem }
-import ./rotations { LockMargin, Matrix, Precision, RotationOrder, is_cyclic_order }
-import ./rounding { is_rounded_from, keeps_rotation, round_together, steadied }
+import ./rotations { LockMargin, Matrix, RotationOrder, is_cyclic_order }
+import ./rounding { Precision, is_rounded_from, keeps_rotation, round_together, steadied }
 
 // Returns the joint with its position channels as X, Y and Z, and then, if it rotates at all, three
 // rotation channels in `order`.
@@ -28,14 +28,17 @@ pub fn reordered(
   claim if succeeds { has_frames([result], frame_count) }
 
   // It doesn't spin, and each frame's angles are those of its own rotation.
-  claim if succeeds { is_smooth(result, frame_count, order, precision.decimals) }
+  claim if succeeds {
+    is_smooth(result, frame_count, order, precision.angle_decimals())
+  }
+
   claim if succeeds and rotates(result) { written_order(result) == order }
   claim if succeeds {
     has_rotation_of(result, old node, frame_count, order, precision)
   }
 
-  claim if succeeds and has_rounded_lengths(old node, precision.decimals) {
-    is_rounded(result, precision.decimals)
+  claim if succeeds and has_rounded_lengths(old node, precision.angle_decimals()) {
+    is_rounded(result, precision.angle_decimals())
   }
 
   rotations = rotation_channels(node, frame_count, order, precision)
@@ -56,22 +59,21 @@ fn rotation_channels(
   claim if succeeds and not rotates(node) { result.is_empty() }
   claim if succeeds and rotates(node) {
     is_rotation(result, frame_count, order)
-      and never_spins(result, frame_count, order, precision.decimals)
+      and never_spins(result, frame_count, order, precision.angle_decimals())
       and follows(result, node, frame_count, order, precision)
   }
 
   claim if succeeds {
     every channel in result {
-      every value in channel.values { has_decimals(value, precision.decimals) }
+      every value in channel.values { has_decimals(value, precision.angle_decimals()) }
     }
   }
 
   if not node.has_rotation() { return [] }
 
   var track = angle_track(node, frame_count, order, precision.margin)
-  if precision.decimals < 6 {
-    track = rounded_track(track, node, order, precision.decimals)
-  }
+  decimals = precision.angle_decimals()
+  if decimals < full_decimals { track = rounded_track(track, node, order, decimals) }
 
   [
     channel_of(order.first, track.map(angles => angles.first)),
@@ -100,12 +102,12 @@ fn angle_track(
 
   claim if succeeds {
     every frame in 1..frame_count {
-      is_shortest_move(result[frame - 1], result[frame], is_cyclic_order(order), 6)
+      is_shortest_move(result[frame - 1], result[frame], is_cyclic_order(order), full_decimals)
         and none_is_nearer(
           result[frame],
           rotation_at(node, frame).solutions(order, margin),
           result[frame - 1],
-          6,
+          full_decimals,
         )
     }
   }
@@ -117,7 +119,13 @@ fn angle_track(
     previous = track.last() else starting_angles(node, order)
     solutions = rotation_at(node, frame).solutions(order, margin)
     angles = nearest(solutions, previous)
-    proof nearest_is_shortest_move(previous, angles, solutions, is_cyclic_order(order), 6)
+    proof nearest_is_shortest_move(
+      previous,
+      angles,
+      solutions,
+      is_cyclic_order(order),
+      full_decimals,
+    )
     if not angles.is_in_range() { fail angle_too_large(node, frame) }
     track.push(angles)
   }
@@ -225,7 +233,7 @@ fn channel_of(axis: Axis, angles: [Int]) -> Channel {
 }
 
 // The terms of the claims. They share `rotation_at` and `Matrix.solutions` with the code above, and
-// `angle_track`, which has its own claims.
+// `angle_track` and `Precision.angle_decimals`, which have their own claims.
 
 // What three channels hold in a frame.
 spec fn angles_in(channels: [Channel], frame: Int) -> Angles? {
@@ -269,17 +277,18 @@ spec fn follows(
   order: RotationOrder,
   precision: Precision,
 ) -> Bool {
+  decimals = precision.angle_decimals()
   has_frames([node], frame_count)
     and angle_track(node, frame_count, order, precision.margin) returns full
     and full.size == frame_count
     and every frame, exact in full {
       is_solution(exact, rotation_at(node, frame).solutions(order, precision.margin))
         and angles_in(channels, frame) is some(angles)
-        and if precision.decimals == 6 {
+        and if decimals == full_decimals {
           angles == exact
         } else {
-          is_rounded_from(angles, exact, angles_in(channels, frame - 1), order, precision.decimals)
-            and keeps_rotation(angles, exact, is_cyclic_order(order), precision.decimals)
+          is_rounded_from(angles, exact, angles_in(channels, frame - 1), order, decimals)
+            and keeps_rotation(angles, exact, is_cyclic_order(order), decimals)
         }
     }
 }

@@ -9,14 +9,14 @@ fn change_order(
   animation: Animation,
   order: RotationOrder,
   margin: LockMargin,
-  decimals: Decimals = 6,
+  decimals: Decimals? = none,
 ) -> Animation {
   precision = Precision { margin, decimals }
   nodes = animation.nodes.map(node => reordered(node, animation.frame_count, order, precision))
   Animation { ..animation, nodes }
 }
 
-fn rows_in(order: RotationOrder, channels: Str, rows: Str, decimals: Decimals = 6) -> Text {
+fn rows_in(order: RotationOrder, channels: Str, rows: Str, decimals: Decimals? = none) -> Text {
   text = write_bvh(change_order(one_joint(channels, rows), order, :wide, decimals)).utf8_lossy()
   text.lines().last_items(rows.count(";") + 1).join("; ")
 }

@@ -3,7 +3,6 @@
 
 import ./angles { Angles, Lock, Solutions, axes_are_opposed, is_complete, per_degree }
 import ./axes { Axis }
-import ./decimals { Decimals }
 
 // The order of a joint's rotation channels, so `zxy` is "Zrotation Xrotation Yrotation".
 pub table RotationOrder | first: Axis | middle: Axis | last: Axis {
@@ -26,9 +25,6 @@ pub table LockMargin | millionths: Int {
   wide               | 200
   zero               | 0
 }
-
-// How finely angles are written. They're found in millionths, and then rounded to `decimals`.
-pub data Precision { margin: LockMargin, decimals: Decimals = 6 }
 
 pub data Matrix { rows: [[F64; 3]; 3] }
 

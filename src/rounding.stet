@@ -9,10 +9,22 @@ import ./angles {
   is_equivalent, is_in_lock, is_shortest_move, is_solution, nearest, nearest_is_shortest_move,
 }
 import ./animation { Number }
-import ./decimals { Decimals, fits, has_decimals, last_place }
+import ./decimals { Decimals, fits, full_decimals, has_decimals, last_place }
 import ./millionths { Millionths, from_millionths, max_millionths }
-import ./rotations { RotationOrder, is_cyclic_order }
+import ./rotations { LockMargin, RotationOrder, is_cyclic_order }
 import ./writer { decimal }
+
+// How finely a take is written. As in `Options`, `decimals` is none unless the client asked.
+//
+// For angles, not asking is the same as asking for `full_decimals`. For lengths it isn't, since
+// they then keep their unit's `places`, of which there are up to nine.
+pub data Precision { margin: LockMargin, decimals: Decimals? = none }
+
+pub fn Precision.angle_decimals(self) -> Decimals {
+  claim if @decimals is some(asked) { result == asked } else { result == full_decimals }
+
+  @decimals else full_decimals
+}
 
 // One more decimal than can be asked for. Any after it have no bearing on the rounding.
 type Digits = Decimal(7)
