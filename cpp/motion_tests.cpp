@@ -79,20 +79,44 @@ static std::string performance(Unit unit, int frame_count) {
   return text;
 }
 
-// Compares every node that remains. The one End Site that removal may add has no counterpart.
-static void expect_same_poses(const Take &before, const Take &after, const mocap::Options &options,
-                              double drift_mm) {
+// Returns the rotation of three angles, about axes such as "ZXY".
+static Quaternion rotation_of(const std::string &axes, double first, double middle, double last) {
+  return about(axes[0], first) * about(axes[1], middle) * about(axes[2], last);
+}
+
+static Quaternion rotation_of(const std::string &axes, const double *angles) {
+  return rotation_of(axes, angles[0], angles[1], angles[2]);
+}
+
+// Returns how far apart two rotations are, as the sine of half the angle between them.
+static double gap_between(const Quaternion &a, const Quaternion &b) {
+  Quaternion turn = a.inverse() * b;
+  return std::hypot(turn.x, turn.y, turn.z);
+}
+
+// The most that any node differs between two takes, in any frame and either kind of player.
+struct Difference {
+  double drift_mm = 0;
+  double rotation_gap = 0;  // A twist about a bone moves nothing, so it only shows here.
+};
+
+// Compares every node that remains. The one End Site that a removal may add has no counterpart.
+static Difference difference_between(const Take &before, const Take &after,
+                                     const mocap::Options &options) {
   std::vector<std::pair<std::size_t, std::size_t>> pairs;
   for (std::size_t i = 0; i < before.nodes.size(); i++) {
     for (std::size_t j = 0; j < after.nodes.size(); j++) {
       if (before.nodes[i].name == after.nodes[j].name) pairs.push_back({i, j});
     }
   }
-  EXPECT(pairs.size() + 1 >= after.nodes.size());
+  bool removes_joints = !options.remove_joints.empty();
+  EXPECT(pairs.size() + removes_joints >= after.nodes.size());
+  EXPECT(removes_joints || options.remove_end_sites || pairs.size() == before.nodes.size());
 
   Quaternion turn = tilt(options.source.up, options.target.up);
   double old_mm = millimetres_in.at(options.source.unit);
   double new_mm = millimetres_in.at(options.target.unit);
+  Difference largest;
   for (std::size_t frame = 0; frame < before.pose_count(); frame++) {
     for (bool adds_positions : {true, false}) {
       auto was = before.poses(frame, adds_positions), now = after.poses(frame, adds_positions);
@@ -100,14 +124,13 @@ static void expect_same_poses(const Take &before, const Take &after, const mocap
         reference::Vector a = turn.rotate(was[i].position), b = now[j].position;
         double moved = std::hypot(a[0] * old_mm - b[0] * new_mm, a[1] * old_mm - b[1] * new_mm,
                                   a[2] * old_mm - b[2] * new_mm);
-        EXPECT(moved <= drift_mm + 1e-9);
-
-        // A twist about a bone moves nothing, so the rotations are compared too.
-        Quaternion error = (turn * was[i].rotation * turn.inverse()).inverse() * now[j].rotation;
-        EXPECT(std::hypot(error.x, error.y, error.z) < 1e-5);
+        double gap = gap_between(turn * was[i].rotation * turn.inverse(), now[j].rotation);
+        EXPECT(!std::isnan(moved) && !std::isnan(gap));  // std::max would drop a NaN.
+        largest = {std::max(largest.drift_mm, moved), std::max(largest.rotation_gap, gap)};
       }
     }
   }
+  return largest;
 }
 
 // Searches the angles that give the same rotation for any that are nearer the previous frame's,
@@ -118,21 +141,17 @@ static void expect_nearest(const double *previous, const double *now, const std:
     return std::hypot(std::remainder(a - previous[0], 360), std::remainder(b - previous[1], 360),
                       std::remainder(c - previous[2], 360));
   };
-  auto rotation = [&](double a, double b, double c) {
-    return about(axes[0], a) * about(axes[1], b) * about(axes[2], c);
-  };
 
   double step = std::hypot(now[0] - previous[0], now[1] - previous[1], now[2] - previous[2]) - 1e-9;
   EXPECT(step <= distance(now[0], now[1], now[2]));
   EXPECT(step <= distance(now[0] + 180, 180 - now[1], now[2] + 180));
   if (std::remainder(now[1] - 90, 180) != 0) return;
 
-  Quaternion undo = rotation(now[0], now[1], now[2]).inverse();
+  Quaternion pose = rotation_of(axes, now);
   for (double shift : {-90.0, -1.0, -0.01, 0.01, 1.0, 90.0}) {
     if (decimals < 2 && std::abs(shift) < 1) continue;
     for (double last : {now[2] + shift, now[2] - shift}) {
-      Quaternion error = undo * rotation(now[0] + shift, now[1], last);
-      bool is_same = std::hypot(error.x, error.y, error.z) < 1e-9;
+      bool is_same = gap_between(pose, rotation_of(axes, now[0] + shift, now[1], last)) < 1e-9;
       EXPECT(!is_same || step <= distance(now[0] + shift, now[1], last));
     }
   }
@@ -188,10 +207,6 @@ static void expect_orders(const Take &take, const std::vector<mocap::ChosenOrder
 
 // Works out from the text how a joint swings. Its angles begin at `column`.
 static mocap::Swing swing_at(const Take &take, std::size_t column, const std::string &axes) {
-  auto rotation = [&](const double *angles) {
-    return about(axes[0], angles[0]) * about(axes[1], angles[1]) * about(axes[2], angles[2]);
-  };
-
   mocap::Swing swing{};
   for (std::size_t frame = 1; frame < take.rows.size(); frame++) {
     const double *was = &take.rows[frame - 1][column], *now = &take.rows[frame][column];
@@ -200,7 +215,7 @@ static mocap::Swing swing_at(const Take &take, std::size_t column, const std::st
     step = std::round(step * 1e6) / 1e6;
     if (step <= 10) continue;
 
-    Quaternion q = rotation(was).inverse() * rotation(now);
+    Quaternion q = rotation_of(axes, was).inverse() * rotation_of(axes, now);
     double turn = std::atan2(std::hypot(q.x, q.y, q.z), std::abs(q.w)) * 360 / M_PI;
     if (step <= 5 * turn) continue;
 
@@ -241,7 +256,10 @@ static void expect_faithful(const std::string &text, const mocap::Converted &con
   EXPECT(after.rows.size() == before.rows.size() && after.declared_frames == before.rows.size());
   EXPECT(joints_of(after, {}) == joints_of(before, options.remove_joints));
   EXPECT(converted.drift_mm <= 0.1);
-  expect_same_poses(before, after, options, converted.drift_mm);
+
+  Difference difference = difference_between(before, after, options);
+  EXPECT(difference.drift_mm <= converted.drift_mm + 1e-9 && difference.rotation_gap < 1e-5);
+
   expect_orders(after, converted.orders, options);
   expect_no_spin(after, options.decimals.value_or(6));
   expect_swings(after, converted.swings);
@@ -325,6 +343,16 @@ static void each_joint_gets_its_calmest_order() {
   }
 }
 
+// Spells a count of last decimal places as the library should, so 1050 with three decimals is 1.05.
+static std::string spelled(long long count, std::size_t decimals) {
+  std::string text = std::to_string(std::abs(count));
+  if (text.size() <= decimals) text.insert(0, decimals + 1 - text.size(), '0');
+  text.insert(text.size() - decimals, ".");
+  while (text.back() == '0') text.pop_back();
+  if (text.back() == '.') text.pop_back();
+  return count < 0 ? "-" + text : text;
+}
+
 // Returns the text with its offsets and its rows rounded, by working on their digits.
 static std::string rounded_by_hand(const std::string &bvh, std::size_t decimals) {
   auto rounded = [&](const std::string &word) {
@@ -333,14 +361,7 @@ static std::string rounded_by_hand(const std::string &bvh, std::size_t decimals)
 
     std::string kept = word.substr(0, point) + word.substr(point + 1, decimals);
     long long count = std::abs(std::stoll(kept)) + (word[end] >= '5');
-    if (count == 0) return std::string("0");
-
-    std::string text = std::to_string(count);
-    if (text.size() <= decimals) text.insert(0, decimals + 1 - text.size(), '0');
-    text.insert(text.size() - decimals, ".");
-    while (text.back() == '0') text.pop_back();
-    if (text.back() == '.') text.pop_back();
-    return word[0] == '-' ? "-" + text : text;
+    return spelled(word[0] == '-' ? -count : count, decimals);
   };
 
   std::string text;
@@ -358,48 +379,25 @@ static std::string rounded_by_hand(const std::string &bvh, std::size_t decimals)
 static std::string rounded_keeping_poses(const std::string &bvh, int decimals) {
   std::string text = rounded_by_hand(bvh, decimals);
   Take full(bvh), take(text);
+  double place = std::pow(10, -decimals);
   for (const Joint &joint : rotating_joints(take)) {
-    auto rotation = [&](const double *angles, double last) {
-      const std::string &axes = joint.axes;
-      return about(axes[0], angles[0]) * about(axes[1], angles[1]) * about(axes[2], last);
-    };
-
     for (std::size_t frame = 0; frame < take.rows.size(); frame++) {
       double *was = &full.rows[frame][joint.column], *now = &take.rows[frame][joint.column];
       if (std::remainder(was[1] - 90, 180) != 0) continue;
 
-      double place = std::pow(10, -decimals);
+      Quaternion pose = rotation_of(joint.axes, was);
       for (double last : {now[2] - place, now[2] + place}) {
-        Quaternion error = rotation(was, was[2]).inverse() * rotation(now, last);
-        if (std::hypot(error.x, error.y, error.z) < 1e-10) now[2] = last;
+        if (gap_between(pose, rotation_of(joint.axes, now[0], now[1], last)) < 1e-10) now[2] = last;
       }
     }
   }
 
-  // Rounding again takes off the trailing zeros.
   text.resize(text.find('\n', text.find("Frame Time:")) + 1);
   for (const auto &row : take.rows) {
-    for (double value : row) text += std::to_string(value) + "0 ";
+    for (double value : row) text += spelled(std::llround(value / place), decimals) + " ";
     text.back() = '\n';
   }
-  return rounded_by_hand(text, decimals);
-}
-
-// Returns how many millimetres any node moved in either player, if none was removed or tilted.
-static double drift_between(const Take &before, const Take &after, const mocap::Options &options) {
-  double old_mm = millimetres_in.at(options.source.unit);
-  double new_mm = millimetres_in.at(options.target.unit), largest = 0;
-  for (std::size_t frame = 0; frame < before.pose_count(); frame++) {
-    for (bool adds_positions : {true, false}) {
-      auto was = before.poses(frame, adds_positions), now = after.poses(frame, adds_positions);
-      for (std::size_t i = 0; i < was.size(); i++) {
-        reference::Vector gap = was[i].position;
-        for (int n = 0; n < 3; n++) gap[n] = gap[n] * old_mm - now[i].position[n] * new_mm;
-        largest = std::max(largest, std::hypot(gap[0], gap[1], gap[2]));
-      }
-    }
-  }
-  return largest;
+  return text;
 }
 
 // Returns how many of the 42 pairs of a unit and a number of decimals are delivered.
@@ -412,7 +410,7 @@ static int a_take_is_rounded_unless_that_moves_a_joint_too_far(int frame_count) 
     for (int decimals = 0; decimals <= 6; decimals++) {
       std::string expected = rounded_keeping_poses(full, decimals);
       Take after(expected);
-      double drift_mm = drift_between(Take(text), after, options);
+      double drift_mm = difference_between(Take(text), after, options).drift_mm;
       options.decimals = decimals;
       try {
         mocap::Converted converted = mocap::convert(text, options);
@@ -457,9 +455,8 @@ static void rounding_into_gimbal_lock_keeps_the_pose_and_does_not_spin() {
       expect_no_spin(after, decimals);
       expect_swings(after, converted.swings);
       for (std::size_t frame = 0; frame < plain.rows.size(); frame++) {
-        Quaternion error =
-            plain.poses(frame, true)[0].rotation.inverse() * after.poses(frame, true)[0].rotation;
-        EXPECT(std::hypot(error.x, error.y, error.z) < 1e-9);
+        Quaternion pose = plain.poses(frame, true)[0].rotation;
+        EXPECT(gap_between(pose, after.poses(frame, true)[0].rotation) < 1e-9);
       }
     }
   }
