@@ -88,19 +88,25 @@ END
 expect_run $out/swinging.bvh 0 'frames: 4, largest drift: 0.000000 mm' cm y cm y keep,any
 [ "$(wc -l < $out/errors.txt)" -eq 1 ]
 
-# Converts the leg, and expects the first line that has a keyword to be the one given.
-expect_line() {
-  expected=$1
-  shift
+# Each of these prints one part of the take on its standard input.
+first_offset() { grep -m 1 OFFSET; }
+first_channels() { grep -m 1 CHANNELS; }
+nodes() { grep -E 'JOINT|End Site' | paste -s -d , -; }
+last_row() { tail -n 1; }
+
+# Converts the leg, and expects one of those parts of the result.
+expect_leg() {
+  part=$1 expected=$2
+  shift 2
   $out/convert_take "$@" < samples/leg.bvh > $out/take.bvh 2> $out/errors.txt
-  actual=$(grep -m 1 "${expected%% *}" $out/take.bvh | tr -d '\t')
+  actual=$($part < $out/take.bvh | tr -d '\t')
   [ "$actual" = "$expected" ] || { echo "$*: expected $expected, but found $actual"; exit 1; }
 }
 
 # Each word means what it says, for the source and for the target. The hips are at (0, 90, 0).
 expect_unit() {
-  expect_line "OFFSET 0 $2 0" "$1" y mm y xyz
-  expect_line "OFFSET 0 $3 0" cm y "$1" y xyz
+  expect_leg first_offset "OFFSET 0 $2 0" "$1" y mm y xyz
+  expect_leg first_offset "OFFSET 0 $3 0" cm y "$1" y xyz
 }
 
 expect_unit mm 90 900
@@ -110,24 +116,24 @@ expect_unit m 90000 0.9
 expect_unit in 2286 35.43307087
 expect_unit ft 27432 2.952755906
 
-expect_line 'OFFSET 90 0 0' cm y cm x xyz
-expect_line 'OFFSET 0 0 90' cm y cm z xyz
-expect_line 'OFFSET -90 0 0' cm x cm y xyz
-expect_line 'OFFSET 0 0 -90' cm z cm y xyz
+expect_leg first_offset 'OFFSET 90 0 0' cm y cm x xyz
+expect_leg first_offset 'OFFSET 0 0 90' cm y cm z xyz
+expect_leg first_offset 'OFFSET -90 0 0' cm x cm y xyz
+expect_leg first_offset 'OFFSET 0 0 -90' cm z cm y xyz
 
 for order in xyz xzy yxz yzx zxy zyx; do
   channels=$(echo $order | tr xyz XYZ | sed 's/./ &rotation/g')
-  expect_line "CHANNELS 4 Xposition$channels" cm y cm y $order
+  expect_leg first_channels "CHANNELS 4 Xposition$channels" cm y cm y $order
 done
 
-expect_line 'CHANNELS 4 Xposition Yrotation Xrotation Zrotation' cm y cm z keep,any
-expect_line 'CHANNELS 4 Xposition Xrotation Yrotation Zrotation' cm y cm z any,keep
+expect_leg first_channels 'CHANNELS 4 Xposition Yrotation Xrotation Zrotation' cm y cm z keep,any
+expect_leg first_channels 'CHANNELS 4 Xposition Xrotation Yrotation Zrotation' cm y cm z any,keep
 expect_run samples/leg.bvh 2 "didn't expect \"xxy\"" cm y cm y xyz,xxy
 for list in '' xyz, ,xyz xyz,,zxy; do
   expect_run samples/leg.bvh 2 "didn't expect \"\"" cm y cm y "$list"
 done
 
-expect_line 'CHANNELS 4 Xposition Zrotation Xrotation Yrotation' \
+expect_leg first_channels 'CHANNELS 4 Xposition Zrotation Xrotation Yrotation' \
   cm y cm y xyz --order Hips zyx --order 'Left Knee' yxz --order Hips keep,any
 grep -q '^2.5 10 20 30 0 -45 0$' $out/take.bvh
 expect_run samples/leg.bvh 1 "there's no joint named \"Left knee\"" \
@@ -136,35 +142,19 @@ expect_run samples/leg.bvh 2 "--order needs a joint's name and a list" cm y cm y
 expect_run samples/leg.bvh 2 "--order needs a joint's name and a list" cm y cm y xyz --order
 expect_run samples/leg.bvh 2 "didn't expect \"\"" cm y cm y xyz --order Hips ''
 
-# Converts the leg with some flags, and expects the nodes that are left.
-expect_nodes() {
-  expected=$1
-  shift
-  $out/convert_take cm y cm y xyz "$@" < samples/leg.bvh > $out/take.bvh 2> $out/errors.txt
-  actual=$(grep -E 'JOINT|End Site' $out/take.bvh | tr -d '\t' | paste -s -d , -)
-  [ "$actual" = "$expected" ] || { echo "$*: expected $expected, but found $actual"; exit 1; }
-}
-
-expect_nodes 'JOINT Left Knee,End Site'
-expect_nodes 'End Site' --remove 'Left Knee'
-expect_nodes 'JOINT Left Knee' --remove-end-sites
+# Each flag removes what it says.
+expect_leg nodes 'JOINT Left Knee,End Site' cm y cm y xyz
+expect_leg nodes 'End Site' cm y cm y xyz --remove 'Left Knee'
+expect_leg nodes 'JOINT Left Knee' cm y cm y xyz --remove-end-sites
 expect_run samples/leg.bvh 1 "there's no joint named \"Tail\"" \
   cm y m z xyz --remove 'Left Knee' --remove Tail --remove 'Left Knee'
 
-# Converts the leg, and expects its last row.
-expect_row() {
-  expected=$1
-  shift
-  $out/convert_take "$@" < samples/leg.bvh > $out/take.bvh 2> $out/errors.txt
-  actual=$(tail -n 1 $out/take.bvh)
-  [ "$actual" = "$expected" ] || { echo "$*: expected $expected, but found $actual"; exit 1; }
-}
-
-expect_row '2.5 14.1306 32.9453 11.2123 -45 0 0' cm y cm y xyz --decimals 4
-expect_row '2.5 14.131 32.945 11.212 -45 0 0' cm y cm y xyz --decimals 4 --decimals 3
-expect_row '2.5 14.130611 32.945302 11.212275 -45 0 0' cm y cm y xyz --decimals 6
-expect_row '0.984 -10 20 30' cm y in z keep --decimals 3 --remove 'Left Knee'
-expect_row '0.984 -10 20 30' cm y in z keep --remove 'Left Knee' --decimals 3
+# The last --decimals wins, wherever it is among the flags.
+expect_leg last_row '2.5 14.1306 32.9453 11.2123 -45 0 0' cm y cm y xyz --decimals 4
+expect_leg last_row '2.5 14.131 32.945 11.212 -45 0 0' cm y cm y xyz --decimals 4 --decimals 3
+expect_leg last_row '2.5 14.130611 32.945302 11.212275 -45 0 0' cm y cm y xyz --decimals 6
+expect_leg last_row '0.984 -10 20 30' cm y in z keep --decimals 3 --remove 'Left Knee'
+expect_leg last_row '0.984 -10 20 30' cm y in z keep --remove 'Left Knee' --decimals 3
 expect_run samples/leg.bvh 1 'frame 1: Left Knee would move 7.071 mm, which is over 0.1' \
   cm y cm y keep --decimals 0
 
