@@ -6,8 +6,7 @@ must only panic explicitly
 import ./src/animation { Animation, has_frames, is_tree, joints, joints_except, outline }
 import ./src/choice { ChosenOrder, Reordered, are_calmest, change_orders, lists_orders }
 import ./src/decimals { Decimals, full_decimals, is_rounded }
-import ./src/drift { are_within, is_largest_drift, measure_drift }
-import ./src/lineages { joint_lineages }
+import ./src/drift { Comparison, Spaces, measure_drift }
 import ./src/orders { JointOrders, OrderList, names_only_joints, unknown_joint }
 import ./src/problems { Problem, Refusal }
 import ./src/reader { is_sound_take, read_bvh, read_layout, reports_take }
@@ -127,6 +126,7 @@ data Delivery { animation: Animation, drift_mm: F64, orders: List<ChosenOrder> }
 fn deliver(take original: Animation, options: Options) -> Delivery {
   spec before = old original
   spec decimals = options.decimals else full_decimals
+  spec spaces = Spaces { source: options.source, target: options.target }
   spec knows_names = names_only_joints(options.joint_orders, before.nodes)
 
   proved require is_tree(before.nodes), has_frames(before.nodes, before.frame_count)
@@ -153,16 +153,16 @@ fn deliver(take original: Animation, options: Options) -> Delivery {
   // was before anything was removed, in both kinds of player.
   claim if succeeds { result.drift_mm <= 0.100001 }
   claim if succeeds {
-    was = joint_lineages(before.nodes, options.remove_joints)
-    now = joint_lineages(result.animation.nodes, [])
-    are_within(result.drift_mm, was, options.source, now, options.target, before.frame_count)
+    Comparison { before, after: result.animation, spaces }.no_joint_moves_over(
+      result.drift_mm, options.remove_joints,
+    )
   }
 
   // The drift that's reported is the true largest, and covers the End Sites that are delivered too.
   claim if succeeds {
     without_unwanted(before, options) returns wanted
-      and is_largest_drift(
-        result.drift_mm, wanted, options.source, result.animation, options.target,
+      and Comparison { before: wanted, after: result.animation, spaces }.has_largest_drift(
+        result.drift_mm
       )
   }
 
@@ -266,7 +266,8 @@ fn rewrite(kept: Animation, options: Options, margin: LockMargin) -> Delivery {
   moved = change_space(kept, options.source, options.target, options.decimals)
   Reordered { animation, orders } =
     change_orders(moved, options.rotation_order, options.joint_orders, options.precision(margin))
-  drift_mm = measure_drift(kept, options.source, animation, options.target)
+  spaces = Spaces { source: options.source, target: options.target }
+  drift_mm = measure_drift(Comparison { before: kept, after: animation, spaces })
   Delivery { animation, drift_mm, orders }
 }
 

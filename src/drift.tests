@@ -1,9 +1,13 @@
 import ./reader { read_bvh }
 import ./samples { leg, stage }
 
-fn drift_after(before: Str, after: Str) -> F64 {
-  measure_drift(read_bvh(leg), stage, read_bvh(leg.replace(before, after)), stage)
+// Returns the drift from the sample leg to another take.
+fn drift_to(text: Str, target: Space) -> F64 {
+  (before, after) = (read_bvh(leg), read_bvh(text))
+  measure_drift(Comparison { before, after, spaces: Spaces { source: stage, target } })
 }
+
+fn drift_after(before: Str, after: Str) -> F64 { drift_to(leg.replace(before, after), stage) }
 
 test "a move within the tolerance is measured" {
   expect drift_after("2.5", "2.5") == 0.0
@@ -25,5 +29,5 @@ test "a move beyond the tolerance is refused, with its frame and its joint" {
 test "the wrong order, unit or up axis is noticed" {
   expect drift_after("Zrotation Xrotation", "Xrotation Zrotation") fails Problem { .. }
   wrong = each(Space { ..stage, unit: :inches }, Space { ..stage, up: :z })
-  expect measure_drift(read_bvh(leg), stage, read_bvh(leg), wrong) fails Problem { .. }
+  expect drift_to(leg, wrong) fails Problem { .. }
 }
