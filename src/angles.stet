@@ -82,13 +82,13 @@ inline fn nearest_regular(angles: Angles, previous: Angles) -> Angles {
   chosen = after(previous, if squared_size(over) < squared_size(direct) { over } else { direct })
 
   prove every other: Angles {
-    if is_same(other, angles) { step_size(direct) <= distance(other, previous) }
+    if is_same(other, angles) { sum_of_squares(direct) <= squared_distance(other, previous) }
   } by {
     short_step_is_shortest(previous, direct, other)
   }
 
   prove every other: Angles {
-    if is_twin(other, angles) { step_size(over) <= distance(other, previous) }
+    if is_twin(other, angles) { sum_of_squares(over) <= squared_distance(other, previous) }
   } by {
     short_step_is_shortest(previous, over, other)
   }
@@ -118,7 +118,7 @@ fn nearest_locked(lock: Lock, previous: Angles, decimals: Decimals) -> Angles {
   prove all_fit(chosen, decimals)
   prove every other: Angles {
     if is_in_lock(other, lock) and all_fit(other, decimals) {
-      distance(chosen, previous) <= distance(other, previous)
+      squared_distance(chosen, previous) <= squared_distance(other, previous)
     }
   } by {
     locked_step_is_shortest(lock, previous, chosen, other, decimals)
@@ -156,7 +156,7 @@ pub fn is_as_near(angles: Angles, best: Angles, previous: Angles) -> Bool {
   proved require angles.is_in_range(), previous.is_in_range(), is_within_half_a_turn(best, previous)
   claim result
     == (is_within_half_a_turn(angles, previous)
-      and distance(angles, previous) <= distance(best, previous))
+      and squared_distance(angles, previous) <= squared_distance(best, previous))
 
   step = change_between(previous, angles)
   step.first.abs() <= half_turn
@@ -205,7 +205,7 @@ fn short_way(change: Int) -> Int {
 
 fn squared_size(step: Angles) -> Int {
   proved require is_at_most(step, half_turn)
-  claim result == step_size(step)
+  claim result == sum_of_squares(step)
 
   // No square can overflow.
   prove 0 <= step.first * step.first <= half_turn * half_turn
@@ -247,7 +247,7 @@ pub spec fn none_is_nearer(
 ) -> Bool {
   every other: Angles {
     if is_solution(other, solutions) and all_fit(other, decimals) {
-      distance(chosen, previous) <= distance(other, previous)
+      squared_distance(chosen, previous) <= squared_distance(other, previous)
     }
   }
 }
@@ -294,7 +294,7 @@ pub spec fn is_shortest_move(
 ) -> Bool {
   is_within_half_a_turn(now, previous) and every other: Angles {
     if is_equivalent(other, now, is_cyclic) and all_fit(other, decimals) {
-      distance(now, previous) <= distance(other, previous)
+      squared_distance(now, previous) <= squared_distance(other, previous)
     }
   }
 }
@@ -313,7 +313,7 @@ spec fn is_at_most(angles: Angles, limit: Int) -> Bool {
 
 spec fn square(n: Int) -> Int { n * n }
 
-pub spec fn distance(a: Angles, b: Angles) -> Int {
+pub spec fn squared_distance(a: Angles, b: Angles) -> Int {
   square(a.first - b.first) + square(a.middle - b.middle) + square(a.last - b.last)
 }
 

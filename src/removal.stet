@@ -16,7 +16,7 @@ import ./problems { Problem, no_joint_named }
 pub fn remove_joints(take animation: Animation, names: [List<u8>]) -> Animation {
   spec before = old animation
 
-  proved require is_tree(animation.nodes)
+  proved require is_tree(before.nodes)
 
   // Each joint that stays has the same offset and values, and so do all those above it.
   claim if succeeds {
@@ -31,12 +31,9 @@ pub fn remove_joints(take animation: Animation, names: [List<u8>]) -> Animation 
     is_tree(result.nodes) and identical(result.frame_time, before.frame_time)
   }
 
-  claim if succeeds {
-    joints(result.nodes) == joints_except((old animation).nodes, names)
-  }
-
-  claim if succeeds { result.frame_count == (old animation).frame_count }
-  claim if succeeds and has_frames((old animation).nodes, result.frame_count) {
+  claim if succeeds { joints(result.nodes) == joints_except(before.nodes, names) }
+  claim if succeeds { result.frame_count == before.frame_count }
+  claim if succeeds and has_frames(before.nodes, result.frame_count) {
     has_frames(result.nodes, result.frame_count)
   }
 

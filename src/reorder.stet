@@ -60,7 +60,7 @@ fn rotation_channels(
   claim if succeeds and rotates(node) {
     is_rotation(result, frame_count, order)
       and never_spins(result, frame_count, order, precision.angle_decimals())
-      and follows(result, node, frame_count, order, precision)
+      and holds_own_rotation(result, node, frame_count, order, precision)
   }
 
   claim if succeeds {
@@ -270,7 +270,12 @@ spec fn never_spins(
   }
 }
 
-spec fn follows(
+// Whether three channels hold the node's own rotation in every frame. `exact` is that frame's
+// angles in millionths, and has to be among those that the trigonometry finds for the node.
+//
+// With full decimals, nothing is rounded, so the channels hold just those angles. With fewer, they
+// hold their rounding, which has the same pose wherever those decimals can hold it.
+spec fn holds_own_rotation(
   channels: [Channel],
   node: Node,
   frame_count: Size,
@@ -315,6 +320,7 @@ pub spec fn is_smooth(
     and never_spins(last_three(node.channels), frame_count, order, decimals)
 }
 
+// Whether a written node rotates just if its source did, and then by the same rotation.
 pub spec fn has_rotation_of(
   node: Node,
   was: Node,
@@ -323,5 +329,6 @@ pub spec fn has_rotation_of(
   precision: Precision,
 ) -> Bool {
   rotates(node) == rotates(was)
-    and (not rotates(was) or follows(last_three(node.channels), was, frame_count, order, precision))
+    and (not rotates(was)
+      or holds_own_rotation(last_three(node.channels), was, frame_count, order, precision))
 }

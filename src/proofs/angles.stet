@@ -18,7 +18,9 @@ proof fn short_way_is_shortest(short: Int, change: Int) {
 
 // Three such changes are the smallest that reach those three angles.
 proof fn short_step_is_shortest(previous: Angles, step: Angles, other: Angles) {
-  claim if is_short_step(previous, step, other) { step_size(step) <= distance(other, previous) }
+  claim if is_short_step(previous, step, other) {
+    sum_of_squares(step) <= squared_distance(other, previous)
+  }
 
   if is_short_step(previous, step, other) {
     short_way_is_shortest(step.first, other.first - previous.first)
@@ -36,7 +38,7 @@ spec fn is_short_step(previous: Angles, step: Angles, other: Angles) -> Bool {
     and is_same_angle(other.last - previous.last, step.last)
 }
 
-spec fn step_size(step: Angles) -> Int {
+spec fn sum_of_squares(step: Angles) -> Int {
   square(step.first) + square(step.middle) + square(step.last)
 }
 
@@ -68,7 +70,7 @@ proof fn locked_step_is_shortest(
   require is_even_split(lock, previous, chosen, decimals), all_fit(chosen, decimals)
 
   claim if is_in_lock(other, lock) and all_fit(other, decimals) {
-    distance(chosen, previous) <= distance(other, previous)
+    squared_distance(chosen, previous) <= squared_distance(other, previous)
   }
 
   if is_in_lock(other, lock) and all_fit(other, decimals) {
