@@ -4,10 +4,12 @@
 must only panic explicitly
 
 import ./src/animation { Animation, has_frames, is_tree, joints, joints_except, outline }
-import ./src/choice { ChosenOrder, Reordered, are_calmest, change_orders, lists_orders }
+import ./src/choice {
+  ChosenOrder, Reordered, change_orders, every_joint_got_best_order, lists_orders,
+}
 import ./src/decimals { Decimals, full_decimals, is_rounded }
 import ./src/drift { Comparison, Spaces, measure_drift }
-import ./src/orders { JointOrders, OrderList, names_only_joints, unknown_joint }
+import ./src/orders { JointOrders, OrderList, OrderLists, names_only_joints, unknown_joint }
 import ./src/problems { Problem, Refusal }
 import ./src/reader { is_sound_take, read_bvh, read_layout, reports_take }
 import ./src/removal { remove_end_sites, remove_joints }
@@ -127,6 +129,7 @@ fn deliver(take original: Animation, options: Options) -> Delivery {
   spec before = old original
   spec decimals = options.decimals else full_decimals
   spec spaces = Spaces { source: options.source, target: options.target }
+  spec lists = OrderLists { general: options.rotation_order, own: options.joint_orders }
   spec knows_names = names_only_joints(options.joint_orders, before.nodes)
 
   proved require is_tree(before.nodes), has_frames(before.nodes, before.frame_count)
@@ -198,10 +201,7 @@ fn deliver(take original: Animation, options: Options) -> Delivery {
       options.target,
       options.decimals,
     )
-    lists_orders(
-      result.orders, result.animation.nodes, moved, options.rotation_order, options.joint_orders,
-      decimals,
-    )
+    lists_orders(result.orders, result.animation.nodes, moved, lists, decimals)
   }
 
   // A list for a joint that the source doesn't have is refused, but a bad removal comes first.
@@ -264,8 +264,8 @@ fn rewrite(kept: Animation, options: Options, margin: LockMargin) -> Delivery {
   }
 
   moved = change_space(kept, options.source, options.target, options.decimals)
-  Reordered { animation, orders } =
-    change_orders(moved, options.rotation_order, options.joint_orders, options.precision(margin))
+  lists = OrderLists { general: options.rotation_order, own: options.joint_orders }
+  Reordered { animation, orders } = change_orders(moved, lists, options.precision(margin))
   spaces = Spaces { source: options.source, target: options.target }
   drift_mm = measure_drift(Comparison { before: kept, after: animation, spaces })
   Delivery { animation, drift_mm, orders }
@@ -293,11 +293,10 @@ spec fn is_well_chosen(
   opaque
 
   change_space(kept, options.source, options.target, options.decimals) returns moved
-    and are_calmest(
+    and every_joint_got_best_order(
       written.nodes,
       moved,
-      options.rotation_order,
-      options.joint_orders,
+      OrderLists { general: options.rotation_order, own: options.joint_orders },
       options.precision(margin),
     )
 }

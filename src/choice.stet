@@ -2,7 +2,7 @@
 
 import ./animation { Animation, Node, has_frames, outline }
 import ./decimals { Decimals, has_rounded_lengths, is_rounded }
-import ./orders { JointOrders, OrderList, list_for, orders_for, spelled_out }
+import ./orders { OrderLists, orders_for, spelled_out }
 import ./problems { Problem }
 import ./reorder { has_rotation_of, is_smooth, reordered, rotates, written_order }
 import ./rotations { RotationOrder }
@@ -26,8 +26,7 @@ pub data Reordered { animation: Animation, orders: List<ChosenOrder> }
 // Rewrites every joint in its calmest order. The take has to be in the target's axes already.
 pub fn change_orders(
   take animation: Animation,
-  general: OrderList,
-  own: [JointOrders],
+  lists: OrderLists,
   precision: Precision,
 ) -> Reordered {
   spec before = old animation
@@ -39,14 +38,14 @@ pub fn change_orders(
   claim if succeeds { identical(result.animation.frame_time, before.frame_time) }
   claim if succeeds { has_frames(result.animation.nodes, before.frame_count) }
   claim if succeeds {
-    are_calmest(result.animation.nodes, before, general, own, precision)
+    every_joint_got_best_order(result.animation.nodes, before, lists, precision)
   }
 
   claim if succeeds {
-    lists_orders(result.orders, result.animation.nodes, before, general, own, decimals)
+    lists_orders(result.orders, result.animation.nodes, before, lists, decimals)
   }
 
-  claim if succeeds and own.is_empty() and general is [:order(only)] {
+  claim if succeeds and lists.own.is_empty() and lists.general is [:order(only)] {
     every node in result.animation.nodes { is_smooth(node, before.frame_count, only, decimals) }
   }
 
@@ -57,7 +56,7 @@ pub fn change_orders(
   // A take is only refused for a joint that can't be written in any order on its list.
   claim if fails problem {
     any was in before.nodes {
-      is_refused(problem, accepted(was, general, own), was, before.frame_count, precision)
+      is_refused(problem, accepted(was, lists), was, before.frame_count, precision)
     }
   }
 
@@ -68,18 +67,18 @@ pub fn change_orders(
     invariant outline(changed) == outline(before.nodes[..index])
     invariant every i, node in changed {
       source = before.nodes[i]
-      is_in_calmest(node, accepted(source, general, own), source, frame_count, precision)
+      joint_got_best_order(node, accepted(source, lists), source, frame_count, precision)
     }
 
-    invariant if own.is_empty() and general is [:order(only)] {
+    invariant if lists.own.is_empty() and lists.general is [:order(only)] {
       every node in changed { is_smooth(node, frame_count, only, decimals) }
     }
 
     invariant every i, node in changed { stays_rounded(node, before.nodes[i], decimals) }
-    invariant lists_orders(chosen, changed, before, general, own, decimals)
+    invariant lists_orders(chosen, changed, before, lists, decimals)
 
-    orders = orders_for(was, list_for(was, general, own))
-    Candidate { node, order } = choose(was, frame_count, orders, precision)
+    orders = orders_for(was, lists.for_joint(was))
+    Candidate { node, order } = choose_order(was, frame_count, orders, precision)
     if node.name is some(name) and node.has_rotation() {
       chosen.push(ChosenOrder { name, label: node.label(), order, is_first: order == orders[0] })
     }
@@ -95,7 +94,7 @@ data Candidate { node: Node, order: RotationOrder }
 
 // Returns the joint in its calmest order. If its angles would be too large in all of them, it fails
 // with the first one's problem.
-fn choose(
+fn choose_order(
   take node: Node,
   frame_count: Size,
   orders: [RotationOrder],
@@ -107,18 +106,20 @@ fn choose(
   }
 
   claim if succeeds {
-    is_calmest(result.order, orders, old node, frame_count, precision)
+    order_swings_least(result.order, orders, old node, frame_count, precision)
   }
 
   claim if succeeds {
-    is_in_calmest(result.node, orders, old node, frame_count, precision)
+    joint_got_best_order(result.node, orders, old node, frame_count, precision)
   }
 
   claim if fails problem {
     is_refused(problem, orders, old node, frame_count, precision)
   }
 
-  if orders.size > 1 and calmest(node, frame_count, orders, precision) is some(best) { return best }
+  if orders.size > 1 and try_each_order(node, frame_count, orders, precision) is some(best) {
+    return best
+  }
 
   // Either there's nothing to choose between, or no order works and this fails.
   Candidate { node: reordered(node, frame_count, orders[0], precision), order: orders[0] }
@@ -126,7 +127,7 @@ fn choose(
 
 // Returns the earliest candidate that swings in the fewest frames. An order in which the angles
 // would be too large is passed over.
-fn calmest(
+fn try_each_order(
   node: Node,
   frame_count: Size,
   orders: [RotationOrder],
@@ -134,7 +135,10 @@ fn calmest(
 ) -> Candidate? {
   proved require has_frames([node], frame_count)
   claim if result is some(it) { is_written(it.node, it.order, node, frame_count, precision) }
-  claim if result is some(it) { is_calmest(it.order, orders, node, frame_count, precision) }
+  claim if result is some(it) {
+    order_swings_least(it.order, orders, node, frame_count, precision)
+  }
+
   claim if result is none {
     every order in orders { swings_with(node, frame_count, order, precision) is none }
   }
@@ -174,12 +178,12 @@ fn calmest(
   best
 }
 
-// The terms of the claims. They share `reordered` and `list_for` with the code above, and those
+// The terms of the claims. They share `reordered` and `for_joint` with the code above, and those
 // have their own claims.
 
 // The orders on a joint's list.
-spec fn accepted(was: Node, general: OrderList, own: [JointOrders]) -> [RotationOrder] {
-  spelled_out(list_for(was, general, own), was)
+spec fn accepted(was: Node, lists: OrderLists) -> [RotationOrder] {
+  spelled_out(lists.for_joint(was), was)
 }
 
 // The number of frames in which a joint would swing in an order, or none if it can't be written.
@@ -201,7 +205,7 @@ spec fn swings_with(
 }
 
 // Whether an order is on the list, no other there swings in fewer frames, and no earlier in as few.
-spec fn is_calmest(
+spec fn order_swings_least(
   order: RotationOrder,
   orders: [RotationOrder],
   was: Node,
@@ -241,7 +245,8 @@ spec fn is_written(
     and swings_with(was, frame_count, order, precision) == swing_count(node, frame_count)
 }
 
-spec fn is_in_calmest(
+// Whether a joint is written in the order that swings least. One that didn't rotate still doesn't.
+spec fn joint_got_best_order(
   node: Node,
   orders: [RotationOrder],
   was: Node,
@@ -254,22 +259,21 @@ spec fn is_in_calmest(
 
   written_order(node) is some(order)
     and is_written(node, order, was, frame_count, precision)
-    and is_calmest(order, orders, was, frame_count, precision)
+    and order_swings_least(order, orders, was, frame_count, precision)
 }
 
-// Whether each joint is written in the calmest order on its own list.
-pub spec fn are_calmest(
+// The same for a whole take, in which each joint has its own list.
+pub spec fn every_joint_got_best_order(
   nodes: [Node],
   before: Animation,
-  general: OrderList,
-  own: [JointOrders],
+  lists: OrderLists,
   precision: Precision,
 ) -> Bool {
   opaque
 
   nodes.size == before.nodes.size and every index, node in nodes {
     was = before.nodes[index]
-    is_in_calmest(node, accepted(was, general, own), was, before.frame_count, precision)
+    joint_got_best_order(node, accepted(was, lists), was, before.frame_count, precision)
   }
 }
 
@@ -317,13 +321,12 @@ pub spec fn lists_orders(
   entries: [ChosenOrder],
   nodes: [Node],
   before: Animation,
-  general: OrderList,
-  own: [JointOrders],
+  lists: OrderLists,
   decimals: Decimals,
 ) -> Bool {
   joints = rotating_joints(nodes)
   nodes.size <= before.nodes.size and entries.size == joints.size and every i, entry in entries {
     was = before.nodes[joints[i]]
-    describes(entry, nodes[joints[i]], accepted(was, general, own), before.frame_count, decimals)
+    describes(entry, nodes[joints[i]], accepted(was, lists), before.frame_count, decimals)
   }
 }

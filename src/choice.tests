@@ -4,7 +4,7 @@ import ./samples { hips }
 
 fn order_chosen(rows: Str, orders: [RotationOrder]) -> RotationOrder {
   animation = read_bvh(hips(rows))
-  choose(animation.nodes[0], animation.frame_count, orders, Precision { margin: :wide }).order
+  choose_order(animation.nodes[0], animation.frame_count, orders, Precision { margin: :wide }).order
 }
 
 test order_chosen {

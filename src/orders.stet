@@ -19,6 +19,9 @@ pub type OrderList = List<OrderEntry> where not it.is_empty()
 // A list that replaces the general one for every joint with exactly this name.
 pub data JointOrders { name: List<u8>, orders: OrderList }
 
+// All the lists that a client gave: the general one, and those that joints have of their own.
+pub data OrderLists { general: read OrderList, own: [JointOrders] }
+
 // Returns the problem with the first name that no joint has, if there is one. A misspelled name
 // would otherwise deliver that joint in an order that the client may not accept.
 pub fn unknown_joint(nodes: [Node], own: [JointOrders]) -> Problem? {
@@ -30,15 +33,19 @@ pub fn unknown_joint(nodes: [Node], own: [JointOrders]) -> Problem? {
 }
 
 // Returns the last list that was given for a joint's name, or else the general one.
-pub fn list_for(node: Node, general: OrderList, own: [JointOrders]) -> read OrderList {
-  claim if every entry in own { node.name != entry.name } { result == general }
-  claim every at, entry in own {
-    if node.name == entry.name and every later in own[at + 1..] { node.name != later.name } {
+pub fn OrderLists.for_joint(self, node: Node) -> read OrderList {
+  claim if every entry in @own { node.name != entry.name } { result == @general }
+  claim every at, entry in @own {
+    if node.name == entry.name and every later in @own[at + 1..] { node.name != later.name } {
       result == entry.orders
     }
   }
 
-  if own.last_where(entry => node.name == entry.name) is some(last) { last.orders } else { general }
+  if @own.last_where(entry => node.name == entry.name) is some(last) {
+    last.orders
+  } else {
+    @general
+  }
 }
 
 // Returns the orders that a list stands for. The node has to be in the target's axes already.
