@@ -1,4 +1,8 @@
 // Converts BVH motion capture takes from one set of conventions to another.
+//
+// `convert` reads the text, has `deliver` change the take, and writes it again. `deliver` removes
+// any joints, and passes the rest to `rewrite_with_best_margin`. That calls `rewrite`, which makes
+// the changes, up to three times. Each of these has the claims about its own part.
 
 // No file may crash the exporter, so every index, sum and conversion has to be proved safe.
 must only panic explicitly
@@ -125,84 +129,15 @@ export fn check(bvh: [u8]) -> List<Problem> {
 
 data Delivery { animation: Animation, drift_mm: F64, orders: List<ChosenOrder> }
 
+// Removes what the client doesn't want, and rewrites the rest.
 fn deliver(take original: Animation, options: Options) -> Delivery {
   spec before = old original
-  spec decimals = options.decimals else full_decimals
-  spec spaces = Spaces { source: options.source, target: options.target }
-  spec lists = OrderLists { general: options.rotation_order, own: options.joint_orders }
   spec knows_names = names_only_joints(options.joint_orders, before.nodes)
 
   proved require is_tree(before.nodes), has_frames(before.nodes, before.frame_count)
-
-  // The frame count never changes, and no channel gains or loses a value.
-  claim if succeeds { result.animation.frame_count == before.frame_count }
-  claim if succeeds { has_frames(result.animation.nodes, before.frame_count) }
-
-  claim if succeeds { identical(result.animation.frame_time, before.frame_time) }
-
-  // The writer's braces rely on this.
-  claim if succeeds { is_tree(result.animation.nodes) }
-
-  // Exactly the named joints are gone, and the others keep their order, names and depths.
-  claim if succeeds {
-    joints(result.animation.nodes) == joints_except(before.nodes, options.remove_joints)
-  }
-
-  claim if succeeds and options.remove_end_sites {
-    every entry in outline(result.animation.nodes) { entry.0 is not none }
-  }
-
-  // In every frame, or at rest if there are none, each remaining joint is within 0.1 mm of where it
-  // was before anything was removed, in both kinds of player.
-  claim if succeeds { result.drift_mm <= 0.100001 }
-  claim if succeeds {
-    Comparison { before, after: result.animation, spaces }.no_joint_moves_over(
-      result.drift_mm, options.remove_joints,
-    )
-  }
-
-  // The drift that's reported is the true largest, and covers the End Sites that are delivered too.
-  claim if succeeds {
-    without_unwanted(before, options) returns wanted
-      and Comparison { before: wanted, after: result.animation, spaces }.has_largest_drift(
-        result.drift_mm
-      )
-  }
-
-  // No offset, position or angle has more decimals than were asked for.
-  claim if succeeds and options.decimals is some(most) {
-    every node in result.animation.nodes { is_rounded(node, most) }
-  }
-
-  // Each joint is in the calmest order on its list, with the margin that's used, and none spins.
-  claim if succeeds {
-    wanted = without_unwanted(before, options)
-    if rewrite_with_margin(wanted, options) returns wide {
-      identical(result, wide) and is_well_chosen(wide.animation, wanted, options, :wide)
-    } else {
-      rewrite(wanted, options, :zero) returns exact
-        and identical(result, exact)
-        and is_well_chosen(exact.animation, wanted, options, :zero)
-    }
-  }
-
-  // A client who accepts one order never gets another.
-  claim if succeeds
-      and options.joint_orders.is_empty()
-      and options.rotation_order is [:order(only)] {
-    every node in result.animation.nodes { is_smooth(node, before.frame_count, only, decimals) }
-  }
-
-  // Each joint that rotates is listed, with the order that it's in.
-  claim if succeeds {
-    moved = change_space(
-      without_unwanted(before, options),
-      options.source,
-      options.target,
-      options.decimals,
-    )
-    lists_orders(result.orders, result.animation.nodes, moved, lists, decimals)
-  }
+  claim if succeeds { keeps_the_frames(result.animation, before) }
+  claim if succeeds { keeps_the_wanted_joints(result.animation, before, options) }
+  claim if succeeds { keeps_the_joints_in_place(result, before, options) }
 
   // A list for a joint that the source doesn't have is refused, but a bad removal comes first.
   claim if without_unwanted(before, options) fails reason { fails problem and problem == reason }
@@ -210,16 +145,12 @@ fn deliver(take original: Animation, options: Options) -> Delivery {
     fails problem and problem.cause is :unknown_joint
   }
 
-  // Nearly right angles are written as right angles if that works, and are never why it fails.
+  // Any other answer is just that of the next step, so its claims hold here too.
   claim if knows_names and without_unwanted(before, options) returns wanted {
-    if rewrite_with_margin(wanted, options) returns delivery {
-      succeeds and identical(result, delivery)
-    }
-  }
-
-  claim if knows_names and without_unwanted(before, options) returns wanted {
-    if fails problem {
-      rewrite(wanted, options, :zero) fails reason and problem == reason
+    if succeeds {
+      rewrite_with_best_margin(wanted, options) returns delivery and identical(result, delivery)
+    } else {
+      fails problem and rewrite_with_best_margin(wanted, options) fails reason and problem == reason
     }
   }
 
@@ -227,52 +158,7 @@ fn deliver(take original: Animation, options: Options) -> Delivery {
   unknown = unknown_joint(original.nodes, options.joint_orders)
   kept = without_unwanted(original, options)
   if unknown is some(problem) { fail problem }
-
-  // The wide margin steadies the angles, but it can push a distant joint beyond the tolerance, or
-  // an angle past a billion degrees.
-  rewrite_with_margin(kept, options) catch _ { rewrite(kept, options, :zero) }
-}
-
-// It's the numbers of the unrounded take that are rounded. So if that one can't have the margin,
-// nor can the rounded one, even where the rounding would make up for it.
-fn rewrite_with_margin(kept: Animation, options: Options) -> Delivery {
-  proved require is_tree(kept.nodes), has_frames(kept.nodes, kept.frame_count)
-  claim if succeeds { is_well_chosen(result.animation, kept, options, :wide) }
-  claim if succeeds {
-    rewrite(kept, options, :wide) returns wide and identical(result, wide)
-  }
-
-  claim succeeds
-    == (rewrite(kept, options, :wide) returns _
-      and (options.decimals is none
-        or rewrite(kept, Options { ..options, decimals: none }, :wide) returns _))
-
-  if options.decimals is not none {
-    _ = rewrite(kept, Options { ..options, decimals: none }, :wide)
-  }
-
-  rewrite(kept, options, :wide)
-}
-
-// Changes the unit, the up axis, the rotation order and the decimals, and checks that the joints
-// stay in place.
-fn rewrite(kept: Animation, options: Options, margin: LockMargin) -> Delivery {
-  proved require is_tree(kept.nodes), has_frames(kept.nodes, kept.frame_count)
-  claim if succeeds { is_well_chosen(result.animation, kept, options, margin) }
-  claim if succeeds and options.decimals is some(most) {
-    every node in result.animation.nodes { is_rounded(node, most) }
-  }
-
-  moved = change_space(kept, options.source, options.target, options.decimals)
-  lists = OrderLists { general: options.rotation_order, own: options.joint_orders }
-  Reordered { animation, orders } = change_orders(moved, lists, options.precision(margin))
-  spaces = Spaces { source: options.source, target: options.target }
-  drift_mm = measure_drift(Comparison { before: kept, after: animation, spaces })
-  Delivery { animation, drift_mm, orders }
-}
-
-fn Options.precision(self, margin: LockMargin) -> Precision {
-  Precision { margin, decimals: @decimals }
+  rewrite_with_best_margin(kept, options)
 }
 
 fn without_unwanted(take animation: Animation, options: Options) -> Animation {
@@ -283,20 +169,123 @@ fn without_unwanted(take animation: Animation, options: Options) -> Animation {
   kept
 }
 
-// Whether each joint of `kept`, once it's in the target's axes, is written in its calmest order.
-spec fn is_well_chosen(
-  written: Animation,
-  kept: Animation,
-  options: Options,
-  margin: LockMargin,
-) -> Bool {
-  opaque
+// The wide margin steadies the angles near gimbal lock. But it can push a distant joint beyond the
+// tolerance, or an angle past a billion degrees, and then the whole take goes without it.
+fn rewrite_with_best_margin(kept: Animation, options: Options) -> Delivery {
+  proved require is_tree(kept.nodes), has_frames(kept.nodes, kept.frame_count)
 
-  change_space(kept, options.source, options.target, options.decimals) returns moved
-    and every_joint_got_best_order(
-      written.nodes,
-      moved,
-      OrderLists { general: options.rotation_order, own: options.joint_orders },
-      options.precision(margin),
-    )
+  // The margin is used whenever it works, and is never why a take is refused.
+  claim if margin_works(kept, options) {
+    succeeds and rewrite(kept, options, :wide) returns wide and identical(result, wide)
+  }
+
+  claim if succeeds and not margin_works(kept, options) {
+    rewrite(kept, options, :zero) returns exact and identical(result, exact)
+  }
+
+  claim if fails problem {
+    rewrite(kept, options, :zero) fails reason and problem == reason
+  }
+
+  if options.decimals is not none and not unrounded_take_has_margin(kept, options) {
+    return rewrite(kept, options, :zero)
+  }
+
+  rewrite(kept, options, :wide) catch _ { rewrite(kept, options, :zero) }
+}
+
+// Whether the take would get the wide margin if no decimals were asked for. The only way to find
+// out is to convert it that way, and measure its drift.
+//
+// A client who asks for decimals is promised the unrounded take's numbers, rounded. If that take
+// has 89.99981, since 90 would move a joint too far, then four decimals have to give 89.9998. They
+// do even if a rounded offset would happen to bring the joint back within the tolerance at 90.
+fn unrounded_take_has_margin(kept: Animation, options: Options) -> Bool {
+  proved require is_tree(kept.nodes), has_frames(kept.nodes, kept.frame_count)
+
+  _ = rewrite(kept, Options { ..options, decimals: none }, :wide) catch _ { return false }
+  true
+}
+
+// Changes the unit, the up axis, the rotation order and the decimals, and checks that the joints
+// stay in place.
+fn rewrite(kept: Animation, options: Options, margin: LockMargin) -> Delivery {
+  // The claims read the options for themselves, so that a slip in the code below can't change them.
+  spec asked_spaces = Spaces { source: options.source, target: options.target }
+  spec asked_lists = OrderLists { general: options.rotation_order, own: options.joint_orders }
+  spec asked_precision = Precision { margin, decimals: options.decimals }
+  spec decimals = options.decimals else full_decimals
+
+  proved require is_tree(kept.nodes), has_frames(kept.nodes, kept.frame_count)
+
+  // Each joint is in the calmest order on its list, none spins, and each that rotates is listed.
+  claim if succeeds {
+    moved = change_space(kept, options.source, options.target, options.decimals)
+    every_joint_got_best_order(result.animation.nodes, moved, asked_lists, asked_precision)
+      and lists_orders(result.orders, result.animation.nodes, moved, asked_lists, decimals)
+  }
+
+  // A client who accepts one order never gets another.
+  claim if succeeds
+      and options.joint_orders.is_empty()
+      and options.rotation_order is [:order(only)] {
+    every node in result.animation.nodes { is_smooth(node, kept.frame_count, only, decimals) }
+  }
+
+  // No offset, position or angle has more decimals than were asked for.
+  claim if succeeds and options.decimals is some(most) {
+    every node in result.animation.nodes { is_rounded(node, most) }
+  }
+
+  // The drift that's reported is the true largest, and covers the End Sites that are delivered too.
+  claim if succeeds {
+    takes = Comparison { before: kept, after: result.animation, spaces: asked_spaces }
+    takes.has_largest_drift(result.drift_mm)
+  }
+
+  Options { source, target, .. } = options
+  lists = OrderLists { general: options.rotation_order, own: options.joint_orders }
+  precision = Precision { margin, decimals: options.decimals }
+
+  moved = change_space(kept, source, target, options.decimals)
+  Reordered { animation, orders } = change_orders(moved, lists, precision)
+  drift_mm =
+    measure_drift(Comparison { before: kept, after: animation, spaces: Spaces { source, target } })
+  Delivery { animation, drift_mm, orders }
+}
+
+// The terms of the claims. They share `rewrite` with the code above, and it has its own claims.
+
+// The frame count and the frame time never change, and no channel gains or loses a value.
+spec fn keeps_the_frames(after: Animation, before: Animation) -> Bool {
+  after.frame_count == before.frame_count
+    and identical(after.frame_time, before.frame_time)
+    and has_frames(after.nodes, before.frame_count)
+}
+
+// Exactly the named joints are gone, and the others keep their order, names and depths. They're
+// still a tree, which the writer's braces rely on.
+spec fn keeps_the_wanted_joints(after: Animation, before: Animation, options: Options) -> Bool {
+  joints(after.nodes) == joints_except(before.nodes, options.remove_joints)
+    and is_tree(after.nodes)
+    and (not options.remove_end_sites
+      or every entry in outline(after.nodes) { entry.0 is not none })
+}
+
+// In every frame, or at rest if there are none, each remaining joint is within 0.1 mm of where it
+// was before anything was removed, in both kinds of player.
+spec fn keeps_the_joints_in_place(delivery: Delivery, before: Animation, options: Options) -> Bool {
+  spaces = Spaces { source: options.source, target: options.target }
+  takes = Comparison { before, after: delivery.animation, spaces }
+  delivery.drift_mm <= 0.100001
+    and takes.no_joint_moves_over(delivery.drift_mm, options.remove_joints)
+}
+
+// Whether a take can be delivered with the wide margin, both as it was asked for and unrounded.
+spec fn margin_works(kept: Animation, options: Options) -> Bool {
+  require is_tree(kept.nodes), has_frames(kept.nodes, kept.frame_count)
+
+  unrounded = Options { ..options, decimals: none }
+  rewrite(kept, options, :wide) returns _
+    and (options.decimals is none or rewrite(kept, unrounded, :wide) returns _)
 }
