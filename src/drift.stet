@@ -54,6 +54,7 @@ pub fn measure_drift(takes: Comparison) -> F64 {
         every i in 0..before.nodes.size { takes.node_drift(i, done) <= largest }
       }
 
+      // `largest` covers the nodes so far in this frame too.
       invariant every i in 0..index { takes.node_drift(i, frame) <= largest }
 
       // Each chain has the poses above this node, so a pose is only worked out once.

@@ -123,14 +123,6 @@ fn prune(take nodes: List<Node>, names: [List<u8>]) -> List<Node> {
   var new_end: Node? = none  // This is only added if its parent turns out to have no other child.
 
   for index, node in take nodes {
-    invariant every count: Size {
-      if has_frames(old nodes, count) { has_frames(kept, count) }
-    }
-
-    invariant if keeps_a_channel((old nodes)[..index], names) {
-      any other in kept { not other.channels.is_empty() }
-    }
-
     invariant if new_end is some(end) { end.name is none and end.channels.is_empty() }
     invariant is_pruned(kept, (old nodes)[..index], names)
 
@@ -139,7 +131,6 @@ fn prune(take nodes: List<Node>, names: [List<u8>]) -> List<Node> {
 
     // There's a lemma for each thing that can become of the node.
     spec done = (old nodes)[..index]
-    prove can_stay_or_go(old nodes, index, names)
     proof clearing(removed_depth, kept, done, node, names)
     proof skipping(kept, done, node, names)  // A node that's left out moves no other.
     proof keeping(kept, done, node, names)

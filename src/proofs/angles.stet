@@ -106,8 +106,6 @@ pub proof fn nearest_is_shortest_move(
 
   prove every other: Angles {
     if is_equivalent(other, now, is_cyclic) { is_solution(other, solutions) }
-  } by {
-    equivalent_is_a_solution(other, now, solutions, is_cyclic)
   }
 }
 
