@@ -3,7 +3,6 @@
 import ./animation { Node }
 import ./millionths { exact_millionths }
 
-// The numbers of decimals that a client can ask for.
 pub type Decimals = Int where 0 <= it <= 6
 
 // The decimals of a count of millionths, which is what angles have until they're rounded.
